@@ -1,0 +1,15 @@
+// The kinds of value that staff enter, with their limits.
+import time
+
+// An id that staff choose, such as "nsf" or "R01-GM123456". It's safe in a path.
+pub type Id = Text
+  where 1 <= it.size <= 64 and is_id(it), "must be 1 to 64 letters, digits, '-' or '_'"
+
+fn is_id(text: Str) -> Bool {
+  text.bytes.all(byte => byte.is_letter() or byte.is_digit() or byte == '-' or byte == '_')
+}
+
+pub type Name = Text where 1 <= it.size <= 400, "must be 1 to 400 bytes"
+
+// The range leaves room to count forward and roll without running off the calendar.
+pub type EnteredDate = time.Date where 1900 <= it.year <= 2999, "must be in the years 1900 to 2999"

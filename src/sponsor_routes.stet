@@ -1,0 +1,35 @@
+// The routes for sponsors and their holiday calendars.
+import error
+import json { Json }
+import server/http { Request, Response, SignedIn }
+import server/verbs { Verbs }
+import ./fields { EnteredDate, Id, Name }
+import ./state { database, Sponsor }
+
+pub fn add_routes(edit router: http.Router<Text>) {
+  router.read("GET /sponsors/:id", show)
+  router.write("PUT /sponsors/:id", save)
+}
+
+type Holidays = List<EnteredDate> where it.size <= 2_000, "may have at most 2,000 dates"
+
+data SponsorBody is Json { name: Name, holidays: Holidays }
+data SponsorView is Json { id: Text, name: Text, holidays: List<EnteredDate> }
+
+fn view(id: Str, sponsor: Sponsor) -> SponsorView {
+  SponsorView { id, name: sponsor.name, holidays: sponsor.holidays }
+}
+
+fn show(_: SignedIn<Text>, request: Request, id: Str) -> SponsorView {
+  database.read(request, state => view(id, error.found(state.sponsors.get(id))))
+}
+
+fn save(caller: SignedIn<Text>, request: Request, id: Str, body: SponsorBody) -> Response {
+  _ = error.check_field("id", Id.of(id), "must be 1 to 64 letters, digits, '-' or '_'")
+  sponsor = Sponsor { name: body.name, holidays: Set.of(body.holidays).keys().sorted() }
+  database.write(request, caller, (state, _) => {
+    is_new = not state.sponsors.has(id)
+    state.sponsors.put(id, sponsor)
+    http.json_of(if is_new { 201 } else { 200 }, view(id, sponsor))
+  })
+}
