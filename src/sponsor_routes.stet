@@ -1,8 +1,10 @@
 // The routes for sponsors and their holiday calendars.
 import error
 import json { Json }
+import time { Date }
 import server/http { Request, Response, SignedIn }
 import server/verbs { Verbs }
+import ./business_days { Calendar }
 import ./fields { EnteredDate, Id, Name }
 import ./state { database, Sponsor }
 
@@ -14,10 +16,10 @@ pub fn add_routes(edit router: http.Router<Text>) {
 type Holidays = List<EnteredDate> where it.size <= 2_000, "may have at most 2,000 dates"
 
 data SponsorBody is Json { name: Name, holidays: Holidays }
-data SponsorView is Json { id: Text, name: Text, holidays: List<EnteredDate> }
+data SponsorView is Json { id: Text, name: Text, holidays: List<Date> }
 
 fn view(id: Str, sponsor: Sponsor) -> SponsorView {
-  SponsorView { id, name: sponsor.name, holidays: sponsor.holidays }
+  SponsorView { id, name: sponsor.name, holidays: sponsor.calendar.holidays.keys().sorted() }
 }
 
 fn show(_: SignedIn<Text>, request: Request, id: Str) -> SponsorView {
@@ -26,7 +28,12 @@ fn show(_: SignedIn<Text>, request: Request, id: Str) -> SponsorView {
 
 fn save(caller: SignedIn<Text>, request: Request, id: Str, body: SponsorBody) -> Response {
   _ = error.check_field("id", Id.of(id), "must be 1 to 64 letters, digits, '-' or '_'")
-  sponsor = Sponsor { name: body.name, holidays: Set.of(body.holidays).keys().sorted() }
+  calendar = error.check_field(
+    "holidays",
+    Calendar.of(body.holidays),
+    "must leave a business day in every month",
+  )
+  sponsor = Sponsor { name: body.name, calendar }
   database.write(request, caller, (state, _) => {
     is_new = not state.sponsors.has(id)
     state.sponsors.put(id, sponsor)

@@ -1,4 +1,6 @@
+import json
 import server/scenarios { anonymous, power_loss, start }
+import ./dates { on }
 import ./office { staff, with_server }
 
 with scenarios
@@ -24,6 +26,15 @@ test "a bad id or date is refused" {
       reply = staff().put("/sponsors/nsf", "\{\"name\":\"NSF\",\"holidays\":[\"{holiday}\"]}")
       expect reply.status() == 400 and reply.text_at("field") == "holidays[0]"
     }
+  })
+}
+
+test "holidays that close a whole month are refused" {
+  with_server(() => {
+    february = on("2027-02-01").through(on("2027-02-28"))
+    body = json.object().put("name", "NSF").put("holidays", february).finish()
+    reply = staff().put("/sponsors/nsf", body)
+    expect reply.status() == 400 and reply.text_at("field") == "holidays"
   })
 }
 

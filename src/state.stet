@@ -1,9 +1,10 @@
 // The stored data, and the rules that every change to it has to follow.
 import server/saved_state { Tx }
 import server/store
-import ./fields { EnteredDate, Name }
+import ./business_days { Calendar }
+import ./fields { Name }
 
-pub data Sponsor { name: Name, holidays: List<EnteredDate> }
+pub data Sponsor { name: Name, calendar: Calendar }
 
 pub type State { pub sponsors: store.Table<Text, Sponsor> = store.Table() }
 pub State is store.Tables
