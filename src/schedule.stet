@@ -1,0 +1,108 @@
+// Works out an award's deadlines from its terms. They're never stored, so they can't go stale.
+import json { Json }
+import time { Date }
+import ./business_days { Calendar, RollRule, same_month }
+import ./fields { EnteredDate, Id }
+
+pub type Kind = interim | annual | final
+pub type Anchor = start | end | each_period
+
+pub type Days = Int where 0 <= it <= 3_660
+pub type Months = Int where 0 <= it <= 120
+pub type Wait = days(Days) | months(Months)
+
+// One line of an award's terms, such as "a final report is due 90 days after the end".
+pub data Term is Json { id: Id, kind: Kind, due: Wait, after: Anchor }
+
+// `period_ends` has the last day of each budget period. `end` is the one before any extension.
+pub data Terms {
+  start: EnteredDate,
+  end: EnteredDate,
+  period_ends: List<EnteredDate>,
+  roll: RollRule,
+  reports: List<Term>,
+}
+
+// `report` is the term's id, followed by a dot and the period's number if it's due each period.
+pub data Deadline {
+  report: Text,
+  kind: Kind,
+  wait: Wait,
+  counted_from: Date,
+  unrolled: Date,
+  due: Date,
+}
+
+// Whether `later` is `wait` after `date`. A month that's too short gives its last day.
+spec fn is_after(later: Date, wait: Wait, date: Date) -> Bool {
+  match wait {
+    :days(days) => later.day_number() == date.day_number() + days
+    :months(months) => later.year * 12 + later.month == date.year * 12 + date.month + months
+      and later.day == min(date.day, time.days_in_month(later.year, later.month))
+  }
+}
+
+// Whether the deadline's dates follow from the date that it's counted from.
+spec fn Deadline.is_derived(self, roll: RollRule, calendar: Calendar) -> Bool {
+  is_after(@unrolled, @wait, @counted_from) and calendar.rolls_to(@unrolled, roll, @due)
+}
+
+fn Wait.after(self, date: Date) -> Date {
+  claim is_after(result, self, date)
+
+  later = match self {
+    :days(days) => date.plus_days(days)
+    :months(months) => date.plus_months(months)
+  }
+
+  later else panic("entered dates are far from the year 9999")
+}
+
+fn Term.deadline(self, report: Str, from: Date, roll: RollRule, calendar: Calendar) -> Deadline {
+  claim result.is_derived(roll, calendar)
+
+  unrolled = @due.after(from)
+  due = calendar.roll(unrolled, roll)
+  Deadline { report, kind: @kind, wait: @due, counted_from: from, unrolled, due }
+}
+
+// Returns a deadline for each report, in the order of the terms.
+pub fn deadlines(terms: Terms, calendar: Calendar) -> List<Deadline> {
+  claim every deadline in result { deadline.is_derived(terms.roll, calendar) }
+  claim every deadline in result { calendar.is_business_day(deadline.due) }
+  claim if terms.roll is :modified_following {
+    every deadline in result { same_month(deadline.due, deadline.unrolled) }
+  }
+
+  var found = List<Deadline>()
+  for term in terms.reports {
+    invariant every deadline in found { deadline.is_derived(terms.roll, calendar) }
+
+    match term.after {
+      :start => found.push(term.deadline(term.id, terms.start, terms.roll, calendar))
+      :end => found.push(term.deadline(term.id, terms.end, terms.roll, calendar))
+      :each_period => for index, period_end in terms.period_ends {
+        invariant every deadline in found { deadline.is_derived(terms.roll, calendar) }
+
+        found.push(term.deadline("{term.id}.{index + 1}", period_end, terms.roll, calendar))
+      }
+    }
+  }
+
+  found
+}
+
+// Returns the last day of each year from `start`. The last period is cut short at `end`.
+pub fn yearly_period_ends(start: EnteredDate, end: EnteredDate) -> List<EnteredDate> {
+  var ends = List<EnteredDate>()
+  for years in 1..=end.year - start.year {
+    // A year from February 29 runs through February 28.
+    anniversary = Date.of(start.year + years, start.month, start.day)
+      else Date { year: start.year + years, month: 3, day: 1 }
+    period_end = anniversary.plus_days(-1) else panic("entered dates are far from the year 0")
+    if period_end < end { ends.push(period_end) }
+  }
+
+  ends.push(end)
+  ends
+}
