@@ -1,6 +1,7 @@
 // Helpers for the tests that run the whole service on a simulated network, disk and clock. The
 // clock starts on Monday 2027-03-01, just after 09:00 UTC.
-import server/scenarios { TestClient, as_user }
+import json
+import server/scenarios { Reply, TestClient, as_user }
 import ./main
 
 pub fn with_server(scene: fn()) {
@@ -9,4 +10,43 @@ pub fn with_server(scene: fn()) {
 
 pub fn staff() -> TestClient {
   as_user("ann").with_header("authorization", "Bearer [REDACTED]")
+}
+
+pub fn set_holidays(holidays: [Str]) {
+  body = json.object().put("name", "NSF").put("holidays", holidays.map(date => "{date}")).finish()
+  expect staff().put("/sponsors/nsf", body).status() is 200 | 201
+}
+
+// Its reports are due on 2027-04-01, 2027-07-30, 2028-07-31 and 2028-09-28.
+pub const reef_award = """
+  \{
+    "sponsor": "nsf",
+    "title": "Coral reefs",
+    "start": "2026-07-01",
+    "end": "2028-06-30",
+    "roll": "following",
+    "reports": [
+      \{"kind": "final", "due": \{"days": 90}, "after": "end"},
+      \{"kind": "annual", "due": \{"days": 30}, "after": "each_period"},
+      \{"kind": "interim", "due": \{"months": 9}, "after": "start"}
+    ]
+  }
+  """
+
+// Runs the scene with the sponsor nsf, which has no holidays, and its award reef.
+pub fn with_award(scene: fn()) {
+  with_server(() => {
+    set_holidays([])
+    expect staff().put("/awards/reef", reef_award).status() == 201
+    scene()
+  })
+}
+
+// Lists the reports and due dates in a reply that shows an award.
+pub fn due_dates(award: Reply) -> Text {
+  List
+    .filled_by(award.int_at("deadlines.size"), at => {
+      "{award.text_at("deadlines.{at}.report")} {award.text_at("deadlines.{at}.due")}"
+    })
+    .join(", ")
 }

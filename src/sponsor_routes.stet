@@ -5,7 +5,7 @@ import time { Date }
 import server/http { Request, Response, SignedIn }
 import server/verbs { Verbs }
 import ./business_days { Calendar }
-import ./fields { EnteredDate, Id, Name }
+import ./fields { EnteredDate, Name, check_id }
 import ./state { database, Sponsor }
 
 pub fn add_routes(edit router: http.Router<Text>) {
@@ -27,7 +27,7 @@ fn show(_: SignedIn<Text>, request: Request, id: Str) -> SponsorView {
 }
 
 fn save(caller: SignedIn<Text>, request: Request, id: Str, body: SponsorBody) -> Response {
-  _ = error.check_field("id", Id.of(id), "must be 1 to 64 letters, digits, '-' or '_'")
+  check_id(id)
   calendar = error.check_field(
     "holidays",
     Calendar.of(body.holidays),

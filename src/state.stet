@@ -2,26 +2,51 @@
 import server/saved_state { Tx }
 import server/store
 import ./business_days { Calendar }
-import ./fields { Name }
+import ./fields { Id, Name }
+import ./schedule { Deadline, Terms }
 
 pub data Sponsor { name: Name, calendar: Calendar }
+pub data Award { sponsor: Id, title: Name, terms: Terms }
 
-pub type State { pub sponsors: store.Table<Text, Sponsor> = store.Table() }
+pub type State {
+  pub sponsors: store.Table<Text, Sponsor> = store.Table(),
+  pub awards: store.Table<Text, Award> = store.Table(),
+}
+
 pub State is store.Tables
 
 pub const database = saved_state.Database<State>.new()
 
+pub fn State.deadlines(self, award: Award) -> List<Deadline> {
+  sponsor = @sponsors.get(award.sponsor) else panic("the rules keep every award's sponsor")
+  schedule.deadlines(award.terms, sponsor.calendar)
+}
+
 const max_sponsors = 1_000
+const max_awards = 2_000
 
 pub State is saved_state.Stored {
-  fn rules(_before: State, after: State, edit tx: Tx) {
+  fn rules(before: State, after: State, edit tx: Tx) {
     // A new table won't compile until it's listed here. Give it a rule, or write `name: _`.
-    State { sponsors } = after
+    State { sponsors, awards } = after
+
+    has_sponsor = awards.all_new_values(
+      before.awards,
+      award => award.sponsor,
+      id => sponsors.has(id),
+    ) and sponsors.all_changes(before.sponsors, (_, _, sponsor) => sponsor is not none)
+    tx.guard_rule("every award has its sponsor", has_sponsor)
 
     tx.guard_rule(
       "there are at most 1,000 sponsors",
       sponsors.size() <= max_sponsors,
       message: "There are too many sponsors.",
+    )
+
+    tx.guard_rule(
+      "there are at most 2,000 awards",
+      awards.size() <= max_awards,
+      message: "There are too many awards.",
     )
   }
 }
