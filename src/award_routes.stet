@@ -7,7 +7,7 @@ import server/verbs { Verbs }
 import ./award_input { AwardBody }
 import ./business_days { RollRule }
 import ./fields { check_id, check_that }
-import ./schedule { Kind, Term }
+import ./schedule { Extension, Kind, Term }
 import ./state { database, Award, State }
 
 pub fn add_routes(edit router: http.Router<Text>) {
@@ -15,7 +15,11 @@ pub fn add_routes(edit router: http.Router<Text>) {
   router.read("GET /awards/:id", show)
   router.write("PUT /awards/:id", save)
   router.write("DELETE /awards/:id", remove)
+  router.write("POST /awards/:id/extensions", add_extension)
+  router.write("DELETE /awards/:id/extensions/:new_end", withdraw_extension)
 }
+
+const max_extensions = 20
 
 data DeadlineView is Json { report: Text, kind: Kind, unrolled: Date, due: Date }
 
@@ -28,6 +32,8 @@ data AwardView is Json {
   period_ends: List<Date>,
   roll: RollRule,
   reports: List<Term>,
+  extensions: List<Extension>,
+  current_end: Date,
   deadlines: List<DeadlineView>,
 }
 
@@ -49,6 +55,8 @@ fn view(state: State, id: Str) -> AwardView {
     period_ends: award.terms.period_ends.map(date => date),
     roll: award.terms.roll,
     reports: award.terms.reports,
+    extensions: award.extensions,
+    current_end: award.current_end(),
     deadlines: deadlines.sorted_by(deadline => deadline.due),
   }
 }
@@ -76,7 +84,12 @@ fn save(caller: SignedIn<Text>, request: Request, id: Str, body: AwardBody) -> R
   database.write(request, caller, (state, _) => {
     check_that("sponsor", state.sponsors.has(body.sponsor), "isn't a known sponsor")
     is_new = not state.awards.has(id)
-    state.awards.put(id, Award { sponsor: body.sponsor, title: body.title, terms })
+    extensions = state.awards.get(id)?.extensions else []
+    if extensions.first() is some(first) {
+      check_that("end", terms.end < first.new_end, "must be the end before any extension")
+    }
+
+    state.awards.put(id, Award { sponsor: body.sponsor, title: body.title, terms, extensions })
     http.json_of(if is_new { 201 } else { 200 }, view(state, id))
   })
 }
@@ -86,5 +99,47 @@ fn remove(caller: SignedIn<Text>, request: Request, id: Str) -> Response {
     if not state.awards.has(id) { fail error.not_found() }
     state.awards.remove(id)
     http.empty(204)
+  })
+}
+
+fn add_extension(
+  caller: SignedIn<Text>,
+  request: Request,
+  id: Str,
+  extension: Extension,
+) -> Response {
+  database.write(request, caller, (state, _) => {
+    var award = error.found(state.awards.get(id))
+    if extension.new_end <= award.current_end() {
+      fail error.conflict("The award already runs through that date.", code: "not_later")
+    }
+
+    if award.extensions.size >= max_extensions {
+      fail error.conflict("An award may have at most 20 extensions.", code: "too_many")
+    }
+
+    award.extensions.push(extension)
+    state.awards.put(id, award)
+    http.json_of(201, view(state, id))
+  })
+}
+
+// Undoes a mistake. The path names the extension, so that a retry can't remove a second one.
+fn withdraw_extension(
+  caller: SignedIn<Text>,
+  request: Request,
+  id: Str,
+  new_end: Date,
+) -> Response {
+  database.write(request, caller, (state, _) => {
+    var award = error.found(state.awards.get(id))
+    at = error.found(award.extensions.find_where(extension => extension.new_end == new_end))
+    if at != award.extensions.size - 1 {
+      fail error.conflict("Only the latest extension can be withdrawn.", code: "not_latest")
+    }
+
+    award.extensions.truncate(at)
+    state.awards.put(id, award)
+    http.json_of(200, view(state, id))
   })
 }

@@ -1,5 +1,6 @@
+import tasks
 import server/scenarios { Reply, power_loss, start }
-import ./office { due_dates, reef_award, set_holidays, staff, with_award }
+import ./office { due_dates, extend, reef_award, set_holidays, staff, with_award }
 
 with scenarios
 
@@ -73,5 +74,44 @@ test "an award can be removed" {
     expect staff().delete("/awards/reef").status() == 204
     expect staff().delete("/awards/reef").status() == 404
     expect staff().get("/awards/reef").status() == 404
+  })
+}
+
+test "an extension moves only the later deadlines, and stays when the award is edited" {
+  with_award(() => {
+    extended = extend("2028-06-01", "2028-12-31")
+    expect extended.status() == 201 and extended.text_at("current_end") == "2028-12-31"
+    expect due_dates(extended)
+      == "interim 2027-04-01, annual.1 2027-07-30, annual.2 2029-01-30, final 2029-04-02"
+    expect due_dates(save_with("Coral", "Oyster")) == due_dates(extended)
+    expect save_with("2028-06-30", "2028-12-31").status() == 400
+  })
+}
+
+test "an extension has to end later than the award does, and there can be 20" {
+  with_award(() => {
+    expect extend("2028-06-01", "2028-06-30").status() == 409
+    for year in 2029..2049 { expect extend("2028-06-01", "{year}-06-30").status() == 201 }
+    expect extend("2028-06-01", "2049-06-30").text_at("error") == "too_many"
+  })
+}
+
+test "when two people record the same extension at once, it counts once" {
+  with_award(() => {
+    statuses =
+      simulate(only: [], () => tasks.map_index(2, _ => extend("2028-06-01", "2028-12-31").status()))
+    expect statuses.has(201) and statuses.has(409)
+    expect staff().get("/awards/reef").int_at("extensions.size") == 1
+  })
+}
+
+test "extensions can be withdrawn, latest first" {
+  with_award(() => {
+    original = staff().get("/awards/reef").body
+    for new_end in ["2028-12-31", "2029-06-30"] { _ = extend("2028-06-01", new_end) }
+    expect staff().delete("/awards/reef/extensions/2028-12-31").status() == 409
+    expect staff().delete("/awards/reef/extensions/2029-06-30").status() == 200
+    expect staff().delete("/awards/reef/extensions/2029-06-30").status() == 404
+    expect staff().delete("/awards/reef/extensions/2028-12-31").body == original
   })
 }

@@ -50,3 +50,8 @@ pub fn due_dates(award: Reply) -> Text {
     })
     .join(", ")
 }
+
+pub fn extend(effective: Str, new_end: Str) -> Reply {
+  body = json.object().put("effective", effective).put("new_end", new_end).finish()
+  staff().post("/awards/reef/extensions", body)
+}

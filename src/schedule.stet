@@ -23,6 +23,9 @@ pub data Terms {
   reports: List<Term>,
 }
 
+// A no-cost extension, which moves the award's end to `new_end`.
+pub data Extension is Json { effective: EnteredDate, new_end: EnteredDate }
+
 // `report` is the term's id, followed by a dot and the period's number if it's due each period.
 pub data Deadline {
   report: Text,
@@ -36,7 +39,7 @@ pub data Deadline {
 // Whether `later` is `wait` after `date`. A month that's too short gives its last day.
 spec fn is_after(later: Date, wait: Wait, date: Date) -> Bool {
   match wait {
-    :days(days) => later.day_number() == date.day_number() + days
+    :days(days) => time.epoch_day(later) == time.epoch_day(date) + days
     :months(months) => later.year * 12 + later.month == date.year * 12 + date.month + months
       and later.day == min(date.day, time.days_in_month(later.year, later.month))
   }
@@ -66,13 +69,57 @@ fn Term.deadline(self, report: Str, from: Date, roll: RollRule, calendar: Calend
   Deadline { report, kind: @kind, wait: @due, counted_from: from, unrolled, due }
 }
 
-// Returns a deadline for each report, in the order of the terms.
-pub fn deadlines(terms: Terms, calendar: Calendar) -> List<Deadline> {
+// Returns a deadline for each report, in the order of the terms. The extensions are applied in the
+// order that they were recorded, each to the deadlines that staff could see at the time.
+pub fn deadlines(terms: Terms, extensions: [Extension], calendar: Calendar) -> List<Deadline> {
   claim every deadline in result { deadline.is_derived(terms.roll, calendar) }
   claim every deadline in result { calendar.is_business_day(deadline.due) }
   claim if terms.roll is :modified_following {
     every deadline in result { same_month(deadline.due, deadline.unrolled) }
   }
+
+  var found = original_deadlines(terms, calendar), end = terms.end
+  for extension in extensions {
+    invariant every deadline in found { deadline.is_derived(terms.roll, calendar) }
+
+    found = found.map(deadline => deadline.extended(end, extension, terms.roll, calendar))
+    end = extension.new_end
+  }
+
+  found
+}
+
+// Applies an extension to a deadline of an award that was to finish on `end`. It's the date that
+// the deadline is counted from that moves, so that "3 months after the end" is still that
+// afterward. Moving the deadline itself could overshoot by a few days.
+fn Deadline.extended(
+  self,
+  end: Date,
+  extension: Extension,
+  roll: RollRule,
+  calendar: Calendar,
+) -> Deadline {
+  proved require @is_derived(roll, calendar)
+  claim result.is_derived(roll, calendar)
+  claim result.report == @report and result.kind == @kind and result.wait == @wait
+  claim if @due < extension.effective { result == self }
+  claim if @due >= extension.effective {
+    time.days_between(@counted_from, result.counted_from)
+      == time.days_between(end, extension.new_end)
+  }
+
+  // Nobody has less time for a report because the award was extended.
+  claim if end <= extension.new_end { @due <= result.due }
+
+  if @due < extension.effective { return self }
+  counted_from = @counted_from.plus_days(time.days_between(end, extension.new_end))
+    else panic("it stays within the award's dates")
+  unrolled = @wait.after(counted_from)
+  Deadline { ..self, counted_from, unrolled, due: calendar.roll(unrolled, roll) }
+}
+
+fn original_deadlines(terms: Terms, calendar: Calendar) -> List<Deadline> {
+  claim every deadline in result { deadline.is_derived(terms.roll, calendar) }
 
   var found = List<Deadline>()
   for term in terms.reports {

@@ -1,4 +1,4 @@
-import ./dates { on }
+import ./dates { after, on }
 
 fn calendar_of(holidays: [Str]) -> Calendar {
   Calendar.of(holidays.map(holiday => on(holiday))) else panic("the months are open")
@@ -23,7 +23,7 @@ fn described(found: [Deadline]) -> List<Text> {
 }
 
 test "reports are counted from the start, each budget period and the end" {
-  expect described(deadlines(two_years(:following), calendar_of(["2027-07-01"]))) == [
+  expect described(deadlines(two_years(:following), [], calendar_of(["2027-07-01"]))) == [
     "interim 2027-07-01 2027-07-02",
     "annual.1 2028-02-29 2028-02-29",
     "annual.2 2029-02-28 2029-02-28",
@@ -33,9 +33,9 @@ test "reports are counted from the start, each budget period and the end" {
 
 test "the award's own rule rolls its deadlines" {
   holidays = calendar_of(["2027-07-01"])
-  expect deadlines(two_years(:preceding), holidays)[0].due == on("2027-06-30")
-  expect deadlines(two_years(:modified_following), holidays)[0].due == on("2027-07-02")
-  expect deadlines(two_years(:modified_following), holidays)[3].due == on("2029-03-30")
+  expect deadlines(two_years(:preceding), [], holidays)[0].due == on("2027-06-30")
+  expect deadlines(two_years(:modified_following), [], holidays)[0].due == on("2027-07-02")
+  expect deadlines(two_years(:modified_following), [], holidays)[3].due == on("2029-03-30")
 }
 
 test "a month later keeps the day of the month" {
@@ -59,5 +59,61 @@ test "budget periods are a year long, apart from the last" {
 test "any terms that staff can enter give a deadline for each report" (terms: Terms) {
   count =
     terms.reports.sum(term => if term.after is :each_period { terms.period_ends.size } else { 1 })
-  expect deadlines(terms, calendar_of(["1900-01-01", "2999-12-31"])).size == count
+  expect deadlines(terms, [], calendar_of(["1900-01-01", "2999-12-31"])).size == count
+}
+
+fn extension(effective: Str, new_end: Str) -> Extension {
+  Extension { effective: on(effective), new_end: on(new_end) }
+}
+
+fn due_dates(roll: RollRule, extensions: [Extension]) -> Text {
+  deadlines(two_years(roll), extensions, calendar_of([]))
+    .map(deadline => "{deadline.due}")
+    .join(" ")
+}
+
+test "an extension moves the deadlines from its effective date on" {
+  expect due_dates(:following, []) == "2027-07-01 2028-02-29 2029-02-28 2029-04-02"
+  expect due_dates(:following, [extension("2029-02-28", "2029-06-30")])
+    == "2027-07-01 2028-02-29 2029-08-30 2029-09-28"
+  expect due_dates(:following, [extension("2029-03-01", "2029-06-30")])
+    == "2027-07-01 2028-02-29 2029-02-28 2029-09-28"
+}
+
+// The final report's unrolled date is Saturday 2029-03-31.
+test "it's the rolled date that's compared with the effective date" {
+  expect due_dates(:following, [extension("2029-04-01", "2029-06-30")]).ends_with("2029-09-28")
+  expect due_dates(:preceding, [extension("2029-03-31", "2029-06-30")]).ends_with("2029-03-30")
+}
+
+test "a second extension starts from where the first left off, even if it's backdated" {
+  first = extension("2028-03-15", "2029-06-30")
+  expect due_dates(:following, [first, extension("2028-01-01", "2029-07-31")])
+    == "2027-07-01 2028-03-31 2029-10-01 2029-10-29"
+}
+
+test "each extension keeps earlier deadlines and moves the rest as far as the end" (
+  roll: RollRule,
+  closed: List<u8>,
+  steps: List<(u8, u8)>,
+) {
+  terms = two_years(roll)
+  calendar = Calendar.of(closed.map(days => after(on("2029-02-01"), days))) else return
+  var extensions = List<Extension>(), end = terms.end
+  for (weeks, extra_days) in steps.first_items(20) {
+    (effective, days) = (after(terms.start, Int(weeks) * 7), Int(extra_days) + 1)
+    before = deadlines(terms, extensions, calendar)
+    end = after(end, days)
+    extensions.push(Extension { effective, new_end: end })
+
+    now = deadlines(terms, extensions, calendar)
+    expect now.size == before.size
+    for at, was in before {
+      if was.due < effective {
+        expect now[at] == was
+      } else {
+        expect now[at].counted_from == after(was.counted_from, days) and now[at].due >= was.due
+      }
+    }
+  }
 }

@@ -2,11 +2,14 @@
 import server/saved_state { Tx }
 import server/store
 import ./business_days { Calendar }
-import ./fields { Id, Name }
-import ./schedule { Deadline, Terms }
+import ./fields { EnteredDate, Id, Name }
+import ./schedule { Deadline, Extension, Terms }
 
 pub data Sponsor { name: Name, calendar: Calendar }
-pub data Award { sponsor: Id, title: Name, terms: Terms }
+pub data Award { sponsor: Id, title: Name, terms: Terms, extensions: List<Extension> }
+
+// The award's last day, with its extensions.
+pub fn Award.current_end(self) -> EnteredDate { @extensions.last()?.new_end else @terms.end }
 
 pub type State {
   pub sponsors: store.Table<Text, Sponsor> = store.Table(),
@@ -19,7 +22,7 @@ pub const database = saved_state.Database<State>.new()
 
 pub fn State.deadlines(self, award: Award) -> List<Deadline> {
   sponsor = @sponsors.get(award.sponsor) else panic("the rules keep every award's sponsor")
-  schedule.deadlines(award.terms, sponsor.calendar)
+  schedule.deadlines(award.terms, award.extensions, sponsor.calendar)
 }
 
 const max_sponsors = 1_000
@@ -36,6 +39,19 @@ pub State is saved_state.Stored {
       id => sponsors.has(id),
     ) and sponsors.all_changes(before.sponsors, (_, _, sponsor) => sponsor is not none)
     tx.guard_rule("every award has its sponsor", has_sponsor)
+
+    ends_move_later = awards.all_changes(before.awards, (_, _, award) => {
+      saved = award else return true
+      var end = saved.terms.end
+      for extension in saved.extensions {
+        if extension.new_end <= end { return false }
+        end = extension.new_end
+      }
+
+      true
+    })
+
+    tx.guard_rule("each extension moves the award's end later", ends_move_later)
 
     tx.guard_rule(
       "there are at most 1,000 sponsors",
