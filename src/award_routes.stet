@@ -8,7 +8,7 @@ import ./award_input { AwardBody }
 import ./business_days { RollRule }
 import ./fields { check_id, check_that }
 import ./schedule { Extension, Kind, Term }
-import ./state { database, Award, State }
+import ./state { database, Award, State, Submission }
 
 pub fn add_routes(edit router: http.Router<Text>) {
   router.read("GET /awards", list)
@@ -17,11 +17,21 @@ pub fn add_routes(edit router: http.Router<Text>) {
   router.write("DELETE /awards/:id", remove)
   router.write("POST /awards/:id/extensions", add_extension)
   router.write("DELETE /awards/:id/extensions/:new_end", withdraw_extension)
+  router.write("PUT /awards/:id/reports/:report/submitted", mark_submitted)
+  router.write("DELETE /awards/:id/reports/:report/submitted", unmark_submitted)
 }
 
 const max_extensions = 20
 
-data DeadlineView is Json { report: Text, kind: Kind, unrolled: Date, due: Date }
+data SubmissionView is Json { marked_by: Text, marked_at: Moment }
+
+data DeadlineView is Json {
+  report: Text,
+  kind: Kind,
+  unrolled: Date,
+  due: Date,
+  submitted: SubmissionView?,
+}
 
 data AwardView is Json {
   id: Text,
@@ -44,6 +54,8 @@ fn view(state: State, id: Str) -> AwardView {
     kind: deadline.kind,
     unrolled: deadline.unrolled,
     due: deadline.due,
+    submitted: state.submissions.get((id, deadline.report))
+      .map(mark => SubmissionView { marked_by: mark.marked_by, marked_at: mark.marked_at }),
   })
 
   AwardView {
@@ -140,6 +152,29 @@ fn withdraw_extension(
 
     award.extensions.truncate(at)
     state.awards.put(id, award)
+    http.json_of(200, view(state, id))
+  })
+}
+
+// Marking a report again keeps the first mark.
+fn mark_submitted(caller: SignedIn<Text>, request: Request, id: Str, report: Str) -> Response {
+  database.write(request, caller, (state, tx) => {
+    if not state.has_reports(id, [report]) { fail error.not_found() }
+    if not state.submissions.has((id, report)) {
+      state.submissions.insert((id, report), Submission {
+        marked_by: tx.user_id,
+        marked_at: tx.now,
+      })
+    }
+
+    http.json_of(200, view(state, id))
+  })
+}
+
+fn unmark_submitted(caller: SignedIn<Text>, request: Request, id: Str, report: Str) -> Response {
+  database.write(request, caller, (state, _) => {
+    if not state.has_reports(id, [report]) { fail error.not_found() }
+    state.submissions.remove((id, report))
     http.json_of(200, view(state, id))
   })
 }

@@ -1,6 +1,6 @@
 import tasks
-import server/scenarios { Reply, power_loss, start }
-import ./office { due_dates, extend, reef_award, set_holidays, staff, with_award }
+import server/scenarios { Reply, power_loss, start, wait }
+import ./office { due_dates, extend, reef_award, set_holidays, staff, submit, unsubmit, with_award }
 
 with scenarios
 
@@ -113,5 +113,27 @@ test "extensions can be withdrawn, latest first" {
     expect staff().delete("/awards/reef/extensions/2029-06-30").status() == 200
     expect staff().delete("/awards/reef/extensions/2029-06-30").status() == 404
     expect staff().delete("/awards/reef/extensions/2028-12-31").body == original
+  })
+}
+
+test "a report can be marked submitted, and the mark taken back" {
+  with_award(() => {
+    marked = submit("annual.1")
+    expect marked.text_at("deadlines.1.submitted.marked_by") == "ann"
+    expect marked.body.count("marked_by") == 1
+
+    wait(1m)
+    expect submit("annual.1").body == marked.body
+    expect not unsubmit("annual.1").contains("marked_by")
+    expect submit("annual.3").status() == 404 and unsubmit("annual").status() == 404
+  })
+}
+
+test "a submitted report can't be removed by editing or removing its award" {
+  with_award(() => {
+    _ = submit("annual.2")
+    expect save_with("2028-06-30", "2027-06-30").status() == 409
+    expect staff().delete("/awards/reef").status() == 409
+    expect save_with("Coral", "Oyster").text_at("deadlines.2.submitted.marked_by") == "ann"
   })
 }

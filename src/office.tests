@@ -55,3 +55,7 @@ pub fn extend(effective: Str, new_end: Str) -> Reply {
   body = json.object().put("effective", effective).put("new_end", new_end).finish()
   staff().post("/awards/reef/extensions", body)
 }
+
+pub fn submit(report: Str) -> Reply { staff().put("/awards/reef/reports/{report}/submitted", "") }
+
+pub fn unsubmit(report: Str) -> Reply { staff().delete("/awards/reef/reports/{report}/submitted") }
