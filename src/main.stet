@@ -7,12 +7,14 @@ import server/config
 import server/http
 import server/saved_state
 import ./award_routes
+import ./calendar_routes
 import ./sponsor_routes
 import ./state { database }
 
 fn add_routes(edit router: http.Router<Text>) {
   sponsor_routes.add_routes(edit router)
   award_routes.add_routes(edit router)
+  calendar_routes.add_routes(edit router)
   router.health("/healthz", () => true)
 }
 
