@@ -2,17 +2,23 @@
 import json { Json }
 import ./business_days { RollRule }
 import ./fields { EnteredDate, Id, Name, check_that }
-import ./schedule { Anchor, Kind, Term, Terms, Wait }
+import ./lead_times { LeadDays }
+import ./schedule { Anchor, Extension, Kind, Term, Terms, Wait }
+import ./state { Award, Investigator }
 
 const max_deadlines = 200
 
 type PeriodEnds = List<EnteredDate> where 1 <= it.size <= 200, "must have 1 to 200 dates"
+type Investigators = List<Investigator> where 1 <= it.size <= 10, "must have 1 to 10 people"
+type Leads = List<LeadDays> where it.size <= 10, "may have at most 10 lead times"
 
 pub data TermBody is Json { id: Id?, kind: Kind, due: Wait, after: Anchor }
 
 pub data AwardBody is Json {
   sponsor: Id,
   title: Name,
+  investigators: Investigators,
+  lead_days: Leads = [30, 14, 7, 1],
   start: EnteredDate,
   end: EnteredDate,
   period_ends: PeriodEnds?,
@@ -20,8 +26,26 @@ pub data AwardBody is Json {
   reports: List<TermBody>,
 }
 
-// Fails with 400, naming the field, if the terms don't make sense together.
-pub fn AwardBody.terms(self) -> Terms {
+// Returns the award with the extensions that it already has. Fails with 400, naming the field, if
+// its parts don't make sense together.
+pub fn AwardBody.award(self, take extensions: List<Extension>) -> Award {
+  mailboxes = @investigators.map(investigator => investigator.mailbox())
+  check_that("investigators", are_distinct(mailboxes), "must each have a different address")
+  if extensions.first() is some(first) {
+    check_that("end", @end < first.new_end, "must be the end before any extension")
+  }
+
+  Award {
+    sponsor: @sponsor,
+    title: @title,
+    investigators: @investigators,
+    lead_days: @lead_days,
+    terms: @terms(),
+    extensions,
+  }
+}
+
+fn AwardBody.terms(self) -> Terms {
   check_that("end", @start <= @end, "can't be before the start")
 
   period_ends = @period_ends else schedule.yearly_period_ends(@start, @end)

@@ -8,7 +8,7 @@ import ./award_input { AwardBody }
 import ./business_days { RollRule }
 import ./fields { check_id, check_that }
 import ./schedule { Extension, Kind, Term }
-import ./state { database, Award, State, Submission }
+import ./state { database, Investigator, State, Submission }
 
 pub fn add_routes(edit router: http.Router<Text>) {
   router.read("GET /awards", list)
@@ -37,6 +37,8 @@ data AwardView is Json {
   id: Text,
   sponsor: Text,
   title: Text,
+  investigators: List<Investigator>,
+  lead_days: List<Int>,
   start: Date,
   end: Date,
   period_ends: List<Date>,
@@ -62,6 +64,8 @@ fn view(state: State, id: Str) -> AwardView {
     id,
     sponsor: award.sponsor,
     title: award.title,
+    investigators: award.investigators,
+    lead_days: award.lead_days.map(days => days),
     start: award.terms.start,
     end: award.terms.end,
     period_ends: award.terms.period_ends.map(date => date),
@@ -92,16 +96,11 @@ fn show(_: SignedIn<Text>, request: Request, id: Str) -> AwardView {
 
 fn save(caller: SignedIn<Text>, request: Request, id: Str, body: AwardBody) -> Response {
   check_id(id)
-  terms = body.terms()
   database.write(request, caller, (state, _) => {
     check_that("sponsor", state.sponsors.has(body.sponsor), "isn't a known sponsor")
     is_new = not state.awards.has(id)
     extensions = state.awards.get(id)?.extensions else []
-    if extensions.first() is some(first) {
-      check_that("end", terms.end < first.new_end, "must be the end before any extension")
-    }
-
-    state.awards.put(id, Award { sponsor: body.sponsor, title: body.title, terms, extensions })
+    state.awards.put(id, body.award(extensions))
     http.json_of(if is_new { 201 } else { 200 }, view(state, id))
   })
 }

@@ -49,6 +49,9 @@ test "terms that make no sense are refused, and change nothing" {
     ("2028-06-30", "2226-06-30", "reports"),
     ("following", "nearest", "roll"),
     ("interim", "final", "reports"),
+    ("bo@uni.example", "ADA@uni.example", "investigators"),
+    ("bo@uni.example", `bo@uni.example\r\nBcc: x@y.example`, "investigators[1].email"),
+    (`"roll"`, `"lead_days": [-1], "roll"`, "lead_days[0]"),
     ("90", "-1", "reports[0].due.days"),
     (`"roll"`, `"period_ends": [], "roll"`, "period_ends"),
     (`"roll"`, `"period_ends": ["2027-06-30"], "roll"`, "period_ends"),

@@ -1,5 +1,6 @@
 // The kinds of value that staff enter, with their limits.
 import error
+import smtp
 import time
 
 // An id that staff choose, such as "nsf" or "R01-GM123456". It's safe in a path.
@@ -11,6 +12,8 @@ fn is_id(text: Str) -> Bool {
 }
 
 pub type Name = Text where 1 <= it.size <= 400, "must be 1 to 400 bytes"
+
+pub type Email = Text where smtp.Address.parse(it) is not none, "must be an email address"
 
 // The range leaves room to count forward and roll without running off the calendar.
 pub type EnteredDate = time.Date where 1900 <= it.year <= 2999, "must be in the years 1900 to 2999"

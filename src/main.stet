@@ -2,12 +2,15 @@
 import cores
 import settings
 import system
+import tzdata
+import zone { Zone }
 import server/auth
 import server/config
 import server/http
 import server/saved_state
 import ./award_routes
 import ./calendar_routes
+import ./reminders
 import ./sponsor_routes
 import ./state { database }
 
@@ -15,6 +18,7 @@ fn add_routes(edit router: http.Router<Text>) {
   sponsor_routes.add_routes(edit router)
   award_routes.add_routes(edit router)
   calendar_routes.add_routes(edit router)
+  reminders.add_routes(edit router)
   router.health("/healthz", () => true)
 }
 
@@ -23,11 +27,13 @@ fn main() {
   host = settings.host("HOST") else "127.0.0.1"
   port = settings.port("PORT") else 8080
   staff = config.tokens_from_env("STAFF_TOKENS")
+  office_zone =
+    settings.parsed("TIME_ZONE", tzdata.load, "a zone such as America/Chicago") else Zone.new_utc()
   http_config = http.Config { max_body: 65_536, logged_params: ["id"] }
 
   // Check the settings first, since opening the data may upgrade it, and that can't be undone.
   http_config.validate(host)
-  with saved_state.Store = database.open() {
+  with settings.Given = settings.give(office_zone), saved_state.Store = database.open() {
     cores.each(config.core_count(port), _ => {
       http.serve(
         host,

@@ -1,7 +1,8 @@
 // Helpers for the tests that run the whole service on a simulated network, disk and clock. The
 // clock starts on Monday 2027-03-01, just after 09:00 UTC.
 import json
-import server/scenarios { Reply, TestClient, as_user }
+import time
+import server/scenarios { Reply, TestClient, as_user, checkpoint, move_clock, wait }
 import ./main
 
 pub fn with_server(scene: fn()) {
@@ -22,6 +23,10 @@ pub const reef_award = """
   \{
     "sponsor": "nsf",
     "title": "Coral reefs",
+    "investigators": [
+      \{"name": "Ada", "email": "ada@uni.example"},
+      \{"name": "Bo", "email": "bo@uni.example"}
+    ],
     "start": "2026-07-01",
     "end": "2028-06-30",
     "roll": "following",
@@ -59,3 +64,20 @@ pub fn extend(effective: Str, new_end: Str) -> Reply {
 pub fn submit(report: Str) -> Reply { staff().put("/awards/reef/reports/{report}/submitted", "") }
 
 pub fn unsubmit(report: Str) -> Reply { staff().delete("/awards/reef/reports/{report}/submitted") }
+
+// Sets the clock, and gives the service a few seconds to notice.
+pub fn go_to(moment: Str) {
+  target = time.parse(moment) else panic("{moment} isn't a time")
+  move_clock(target - Moment.from_ms(checkpoint().at))
+  wait(5s)
+}
+
+// Lists each reminder's report, due date, lead time and address.
+pub fn listed_reminders(query: Str = "") -> List<Text> {
+  reply = staff().get("/reminders?{query}")
+  List.filled_by(reply.int_at("reminders.size"), at => {
+    ["report", "due", "lead_days", "to"]
+      .map(field => reply.text_at("reminders.{at}.{field}"))
+      .join(" ")
+  })
+}

@@ -1,12 +1,28 @@
 // The stored data, and the rules that every change to it has to follow.
+import json { Json }
+import time { Date }
 import server/saved_state { Tx }
 import server/store
 import ./business_days { Calendar }
-import ./fields { EnteredDate, Id, Name }
+import ./fields { Email, EnteredDate, Id, Name }
+import ./lead_times { LeadDays }
 import ./schedule { Deadline, Extension, Terms }
 
 pub data Sponsor { name: Name, calendar: Calendar }
-pub data Award { sponsor: Id, title: Name, terms: Terms, extensions: List<Extension> }
+
+pub data Investigator is Json { name: Name, email: Email }
+
+// The address in one spelling, so that correcting its case doesn't repeat a reminder.
+pub fn Investigator.mailbox(self) -> Text { @email.lower_ascii() }
+
+pub data Award {
+  sponsor: Id,
+  title: Name,
+  investigators: List<Investigator>,
+  lead_days: List<LeadDays>,
+  terms: Terms,
+  extensions: List<Extension>,
+}
 
 // The award's last day, with its extensions.
 pub fn Award.current_end(self) -> EnteredDate { @extensions.last()?.new_end else @terms.end }
@@ -14,10 +30,32 @@ pub fn Award.current_end(self) -> EnteredDate { @extensions.last()?.new_end else
 // Who marked a report as submitted, and when.
 pub data Submission { marked_by: Text, marked_at: Moment }
 
+// What makes one reminder different from another.
+pub data Reminder { award: Text, report: Text, due: Date, lead_days: Int, to: Text }
+
+pub type ReminderKey = (Text, Text, Date, Int, Text)
+
+pub fn Reminder.key(self) -> ReminderKey { (@award, @report, @due, @lead_days, @to) }
+
+pub type Status = queued
+
+// What has become of a reminder, and since when.
+pub data Delivery { status: Status, at: Moment }
+
+pub data CheckIndexes { at: store.Due }
+
+CheckIndexes is store.Indexes<Text, Moment> {
+  fn add_keys(edit self, _award: Text, at: Moment) { @at.add(at) }
+}
+
 pub type State {
   pub sponsors: store.Table<Text, Sponsor> = store.Table(),
   pub awards: store.Table<Text, Award> = store.Table(),
   pub submissions: store.Table<(Text, Text), Submission> = store.Table(),  // by award and report
+  pub deliveries: store.Table<ReminderKey, Delivery> = store.Table(),
+
+  // When to look at each award next, to queue its reminders.
+  pub checks: store.Table<Text, Moment, store.InMemory, CheckIndexes> = store.Table(),
 }
 
 pub State is store.Tables
@@ -36,13 +74,40 @@ pub fn State.has_reports(self, award_id: Str, reports: [Text]) -> Bool {
   reports.all(report => known.has(report))
 }
 
+// Returns the keys of the rows that a change added, edited or removed.
+fn changed_keys<K: store.SavedKey, V: Copy + Owned + Equal>(
+  before: store.Table<K, V>,
+  after: store.Table<K, V>,
+) -> List<K> {
+  var keys = List<K>()
+  _ = after.all_changes(before, (key, _, _) => {
+    keys.push(key)
+    true
+  })
+
+  keys
+}
+
 const max_sponsors = 1_000
 const max_awards = 2_000
 
 pub State is saved_state.Stored {
+  // Whichever route changes what an award's reminders depend on, the award is looked at again.
+  fn add_to_change(before: State, edit after: State, edit tx: Tx) {
+    var ids = changed_keys(before.awards, after.awards)
+    for (id, _) in changed_keys(before.submissions, after.submissions) { ids.push(id) }
+    for sponsor in changed_keys(before.sponsors, after.sponsors) {
+      for row in after.awards.all() {
+        if row.value().sponsor == sponsor { ids.push(row.key()) }
+      }
+    }
+
+    for id in ids { after.checks.put(id, tx.now) }
+  }
+
   fn rules(before: State, after: State, edit tx: Tx) {
     // A new table won't compile until it's listed here. Give it a rule, or write `name: _`.
-    State { sponsors, awards, submissions } = after
+    State { sponsors, awards, submissions, deliveries: _, checks: _ } = after
 
     has_sponsor = awards.all_new_values(
       before.awards,

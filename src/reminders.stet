@@ -1,0 +1,100 @@
+// Queues each reminder when its day comes, and lists what became of them.
+import json { Json }
+import settings
+import time { Date }
+import zone { Zone }
+import server/http { Request, SignedIn }
+import server/jobs
+import server/saved_state { Tx }
+import server/verbs { Verbs }
+import ./lead_times
+import ./state { database, Award, Delivery, Reminder, State, Status }
+
+pub fn add_routes(edit router: http.Router<Text>) {
+  router.read("GET /reminders", list)
+  router.background(
+    () => jobs.when_due(database, state => state.checks.times(it => it.at), check_award)
+  )
+}
+
+// Returns the date at the research office.
+pub fn office_date(now: Moment) -> Date { settings.Given<Zone>.get().to_local(now).date }
+
+// Returns the award's reminders that are current today, whether or not they've been sent.
+pub fn current(state: State, id: Str, today: Date) -> List<Reminder> {
+  claim every reminder in result { not state.submissions.has((reminder.award, reminder.report)) }
+
+  award = state.awards.get(id) else return []
+  var found = List<Reminder>()
+  for deadline in state.deadlines(award) {
+    if state.submissions.has((id, deadline.report)) { continue }
+    days_left = time.days_between(today, deadline.due)
+    lead_days = lead_times.current_lead(award.lead_days, days_left) else continue
+    for investigator in award.investigators {
+      found.push(Reminder {
+        award: id,
+        report: deadline.report,
+        due: deadline.due,
+        lead_days,
+        to: investigator.mailbox(),
+      })
+    }
+  }
+
+  found
+}
+
+// Queues the award's current reminders, and sets when to look at it again.
+fn check_award(edit state: State, edit tx: Tx, id: Str) {
+  state.checks.remove(id)
+  award = state.awards.get(id) else return
+  today = office_date(tx.now)
+  for reminder in current(state, id, today) {
+    if state.deliveries.has(reminder.key()) { continue }
+    state.deliveries.put(reminder.key(), Delivery { status: :queued, at: tx.now })
+  }
+
+  if next_reminder_date(state, award, today) is some(date) {
+    state.checks.put(id, settings.Given<Zone>.get().start_of_day(date))
+  }
+}
+
+fn next_reminder_date(state: State, award: Award, today: Date) -> Date? {
+  waits = state.deadlines(award).filter_map(deadline => {
+    lead_times.days_to_next(award.lead_days, time.days_between(today, deadline.due))
+  })
+
+  days = try waits.min()
+  today.plus_days(days) else panic("it's no later than a due date")
+}
+
+type PageSize = Int where 1 <= it <= 1_000
+data Wanted is http.Query { award: Text?, status: Status?, from: Text = "", limit: PageSize = 200 }
+
+data ReminderView is Json {
+  award: Text,
+  report: Text,
+  due: Date,
+  lead_days: Int,
+  to: Text,
+  status: Status,
+  at: Moment,
+}
+
+data ReminderList is Json { reminders: List<ReminderView>, next: Text? }
+
+fn list(_: SignedIn<Text>, request: Request, wanted: Wanted) -> ReminderList {
+  database.read(request, state => {
+    rows = match wanted.award {
+      some(id) => state.deliveries.all().under(id)
+      none => state.deliveries.all()
+    }
+
+    page = rows.page(wanted.from, wanted.limit, ((award, report, due, lead_days, to), delivery) => {
+      if wanted.status is some(status) and status != delivery.status { return none }
+      ReminderView { award, report, due, lead_days, to, status: delivery.status, at: delivery.at }
+    })
+
+    ReminderList { reminders: page.items, next: page.next }
+  })
+}
