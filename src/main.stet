@@ -1,24 +1,30 @@
 // Starts the service. README.md lists its settings and routes, and NOTES.md has its rules.
 import cores
 import settings
+import smtp
 import system
 import tzdata
 import zone { Zone }
 import server/auth
 import server/config
 import server/http
+import server/mail
 import server/saved_state
 import ./award_routes
 import ./calendar_routes
+import ./mailing
 import ./reminders
 import ./sponsor_routes
 import ./state { database }
 
-fn add_routes(edit router: http.Router<Text>) {
+fn add_routes(edit router: http.Router<Text>, relay: mail.Relay, sender: smtp.Mailbox) {
+  from relay
+
   sponsor_routes.add_routes(edit router)
   award_routes.add_routes(edit router)
   calendar_routes.add_routes(edit router)
   reminders.add_routes(edit router)
+  router.background(() => mailing.run(relay, sender))
   router.health("/healthz", () => true)
 }
 
@@ -29,19 +35,21 @@ fn main() {
   staff = config.tokens_from_env("STAFF_TOKENS")
   office_zone =
     settings.parsed("TIME_ZONE", tzdata.load, "a zone such as America/Chicago") else Zone.new_utc()
+  sender = mailing.sender_from_settings()
   http_config = http.Config { max_body: 65_536, logged_params: ["id"] }
 
   // Check the settings first, since opening the data may upgrade it, and that can't be undone.
   http_config.validate(host)
   with settings.Given = settings.give(office_zone), saved_state.Store = database.open() {
     cores.each(config.core_count(port), _ => {
+      relay = mailing.relay_from_settings()  // Its connections belong to one core.
       http.serve(
         host,
         port,
         http_config,
         request => auth.by_token(request.bearer(), staff),
         http.coded_errors,
-        add_routes,
+        router => add_routes(edit router, relay, sender),
         store: database.upkeep(),
       )
     })

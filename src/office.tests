@@ -2,11 +2,19 @@
 // clock starts on Monday 2027-03-01, just after 09:00 UTC.
 import json
 import time
-import server/scenarios { Reply, TestClient, as_user, checkpoint, move_clock, wait }
+import server/scenarios {
+  Reply, TestClient, as_user, checkpoint, mail_relay_address, move_clock, wait,
+}
 import ./main
 
 pub fn with_server(scene: fn()) {
-  scenarios.run(main.main, settings: ["STAFF_TOKENS=ann:[REDACTED]"], scene)
+  settings: [Str] = [
+    "STAFF_TOKENS=ann:[REDACTED]",
+    "SMTP={mail_relay_address("relay")}",
+    "MAIL_FROM=research@uni.example",
+  ]
+
+  scenarios.run(main.main, settings: settings, scene)
 }
 
 pub fn staff() -> TestClient {

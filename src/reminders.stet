@@ -17,6 +17,14 @@ pub fn add_routes(edit router: http.Router<Text>) {
   )
 }
 
+// The queue that mailing.stet sends from. A reminder has one job for as long as it's queued.
+pub data Outbox {}
+
+pub Outbox is jobs.Queue {
+  name = "reminders"
+  Value = Reminder
+}
+
 // Returns the date at the research office.
 pub fn office_date(now: Moment) -> Date { settings.Given<Zone>.get().to_local(now).date }
 
@@ -50,8 +58,9 @@ fn check_award(edit state: State, edit tx: Tx, id: Str) {
   award = state.awards.get(id) else return
   today = office_date(tx.now)
   for reminder in current(state, id, today) {
-    if state.deliveries.has(reminder.key()) { continue }
+    if state.status_of(reminder) is some(status) and status is not :dropped { continue }
     state.deliveries.put(reminder.key(), Delivery { status: :queued, at: tx.now })
+    Outbox {}.add(edit tx, id, reminder)
   }
 
   if next_reminder_date(state, award, today) is some(date) {

@@ -32,12 +32,18 @@ pub data Submission { marked_by: Text, marked_at: Moment }
 
 // What makes one reminder different from another.
 pub data Reminder { award: Text, report: Text, due: Date, lead_days: Int, to: Text }
+pub Reminder is Json { is_saved = true }
 
 pub type ReminderKey = (Text, Text, Date, Int, Text)
 
 pub fn Reminder.key(self) -> ReminderKey { (@award, @report, @due, @lead_days, @to) }
 
-pub type Status = queued
+// - queued: it's waiting for the relay.
+// - dropped: it stopped being wanted before it was sent. It's queued again if that changes.
+// - unconfirmed: it was handed to the relay, which hasn't said that it took it.
+// - sent: the relay took it.
+// - refused: the relay rejected the address or the mail for good.
+pub type Status = queued | dropped | unconfirmed | sent | refused
 
 // What has become of a reminder, and since when.
 pub data Delivery { status: Status, at: Moment }
@@ -67,6 +73,10 @@ pub fn State.deadlines(self, award: Award) -> List<Deadline> {
   schedule.deadlines(award.terms, award.extensions, sponsor.calendar)
 }
 
+pub fn State.status_of(self, reminder: Reminder) -> Status? {
+  @deliveries.get(reminder.key())?.status
+}
+
 // Returns whether the award exists and has all of these reports.
 pub fn State.has_reports(self, award_id: Str, reports: [Text]) -> Bool {
   award = @awards.get(award_id) else return reports.is_empty()
@@ -92,6 +102,8 @@ const max_sponsors = 1_000
 const max_awards = 2_000
 
 pub State is saved_state.Stored {
+  keeps_jobs = true
+
   // Whichever route changes what an award's reminders depend on, the award is looked at again.
   fn add_to_change(before: State, edit after: State, edit tx: Tx) {
     var ids = changed_keys(before.awards, after.awards)

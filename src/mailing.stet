@@ -1,0 +1,110 @@
+// Sends the queued reminders through the campus relay, each at most once.
+//
+// A relay only takes a mail when it gets the line that completes it. Just before that line, one
+// change checks that the reminder is still wanted, and saves that it's been handed over. A failure
+// before that change is retried, and nothing after it is.
+import settings
+import smtp
+import time { Date }
+import zone
+import server/jobs { Queue }
+import server/mail
+import server/rules
+import server/saved_state { Tx }
+import ./reminders { Outbox, office_date }
+import ./state { database, Delivery, Reminder, State, Status }
+
+pub fn sender_from_settings() -> smtp.Mailbox {
+  address = settings.parsed("MAIL_FROM", smtp.Address.parse, "an email address")
+    else fail settings.invalid("MAIL_FROM", "it isn't set")
+  smtp.Mailbox { name: "Research Office", address }
+}
+
+pub fn relay_from_settings() -> mail.Relay {
+  if settings.bool("SMTP_TLS") == some(false) { return mail.relay_plain("SMTP") }
+  relay = mail.relay("SMTP")
+  if settings.has("SMTP_LOGIN") { relay.with_login_from_env("SMTP_LOGIN") } else { relay }
+}
+
+// Runs until the service stops. A job needs no limit on its tries, because it ends by itself once
+// its reminder is no longer current.
+pub fn run(relay: mail.Relay, sender: smtp.Mailbox) {
+  Outbox {}.run(database, :one_peer, job => send(relay, sender, job.value), record, jobs.Options {
+    give_up: :not_ever,
+  })
+}
+
+type Outcome = sent | refused | not_wanted
+
+fn send(relay: mail.Relay, sender: smtp.Mailbox, reminder: Reminder) -> Outcome {
+  email =
+    compose(database.state(), sender, reminder, office_date(Clock.now())) else return :not_wanted
+  verdict = mail.try_send_smtp_if(relay, "", email, confirm: () => {
+    database.change(rules.no_caller(), (state, tx) => hand_over(edit state, reminder, tx.now))
+  })
+
+  if verdict is :give_up(reason, _) {
+    Log.line("the relay refused a reminder: {reason}")
+    return :refused
+  }
+
+  jobs.require_sent(verdict)
+  :sent
+}
+
+fn is_wanted(state: State, reminder: Reminder, today: Date) -> Bool {
+  state.status_of(reminder) == some(Status.queued)
+    and reminders.current(state, reminder.award, today).has(reminder)
+}
+
+// Returns whether the mail may be completed. If so, it never may again.
+fn hand_over(edit state: State, reminder: Reminder, now: Moment) -> Bool {
+  claim if result { (old state).status_of(reminder) == some(Status.queued) }
+  claim if result { state.status_of(reminder) == some(Status.unconfirmed) }
+  claim if result { not state.submissions.has((reminder.award, reminder.report)) }
+
+  if not is_wanted(state, reminder, office_date(now)) { return false }
+  state.deliveries.put(reminder.key(), Delivery { status: :unconfirmed, at: now })
+  true
+}
+
+fn record(edit state: State, edit tx: Tx, reminder: Reminder, outcome: Outcome) {
+  was = state.status_of(reminder) else panic("a job's reminder is never removed")
+  status: Status = match (was, outcome) {
+    (:unconfirmed, :sent) => :sent
+    (:queued | :unconfirmed, :refused) => :refused
+    (:queued, :not_wanted) => :dropped
+    (:unconfirmed, :not_wanted) => return  // An earlier try handed it over, and wasn't confirmed.
+    else => panic("a reminder has one job, which hands it over before it's sent")
+  }
+
+  state.deliveries.put(reminder.key(), Delivery { status, at: tx.now })
+
+  // It may have become wanted again while the job was ending.
+  if status is :dropped { state.checks.put(reminder.award, tx.now) }
+}
+
+// Returns none if the reminder shouldn't be sent.
+fn compose(state: State, sender: smtp.Mailbox, reminder: Reminder, today: Date) -> smtp.Mail? {
+  if not is_wanted(state, reminder, today) { return none }
+  award = state.awards.get(reminder.award) else panic("a current reminder has its award")
+  investigator = award.investigators.first_where(each_one => each_one.mailbox() == reminder.to)
+    else panic("a current reminder is for one of the award's investigators")
+  address = smtp.Address.parse(investigator.email) else panic("an Email is an address")
+  due = zone.format("%A, %B %-d, %Y", reminder.due.start_of_day())
+  smtp.Mail {
+    sender,
+    to: [smtp.Mailbox { name: investigator.name, address }],
+    subject: "Award {reminder.award}: report {reminder.report} is due {reminder.due}",
+    text: """
+      Dear {investigator.name},
+
+      A report on your award is due on {due}.
+
+      Award: {award.title} ({reminder.award})
+      Report: {reminder.report}
+
+      If you've already submitted it, please tell the research office.
+      """,
+  }
+}
