@@ -17,6 +17,10 @@ import ./reminders
 import ./sponsor_routes
 import ./state { database }
 
+// Mail only leaves by the call that asks first whether it may be completed.
+claim never uses Net.connect except [mail.try_send_smtp_if]
+claim never uses mail.try_send_smtp_if except [mailing.send]
+
 fn add_routes(edit router: http.Router<Text>, relay: mail.Relay, sender: smtp.Mailbox) {
   from relay
 

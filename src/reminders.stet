@@ -8,7 +8,7 @@ import server/jobs
 import server/saved_state { Tx }
 import server/verbs { Verbs }
 import ./lead_times
-import ./state { database, Award, Delivery, Reminder, State, Status }
+import ./state { database, Award, Delivery, Reminder, ReminderKey, State, Status }
 
 pub fn add_routes(edit router: http.Router<Text>) {
   router.read("GET /reminders", list)
@@ -57,7 +57,15 @@ fn check_award(edit state: State, edit tx: Tx, id: Str) {
   state.checks.remove(id)
   award = state.awards.get(id) else return
   today = office_date(tx.now)
+  spec was = state.deliveries
   for reminder in current(state, id, today) {
+    // Only a reminder that's new or was dropped is changed, and then only to be queued.
+    invariant every key: ReminderKey {
+      state.deliveries.row(key) == was.row(key)
+        or (state.deliveries.row(key)?.status is some(:queued)
+          and was.row(key)?.status is none | some(:dropped))
+    }
+
     if state.status_of(reminder) is some(status) and status is not :dropped { continue }
     state.deliveries.put(reminder.key(), Delivery { status: :queued, at: tx.now })
     Outbox {}.add(edit tx, id, reminder)

@@ -119,7 +119,7 @@ pub State is saved_state.Stored {
 
   fn rules(before: State, after: State, edit tx: Tx) {
     // A new table won't compile until it's listed here. Give it a rule, or write `name: _`.
-    State { sponsors, awards, submissions, deliveries: _, checks: _ } = after
+    State { sponsors, awards, submissions, deliveries, checks: _ } = after
 
     has_sponsor = awards.all_new_values(
       before.awards,
@@ -127,6 +127,7 @@ pub State is saved_state.Stored {
       id => sponsors.has(id),
     ) and sponsors.all_changes(before.sponsors, (_, _, sponsor) => sponsor is not none)
     tx.guard_rule("every award has its sponsor", has_sponsor)
+    if not has_sponsor { return }  // A rule below needs the sponsor's calendar.
 
     ends_move_later = awards.all_changes(before.awards, (_, _, award) => {
       saved = award else return true
@@ -140,6 +141,29 @@ pub State is saved_state.Stored {
     })
 
     tx.guard_rule("each extension moves the award's end later", ends_move_later)
+
+    stays_handed_over = deliveries.all_changes(before.deliveries, (_, was, now) => {
+      match was?.status {
+        none | some(:queued | :dropped) => true
+        some(:unconfirmed) => now?.status is some(:sent | :refused)
+        some(:sent | :refused) => false
+      }
+    })
+
+    kept_once =
+      tx.keeps_rule("a reminder that was handed over is never queued again", stays_handed_over)
+    proved require kept_once
+
+    is_unsubmitted = deliveries.all_changes(
+      before.deliveries,
+      ((award, report, _, _, _), _, now) => {
+        now?.status is not some(:unconfirmed) or not submissions.has((award, report))
+      },
+    )
+
+    kept_unsubmitted =
+      tx.keeps_rule("a submitted report's reminder isn't handed over", is_unsubmitted)
+    proved require kept_unsubmitted
 
     keeps_submitted = awards.all_changes(before.awards, (id, _, _) => {
       after.has_reports(id, submissions.all().under(id).keys().map(((_, report)) => report))

@@ -1,0 +1,90 @@
+// These break each rule in `State.rules` on purpose. The routes never do, so nothing else would
+// notice if a rule were weakened.
+import ./dates { on }
+
+fn reef() -> Award {
+  terms = Terms {
+    start: on("2027-01-01"),
+    end: on("2027-12-31"),
+    period_ends: [on("2027-12-31")],
+    roll: :following,
+    reports: [schedule.Term { id: "final", kind: :final, due: :days(90), after: :end }],
+  }
+
+  Award { sponsor: "nsf", title: "Reefs", investigators: [], lead_days: [], terms, extensions: [] }
+}
+
+fn nsf() -> Sponsor {
+  Sponsor { name: "NSF", calendar: Calendar.of([]) else panic("it's open") }
+}
+
+fn with_reef() -> State {
+  var state = State {}
+  state.sponsors.put("nsf", nsf())
+  state.awards.put("reef", reef())
+  state
+}
+
+fn is_allowed(before: State, make_edit: fn(edit State)) -> Bool {
+  var after = copy before, tx = saved_state.fake_tx("ann", Moment.epoch())
+  make_edit(edit after)
+  saved_state.run_rules(before, after, edit tx)
+  tx.broken_rule is none
+}
+
+fn set_status(edit state: State, status: Status) {
+  key: ReminderKey = ("reef", "final", on("2028-03-30"), 7, "ada@uni.example")
+  state.deliveries.put(key, Delivery { status, at: Moment.epoch() })
+}
+
+test "a reminder that may have reached the relay can't start over" {
+  var before = with_reef()
+  set_status(edit before, each(Status.unconfirmed, Status.sent, Status.refused))
+  expect not is_allowed(
+    before,
+    state => set_status(edit state, each(Status.queued, Status.dropped)),
+  )
+  expect not is_allowed(before, state => state.deliveries.clear())
+}
+
+test "a submitted report's reminder can't be handed over" {
+  var before = with_reef()
+  set_status(edit before, :queued)
+  expect is_allowed(before, state => set_status(edit state, :unconfirmed))
+
+  before.submissions.put(("reef", "final"), Submission {
+    marked_by: "ann",
+    marked_at: Moment.epoch(),
+  })
+
+  expect not is_allowed(before, state => set_status(edit state, :unconfirmed))
+}
+
+test "every award has its sponsor" {
+  expect not is_allowed(with_reef(), state => state.sponsors.remove("nsf"))
+  expect not is_allowed(with_reef(), state => state.awards.put("kelp", Award {
+    ..reef(),
+    sponsor: "nih",
+  }))
+}
+
+fn may_extend_to(new_end: Str) -> Bool {
+  extension = Extension { effective: on("2027-06-01"), new_end: on(new_end) }
+  is_allowed(with_reef(), state => state.awards.put("reef", Award {
+    ..reef(),
+    extensions: [extension],
+  }))
+}
+
+test "each extension moves the award's end later" {
+  expect may_extend_to("2028-01-01") and not may_extend_to("2027-12-31")
+}
+
+test "there are at most 1,000 sponsors and 2,000 awards" {
+  var full = with_reef()
+  for number in 1..1_000 { full.sponsors.put("{number}", nsf()) }
+  for number in 1..2_000 { full.awards.put("{number}", reef()) }
+  expect is_allowed(full, state => state.awards.put("1", Award { ..reef(), title: "Kelp" }))
+  expect not is_allowed(full, state => state.sponsors.put("nih", nsf()))
+  expect not is_allowed(full, state => state.awards.put("kelp", reef()))
+}
