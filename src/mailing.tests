@@ -1,4 +1,7 @@
-import server/scenarios { becomes_true, checkpoint, last_as_reply, set_peer, wait }
+import server/scenarios {
+  becomes_true, checkpoint, close, kill, last_as_reply, listen_at, move_clock, set_peer, start,
+  wait, write,
+}
 import ./office { extend, go_to, listed_reminders, reef_award, staff, submit, unsubmit, with_award }
 
 with scenarios
@@ -82,5 +85,54 @@ test "a dropped reminder is sent after all if the report wasn't really submitted
     _ = unsubmit("interim")
     expect becomes_true(15m, () => listed_reminders("status=sent").size == 2)
     expect since.outgoing_calls("MAIL").size == 2
+  })
+}
+
+// Plays the relay by hand for a single reminder, up to the line that names its recipient.
+fn begin_conversation() {
+  kill()
+  start(["SMTP=127.0.0.1:2525", "SMTP_TLS=false"])
+  listen_at("smtp", 2525)
+  _ = staff()
+    .put("/awards/reef", reef_award.replace(`{"name": "Ada", "email": "ada@uni.example"},`, ""))
+  move_clock(24h)
+  expect relay_says("220 ready").starts_with("EHLO")
+  expect relay_says("250 hello").starts_with("MAIL FROM:<research@uni.example>")
+  expect relay_says("250 ok").starts_with("RCPT TO:<bo@uni.example>")
+}
+
+// Returns what the service sends next.
+fn relay_says(line: Str) -> Text {
+  write("smtp", "{line}\r\n", 5s).map(reply => copy reply.body).join("")
+}
+
+test "a mail isn't completed if its report is submitted while the relay is being slow" {
+  with_award(() => {
+    begin_conversation()
+    expect relay_says("250 ok").starts_with("DATA")
+    is_submitted = each(true, false)
+    if is_submitted { _ = submit("interim") }
+    expect relay_says("354 go on").ends_with("\r\n.\r\n") == not is_submitted
+  })
+}
+
+test "an address that the relay rejects is listed as refused" {
+  with_award(() => {
+    begin_conversation()
+    _ = relay_says("550 5.1.1 no such user")
+    close("smtp")
+    expect becomes_true(1m, () => listed_reminders("status=refused").size == 1)
+  })
+}
+
+test "a mail that the relay has had in full isn't offered again, even if it says to try later" {
+  with_award(() => {
+    begin_conversation()
+    _ = relay_says("250 ok")
+    _ = relay_says("354 go on")
+    _ = relay_says("451 4.3.0 try later")
+    listen_at("smtp", 2525)
+    expect write("smtp", "220 ready\r\n", 11m)[0].end is :refused
+    expect listed_reminders("status=unconfirmed").size == 1
   })
 }
