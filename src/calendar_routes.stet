@@ -7,7 +7,10 @@ import server/verbs { Verbs }
 import ./schedule { Deadline }
 import ./state { database, State }
 
-pub fn add_routes(edit router: http.Router<Text>) { router.read("GET /calendar.csv", download) }
+pub fn add_routes(edit router: http.Router<Text>) {
+  // The rows are sorted in memory. At the limits on awards and reports, they can come to 420 MB.
+  router.with(http.Options { memory: 1 << 30 }, group => group.read("GET /calendar.csv", download))
+}
 
 // Both dates are included.
 data Span is http.Query { from: Date?, to: Date? }

@@ -1,0 +1,65 @@
+#!/usr/bin/env python3
+"""Fills the built program to its limits, and calls each route."""
+import datetime
+import json
+import time
+
+from support.service import call, running
+
+AWARDS, DEADLINES, EXTENSIONS = 2_000, 200, 20
+START = datetime.date.today()
+
+
+def day(offset):
+    return str(START + datetime.timedelta(offset))
+
+
+def timed(method, path, body=None, status=200):
+    began = time.monotonic()
+    content = call(method, path, body, status)
+    print(f"{method} {path[:40]}: {len(content)} bytes in {time.monotonic() - began:.2f} s")
+    return content
+
+
+def award_id(number):
+    return f"{number:064}"
+
+
+# Runs of 20 holidays make most dates roll a long way.
+sponsor_id = "s" * 64
+sponsor = {"name": "n" * 400, "holidays": [day(n // 20 * 25 + n % 20) for n in range(2_000)]}
+award = {
+    "sponsor": sponsor_id,
+    "title": "t" * 400,
+    "investigators": [{"name": "n" * 400, "email": f"{n:064}@uni.example"} for n in range(10)],
+    "lead_days": [],
+    "start": day(0),
+    "end": day(DEADLINES),
+    "roll": "following",
+    "reports": [
+        {"id": f"{n:064}", "kind": "interim", "due": {"days": n}, "after": "end"}
+        for n in range(DEADLINES)
+    ],
+}
+
+with running():
+    timed("PUT", f"/sponsors/{sponsor_id}", sponsor, 201)
+    for number in range(AWARDS):
+        call("PUT", f"/awards/{award_id(number)}", award, 201)
+    call("PUT", "/awards/one-too-many", award, 409)
+
+    # The first award has the most extensions, and 2,000 reminders for a relay that's down.
+    first = f"/awards/{award_id(0)}"
+    for number in range(1, EXTENSIONS + 1):
+        extension = {"effective": day(0), "new_end": day(DEADLINES + number)}
+        call("POST", f"{first}/extensions", extension, 201)
+    reports = [report | {"due": {"days": 0}} for report in award["reports"]]
+    timed("PUT", first, award | {"reports": reports, "lead_days": list(range(357, 367))})
+    timed("PUT", f"/sponsors/{sponsor_id}", sponsor | {"name": "renamed"})
+    timed("PUT", f"{first}/reports/{reports[0]['id']}/submitted")
+
+with running():
+    assert len(json.loads(timed("GET", first))["deadlines"]) == DEADLINES
+    assert len(json.loads(timed("GET", "/awards"))["awards"]) == AWARDS
+    assert timed("GET", "/calendar.csv").count(b"\n") == 1 + AWARDS * DEADLINES
+    assert len(json.loads(timed("GET", "/reminders?limit=1000"))["reminders"]) == 1_000
