@@ -26,3 +26,26 @@ Each has the answer that the program uses until the owner gives another.
 5. Nobody gets the same reminder twice, even if the service restarts midway through a batch.
 6. Nobody is reminded of a report that's already marked submitted.
 7. Only staff can see or change anything.
+
+## Other rules
+- "After each budget period" counts from its last day. An extension adds no budget period.
+- Extensions apply in the order that they were recorded, even if a later one is backdated. Each
+  has to end after the one before, so recording one twice is refused.
+- Deadlines are always worked out from today's terms and holidays, past ones included. So a new
+  holiday that rolls a deadline across an effective date changes whether that extension moves it.
+- Saving an award again keeps its extensions and submitted marks. Its `end` stays the original one.
+  A mark belongs to a report's id, so check the marks after renumbering budget periods.
+- An edit or a removal that would lose a submitted report is refused. Sponsors are never removed.
+- Holidays that leave a month with no business day are refused.
+- Lead times are calendar days before the rolled due date. A reminder goes out as that day begins in
+  the office's time zone, even on a weekend, in a separate mail to each investigator.
+- If several lead times have passed, as for an award entered late or after an outage, only the
+  latest is sent. Nothing is sent after the due date. Until then, a relay that's down is retried.
+- A reminder counts as handed over just before its last line is sent. Marking the report submitted
+  stops it up to that moment.
+- The record of reminders is kept for good, so entering an award again under the same id repeats
+  none. Nor does moving a due date back to one that was already announced. An address's case is
+  ignored.
+- Limits: 1,000 sponsors with 2,000 holidays each, and 2,000 awards. An award may have 200 budget
+  periods, 200 deadlines, 20 extensions, 10 investigators and 10 lead times of up to 366 days. A
+  term may be up to 3,660 days or 120 months, and dates are entered in the years 1900 to 2999.

@@ -1,3 +1,83 @@
 # Grant Report Deadline Calendar
 
-An HTTP service that works out when a research office's grant reports are due.
+An HTTP service for a research office. Staff enter each sponsor's holidays and each award's terms,
+and it works out when every report is due, applies no-cost extensions, mails reminders to the
+investigators, and exports the calendar as CSV. NOTES.md has the open questions and finer rules.
+
+## Running it
+
+    stet build
+    STAFF_TOKENS=ann:[REDACTED] SMTP=log MAIL_FROM=research@uni.example tmp/main
+
+| Setting | Meaning |
+|-|-|
+| `STAFF_TOKENS` | Comma-separated `name:token` pairs. Each is a member of staff, who may do everything |
+| `SMTP` | The campus relay's `host:port`, reached over TLS. `log` prints each mail instead |
+| `MAIL_FROM` | The address that reminders come from |
+| `SMTP_LOGIN` | Optional: `user:password@host`, if the relay wants a login |
+| `SMTP_TLS` | Optional: `false` for a relay on this machine that has no TLS and no login |
+| `TIME_ZONE` | The office's zone, such as `America/Chicago`. The default is UTC |
+| `HOST`, `PORT`, `DATA` | Where it listens and keeps its data: `127.0.0.1`, `8080` and `data` by default |
+| `HOSTS` | The names that it's called by, once it's deployed |
+
+## Using it
+
+    api() { curl -s -H 'Authorization: Bearer [REDACTED]' -X "$1" "127.0.0.1:8080$2" "${@:3}"; }
+
+    api PUT /sponsors/nsf --json '{"name": "NSF", "holidays": ["2027-07-05", "2027-12-24"]}'
+    api PUT /awards/reef --json '{
+      "sponsor": "nsf", "title": "Coral reefs", "start": "2026-07-01", "end": "2028-06-30",
+      "roll": "modified_following",
+      "investigators": [{"name": "Ada Park", "email": "ada@uni.example"}],
+      "reports": [
+        {"kind": "interim", "due": {"months": 9}, "after": "start"},
+        {"kind": "annual", "due": {"days": 30}, "after": "each_period"},
+        {"kind": "final", "due": {"days": 90}, "after": "end"}
+      ]}'
+    api POST /awards/reef/extensions --json '{"effective": "2028-06-01", "new_end": "2028-12-31"}'
+    api PUT /awards/reef/reports/annual.1/submitted
+    api GET '/calendar.csv?from=2027-01-01'
+
+- `roll` is `following`, `preceding` or `modified_following`.
+- `period_ends` may list the last day of each budget period. By default each lasts a year.
+- `lead_days` may list when reminders go out. The default is `[30, 14, 7, 1]` days before.
+- A report's id is its `kind`, unless you give it an `id`, as two of one kind need. One that's due
+  after each period is numbered, as in `annual.1`.
+
+| Route | What it does |
+|-|-|
+| `PUT`, `GET /sponsors/:id` | Saves or shows a sponsor and all of its holidays |
+| `PUT`, `GET`, `DELETE /awards/:id` | Saves, shows or removes an award. It's shown with its deadlines |
+| `GET /awards` | Lists the awards |
+| `POST /awards/:id/extensions` | Records an extension |
+| `DELETE /awards/:id/extensions/:new_end` | Withdraws the latest extension |
+| `PUT`, `DELETE /awards/:id/reports/:report/submitted` | Marks a report submitted, or takes that back |
+| `GET /calendar.csv` | Downloads the deadlines by due date, optionally `from` and `to` a date |
+| `GET /reminders` | Lists reminders, optionally by `award` and `status`. Pass its `next` as `from` for more |
+| `GET /healthz` | Says that it's up, to anyone |
+
+A reminder is `queued`, `sent`, `dropped` (no longer wanted), `refused` by the relay, or
+`unconfirmed`. An unconfirmed one may or may not have arrived, and is never sent again, so staff
+should follow up on those and on refused ones.
+
+## What's proved, and what's tested
+
+Proved, for every input:
+- No due date is a weekend or a listed holiday, and each is the business day that the award's rule
+  gives. Under modified following it stays in the month of its unrolled date.
+- Applying an extension to a deadline leaves it alone if it's due before the effective date.
+  Otherwise the date that it's counted from moves as far as the award's end did, and its term and
+  rolling rule still hold. Moving the end later never makes a deadline earlier.
+- No route or job can queue a reminder again once it's recorded as handed over, or record one as
+  handed over while its report is marked submitted. This trusts the library that stores the rows.
+
+Checked on every change: an award keeps its sponsor and its submitted reports, and each extension
+moves its end later.
+
+Only tested:
+- That each term gives its deadlines, counted from the right dates, and that each extension is
+  applied to all of them in turn.
+- That a mail is only completed after it's recorded as handed over. The tests count what the relay
+  gets through SIGTERM, kills, power losses, disk faults and lost replies.
+- That reminders go out on the right day, to the right people.
+- That only staff get in, and what the replies and the CSV hold.
