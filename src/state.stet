@@ -156,8 +156,12 @@ pub State is saved_state.Stored {
 
     is_unsubmitted = deliveries.all_changes(
       before.deliveries,
-      ((award, report, _, _, _), _, now) => {
-        now?.status is not some(:unconfirmed) or not submissions.has((award, report))
+      ((award, report, _, _, _), was, now) => {
+        match now?.status {
+          some(:unconfirmed) => not submissions.has((award, report))
+          some(:sent) => was?.status is some(:unconfirmed)  // It can't skip the check above.
+          none | some(:queued | :dropped | :refused) => true
+        }
       },
     )
 

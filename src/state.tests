@@ -58,6 +58,7 @@ test "a submitted report's reminder can't be handed over" {
   })
 
   expect not is_allowed(before, state => set_status(edit state, :unconfirmed))
+  expect not is_allowed(before, state => set_status(edit state, :sent))
 }
 
 test "every award has its sponsor" {
