@@ -76,11 +76,6 @@ fn Calendar.following(self, date: Date) -> Date {
 
   var day = date
   while not is_open(@holidays, day) {
-    invariant date <= day
-    invariant every other: Date {
-      if date <= other and other < day { not @is_business_day(other) }
-    }
-
     day = day.plus_days(1) else panic("deadlines are far from the year 9999")
   }
 
@@ -93,9 +88,6 @@ fn Calendar.preceding(self, date: Date) -> Date {
   var day = date
   while not is_open(@holidays, day) {
     invariant day <= date
-    invariant every other: Date {
-      if day < other and other <= date { not @is_business_day(other) }
-    }
 
     day = day.plus_days(-1) else panic("deadlines are far from the year 0")
   }

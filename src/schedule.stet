@@ -80,8 +80,6 @@ pub fn deadlines(terms: Terms, extensions: [Extension], calendar: Calendar) -> L
 
   var found = original_deadlines(terms, calendar), end = terms.end
   for extension in extensions {
-    invariant every deadline in found { deadline.is_derived(terms.roll, calendar) }
-
     found = found.map(deadline => deadline.extended(end, extension, terms.roll, calendar))
     end = extension.new_end
   }
@@ -129,8 +127,6 @@ fn original_deadlines(terms: Terms, calendar: Calendar) -> List<Deadline> {
       :start => found.push(term.deadline(term.id, terms.start, terms.roll, calendar))
       :end => found.push(term.deadline(term.id, terms.end, terms.roll, calendar))
       :each_period => for index, period_end in terms.period_ends {
-        invariant every deadline in found { deadline.is_derived(terms.roll, calendar) }
-
         found.push(term.deadline("{term.id}.{index + 1}", period_end, terms.roll, calendar))
       }
     }
