@@ -65,6 +65,8 @@ should follow up on those and on refused ones.
 Proved, for every input:
 - No due date is a weekend or a listed holiday, and each is the business day that the award's rule
   gives. Under modified following it stays in the month of its unrolled date.
+- An award has one deadline for each report that its terms ask for, and no others. Before any
+  extension, each is its term's days or months after the start, the end or its own budget period.
 - Applying an extension to a deadline leaves it alone if it's due before the effective date.
   Otherwise the date that it's counted from moves as far as the award's end did, and its term and
   rolling rule still hold. Moving the end later never makes a deadline earlier.
@@ -75,8 +77,7 @@ Checked on every change: an award keeps its sponsor and its submitted reports, a
 moves its end later.
 
 Only tested:
-- That each term gives its deadlines, counted from the right dates, and that each extension is
-  applied to all of them in turn.
+- That each extension is applied to all of an award's deadlines in turn.
 - That a mail is only completed after it's recorded as handed over. The tests count what the relay
   gets through SIGTERM, kills, power losses, disk faults and lost replies.
 - That reminders go out on the right day, to the right people.

@@ -50,6 +50,40 @@ spec fn Deadline.is_derived(self, roll: RollRule, calendar: Calendar) -> Bool {
   is_after(@unrolled, @wait, @counted_from) and calendar.rolls_to(@unrolled, roll, @due)
 }
 
+// A report that an award's terms ask for, before any extension.
+spec data Report { id: [u8], kind: Kind, wait: Wait, counted_from: Date }
+
+spec fn Term.report(self, id: [u8], counted_from: Date) -> Report {
+  Report { id, kind: @kind, wait: @due, counted_from }
+}
+
+// The reports that one line of the terms asks for. Budget periods are numbered from 1.
+spec fn Term.asks_for(self, terms: Terms) -> [Report] {
+  match @after {
+    :start => [@report(@id, terms.start)]
+    :end => [@report(@id, terms.end)]
+    :each_period => range_list(0, terms.period_ends.size)
+      .map(at => @report(@id + "." + signed_decimal(at + 1), terms.period_ends[at]))
+  }
+}
+
+spec fn asked_by(lines: [Term], terms: Terms) -> [Report] {
+  lines.flat_map(term => term.asks_for(terms))
+}
+
+spec fn Terms.asks_for(self) -> [Report] { asked_by(@reports, self) }
+
+spec fn Deadline.is_for(self, report: Report) -> Bool {
+  @report == report.id and @kind == report.kind and @wait == report.wait
+}
+
+// Whether `found` has one deadline for each of the reports, counted from that report's date.
+spec fn are_original(found: [Deadline], reports: [Report]) -> Bool {
+  found.size == reports.size and every at, deadline in found {
+    deadline.is_for(reports[at]) and deadline.counted_from == reports[at].counted_from
+  }
+}
+
 fn Wait.after(self, date: Date) -> Date {
   claim is_after(result, self, date)
 
@@ -63,6 +97,7 @@ fn Wait.after(self, date: Date) -> Date {
 
 fn Term.deadline(self, report: Str, from: Date, roll: RollRule, calendar: Calendar) -> Deadline {
   claim result.is_derived(roll, calendar)
+  claim result.is_for(@report(report, from)) and result.counted_from == from
 
   unrolled = @due.after(from)
   due = calendar.roll(unrolled, roll)
@@ -73,6 +108,9 @@ fn Term.deadline(self, report: Str, from: Date, roll: RollRule, calendar: Calend
 // order that they were recorded, each to the deadlines that staff could see at the time.
 pub fn deadlines(terms: Terms, extensions: [Extension], calendar: Calendar) -> List<Deadline> {
   claim every deadline in result { deadline.is_derived(terms.roll, calendar) }
+  claim result.size == terms.asks_for().size
+  claim every at, report in terms.asks_for() { result[at].is_for(report) }
+  claim if extensions.is_empty() { are_original(result, terms.asks_for()) }
   claim every deadline in result { calendar.is_business_day(deadline.due) }
   claim if terms.roll is :modified_following {
     every deadline in result { same_month(deadline.due, deadline.unrolled) }
@@ -118,15 +156,22 @@ fn Deadline.extended(
 
 fn original_deadlines(terms: Terms, calendar: Calendar) -> List<Deadline> {
   claim every deadline in result { deadline.is_derived(terms.roll, calendar) }
+  claim are_original(result, terms.asks_for())
 
   var found = List<Deadline>()
-  for term in terms.reports {
+  for done, term in terms.reports {
+    invariant are_original(found, asked_by(terms.reports[..done], terms))
     invariant every deadline in found { deadline.is_derived(terms.roll, calendar) }
 
     match term.after {
       :start => found.push(term.deadline(term.id, terms.start, terms.roll, calendar))
       :end => found.push(term.deadline(term.id, terms.end, terms.roll, calendar))
       :each_period => for index, period_end in terms.period_ends {
+        invariant are_original(
+          found,
+          asked_by(terms.reports[..done], terms) + term.asks_for(terms)[..index],
+        )
+
         found.push(term.deadline("{term.id}.{index + 1}", period_end, terms.roll, calendar))
       }
     }
