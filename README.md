@@ -67,9 +67,11 @@ Proved, for every input:
   gives. Under modified following it stays in the month of its unrolled date.
 - An award has one deadline for each report that its terms ask for, and no others. Before any
   extension, each is its term's days or months after the start, the end or its own budget period.
-- Applying an extension to a deadline leaves it alone if it's due before the effective date.
-  Otherwise the date that it's counted from moves as far as the award's end did, and its term and
-  rolling rule still hold. Moving the end later never makes a deadline earlier.
+- Each of an award's extensions is applied in turn to all of its deadlines. It leaves alone those
+  that were due before its effective date. For every other, the date that it's counted from moves by
+  the days between the previous end and the new one, and its term and rolling rule still hold.
+- So long as each extension ends later than the last, none makes a deadline earlier, even if it's
+  backdated. Together they never move the date that one is counted from further than the end.
 - No route or job can queue a reminder again once it's recorded as handed over, or record one as
   handed over while its report is marked submitted. This trusts the library that stores the rows.
 
@@ -77,7 +79,6 @@ Checked on every change: an award keeps its sponsor and its submitted reports, a
 moves its end later.
 
 Only tested:
-- That each extension is applied to all of an award's deadlines in turn.
 - That a mail is only completed after it's recorded as handed over. The tests count what the relay
   gets through SIGTERM, kills, power losses, disk faults and lost replies.
 - That reminders go out on the right day, to the right people.

@@ -1,4 +1,6 @@
 // Works out an award's deadlines from its terms. They're never stored, so they can't go stale.
+part proofs/extensions
+
 import json { Json }
 import time { Date }
 import ./business_days { Calendar, RollRule, same_month }
@@ -84,6 +86,49 @@ spec fn are_original(found: [Deadline], reports: [Report]) -> Bool {
   }
 }
 
+// The award's last day, once it has these extensions.
+spec fn Terms.end_after(self, extensions: [Extension]) -> Date {
+  extensions.last()?.new_end else @end
+}
+
+// Whether `extension` turns this deadline into `next`, in an award that was to finish on `end`.
+spec fn Deadline.moves_to(self, next: Deadline, end: Date, extension: Extension) -> Bool {
+  if @due < extension.effective { return next == self }
+  days_apart(@counted_from, next.counted_from) == days_apart(end, extension.new_end)
+}
+
+spec fn days_apart(from: Date, to: Date) -> Int { time.epoch_day(to) - time.epoch_day(from) }
+
+// Whether this is the report's deadline, once each of the extensions has been applied in turn.
+spec fn Deadline.is_result_of(
+  self,
+  report: Report,
+  terms: Terms,
+  extensions: [Extension],
+  calendar: Calendar,
+) -> Bool {
+  if not (@is_for(report) and @is_derived(terms.roll, calendar)) { return false }
+  latest = extensions.last() else return @counted_from == report.counted_from
+  earlier = extensions[..extensions.size - 1]
+  any was: Deadline {
+    was.is_result_of(report, terms, earlier, calendar)
+      and was.moves_to(self, terms.end_after(earlier), latest)
+  }
+}
+
+// Whether `found` is an award's whole list of deadlines. Only one list is.
+pub spec fn is_schedule(
+  found: [Deadline],
+  terms: Terms,
+  extensions: [Extension],
+  calendar: Calendar,
+) -> Bool {
+  reports = terms.asks_for()
+  found.size == reports.size and every at, deadline in found {
+    deadline.is_result_of(reports[at], terms, extensions, calendar)
+  }
+}
+
 fn Wait.after(self, date: Date) -> Date {
   claim is_after(result, self, date)
 
@@ -108,6 +153,7 @@ fn Term.deadline(self, report: Str, from: Date, roll: RollRule, calendar: Calend
 // order that they were recorded, each to the deadlines that staff could see at the time.
 pub fn deadlines(terms: Terms, extensions: [Extension], calendar: Calendar) -> List<Deadline> {
   claim every deadline in result { deadline.is_derived(terms.roll, calendar) }
+  claim is_schedule(result, terms, extensions, calendar)
   claim result.size == terms.asks_for().size
   claim every at, report in terms.asks_for() { result[at].is_for(report) }
   claim if extensions.is_empty() { are_original(result, terms.asks_for()) }
@@ -117,8 +163,14 @@ pub fn deadlines(terms: Terms, extensions: [Extension], calendar: Calendar) -> L
   }
 
   var found = original_deadlines(terms, calendar), end = terms.end
-  for extension in extensions {
+  for done, extension in extensions {
+    invariant end == terms.end_after(extensions[..done])
+    invariant is_schedule(found, terms, extensions[..done], calendar)
+
+    spec was = found
     found = found.map(deadline => deadline.extended(end, extension, terms.roll, calendar))
+    prove extensions[..done + 1][..done] == extensions[..done]
+    prove every at, deadline in found { was[at].moves_to(deadline, end, extension) }
     end = extension.new_end
   }
 

@@ -69,6 +69,9 @@ pub State is store.Tables
 pub const database = saved_state.Database<State>.new()
 
 pub fn State.deadlines(self, award: Award) -> List<Deadline> {
+  claim @sponsors.row(award.sponsor) is some(sponsor)
+    and schedule.is_schedule(result, award.terms, award.extensions, sponsor.calendar)
+
   sponsor = @sponsors.get(award.sponsor) else panic("the rules keep every award's sponsor")
   schedule.deadlines(award.terms, award.extensions, sponsor.calendar)
 }

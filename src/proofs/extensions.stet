@@ -1,0 +1,102 @@
+// What extensions do to an award's whole list of deadlines, by comparing it with and without them.
+part of schedule
+
+// Recording an extension keeps every deadline that was due before its effective date. It moves the
+// date that each other one is counted from as far as the award's end, and makes none earlier.
+pub proof fn recording_an_extension(terms: Terms, extensions: [Extension], calendar: Calendar) {
+  require extensions.size > 0
+
+  spec latest = extensions[extensions.size - 1]
+  spec earlier = extensions[..extensions.size - 1]
+  spec end = terms.end_after(earlier)
+  claim if deadlines(terms, earlier, calendar) returns before {
+    if deadlines(terms, extensions, calendar) returns after {
+      after.size == before.size and every at, was in before {
+        after[at].report == was.report
+          and was.moves_to(after[at], end, latest)
+          and if end <= latest.new_end { was.due <= after[at].due }
+      }
+    }
+  }
+}
+
+// However many extensions there are, and in whatever order they take effect, nobody has less time
+// for a report, and the date that it's counted from never moves further than the award's end has.
+// A deadline that none of them reaches is untouched, and one that all do keeps pace with the end.
+pub proof fn all_extensions_together(terms: Terms, extensions: [Extension], calendar: Calendar) {
+  require terms.is_lengthened_by(extensions)
+  claim if deadlines(terms, [], calendar) returns original {
+    if deadlines(terms, extensions, calendar) returns extended {
+      every at, was in original { was.extends_to(extended[at], terms, extensions) }
+    }
+  }
+}
+
+// `State.rules` checks this of every award that's saved.
+spec fn Terms.is_lengthened_by(self, extensions: [Extension]) -> Bool {
+  every at, extension in extensions { @end_after(extensions[..at]) < extension.new_end }
+}
+
+spec fn Deadline.extends_to(self, now: Deadline, terms: Terms, extensions: [Extension]) -> Bool {
+  moved = days_apart(@counted_from, now.counted_from)
+  gained = days_apart(terms.end, terms.end_after(extensions))
+  is_before_all = every extension in extensions { @due < extension.effective }
+  is_after_all = every extension in extensions { @due >= extension.effective }
+  @due <= now.due
+    and 0 <= moved <= gained
+    and (if is_before_all { now == self })
+    and (if is_after_all { moved == gained })
+}
+
+proof fn one_deadline_extends(
+  original: Deadline,
+  now: Deadline,
+  report: Report,
+  terms: Terms,
+  extensions: [Extension],
+  calendar: Calendar,
+) {
+  about original.extends_to(now, terms, extensions),
+    now.is_result_of(report, terms, extensions, calendar)
+
+  require terms.is_lengthened_by(extensions)
+  require original.is_result_of(report, terms, [], calendar)
+  require now.is_result_of(report, terms, extensions, calendar)
+
+  claim original.extends_to(now, terms, extensions)
+
+  latest = extensions.last() else return one_result(original, now, report, terms, [], calendar)
+  earlier = extensions[..extensions.size - 1]
+  prove terms.is_lengthened_by(earlier)
+  prove terms.end_after(earlier) < latest.new_end
+  prove every was: Deadline {
+    if was.is_result_of(report, terms, earlier, calendar)
+        and was.moves_to(now, terms.end_after(earlier), latest) {
+      original.extends_to(now, terms, extensions)
+    }
+  } by {
+    one_deadline_extends(original, was, report, terms, earlier, calendar)
+    prove was.is_derived(terms.roll, calendar) and was.wait == now.wait
+    prove was.counted_from <= now.counted_from
+    prove was.unrolled <= now.unrolled
+    prove was.due <= now.due
+  }
+}
+
+// The terms and extensions leave no choice about a report's deadline.
+proof fn one_result(
+  a: Deadline,
+  b: Deadline,
+  report: Report,
+  terms: Terms,
+  extensions: [Extension],
+  calendar: Calendar,
+) {
+  about a.is_result_of(report, terms, extensions, calendar),
+    b.is_result_of(report, terms, extensions, calendar)
+
+  require a.is_result_of(report, terms, extensions, calendar)
+  require b.is_result_of(report, terms, extensions, calendar)
+
+  claim a == b
+}
