@@ -67,6 +67,8 @@ Proved, for every input:
   gives. Under modified following it stays in the month of its unrolled date.
 - An award has one deadline for each report that its terms ask for, and no others. Before any
   extension, each is its term's days or months after the start, the end or its own budget period.
+- If an award's terms are accepted, they're the ones that were entered. Where no budget periods were
+  given, each ends the day before an anniversary of the start, and the last ends with the award.
 - Each of an award's extensions is applied in turn to all of its deadlines. It leaves alone those
   that were due before its effective date. For every other, the date that it's counted from moves by
   the days between the previous end and the new one, and its term and rolling rule still hold.

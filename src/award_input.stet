@@ -29,6 +29,15 @@ pub data AwardBody is Json {
 // Returns the award with the extensions that it already has. Fails with 400, naming the field, if
 // its parts don't make sense together.
 pub fn AwardBody.award(self, take extensions: List<Extension>) -> Award {
+  claim if succeeds {
+    @is_kept_in(result.terms) and result.extensions == old extensions
+  }
+
+  claim if succeeds { result.sponsor == @sponsor and result.title == @title }
+  claim if succeeds {
+    result.investigators == @investigators and result.lead_days == @lead_days
+  }
+
   mailboxes = @investigators.map(investigator => investigator.mailbox())
   check_that("investigators", are_distinct(mailboxes), "must each have a different address")
   if extensions.first() is some(first) {
@@ -45,7 +54,31 @@ pub fn AwardBody.award(self, take extensions: List<Extension>) -> Award {
   }
 }
 
+// Whether the terms are the ones that were entered, with the defaults for what was left out.
+spec fn AwardBody.is_kept_in(self, terms: Terms) -> Bool {
+  has_periods = match @period_ends {
+    some(entered) => terms.period_ends == entered
+    none => schedule.are_yearly(terms.period_ends, @start, @end)
+  }
+
+  has_reports = terms.reports.size == @reports.size and every at, entered in @reports {
+    term = terms.reports[at]
+    term.id == (entered.id else entered.kind.name)
+      and term.kind == entered.kind
+      and term.due == entered.due
+      and term.after == entered.after
+  }
+
+  terms.start == @start
+    and terms.end == @end
+    and terms.roll == @roll
+    and has_periods
+    and has_reports
+}
+
 fn AwardBody.terms(self) -> Terms {
+  claim if succeeds { @is_kept_in(result) }
+
   check_that("end", @start <= @end, "can't be before the start")
 
   period_ends = @period_ends else schedule.yearly_period_ends(@start, @end)

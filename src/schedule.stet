@@ -234,15 +234,44 @@ fn original_deadlines(terms: Terms, calendar: Calendar) -> List<Deadline> {
 
 // Returns the last day of each year from `start`. The last period is cut short at `end`.
 pub fn yearly_period_ends(start: EnteredDate, end: EnteredDate) -> List<EnteredDate> {
+  claim if start <= end { are_yearly(result, start, end) }
+
+  // No period is empty, so no two annual reports cover the same days.
+  claim if start <= end {
+    start <= result[0] and every at in 1..result.size { result[at - 1] < result[at] }
+  }
+
   var ends = List<EnteredDate>()
   for years in 1..=end.year - start.year {
+    invariant ends.size == max(min(years - 1, age(start, end)), 0)
+    invariant every at, period_end in ends { finishes_year(period_end, start, at + 1) }
+
     // A year from February 29 runs through February 28.
     anniversary = Date.of(start.year + years, start.month, start.day)
       else Date { year: start.year + years, month: 3, day: 1 }
     period_end = anniversary.plus_days(-1) else panic("entered dates are far from the year 0")
+    prove finishes_year(period_end, start, years)
     if period_end < end { ends.push(period_end) }
   }
 
   ends.push(end)
   ends
+}
+
+// Whether `ends` has a period for each year that the award enters, and finishes with `end`.
+pub spec fn are_yearly(ends: [EnteredDate], start: Date, end: Date) -> Bool {
+  ends.size == age(start, end) + 1
+    and ends.last() == end
+    and every at in 0..ends.size - 1 { finishes_year(ends[at], start, at + 1) }
+}
+
+// Whether `last` is the last day before an award that began on `start` is this many years old.
+spec fn finishes_year(last: Date, start: Date, years: Int) -> Bool {
+  every date: Date { (date <= last) == (age(start, date) < years) }
+}
+
+// The whole years from `start` to `date`, counted as a person's are.
+spec fn age(start: Date, date: Date) -> Int {
+  is_early = date.month < start.month or (date.month == start.month and date.day < start.day)
+  date.year - start.year - if is_early { 1 } else { 0 }
 }

@@ -56,6 +56,18 @@ test "budget periods are a year long, apart from the last" {
   expect yearly("2028-02-29", "2029-12-31") == "2029-02-28 2029-12-31"
 }
 
+test "no default period is longer than a leap year, and only the last is shorter than a year" {
+  for start in on("2027-01-01").through(on("2028-12-31")) {
+    ends = yearly_period_ends(start, on("2033-06-30"))
+    var previous = after(start, -1)
+    for at, end in ends {
+      days = time.days_between(previous, end)
+      expect days <= 366 and (days >= 365 or at == ends.size - 1)
+      previous = end
+    }
+  }
+}
+
 test "any terms that staff can enter give a deadline for each report" (terms: Terms) {
   count =
     terms.reports.sum(term => if term.after is :each_period { terms.period_ends.size } else { 1 })
