@@ -74,6 +74,8 @@ Proved, for every input:
   the days between the previous end and the new one, and its term and rolling rule still hold.
 - So long as each extension ends later than the last, none makes a deadline earlier, even if it's
   backdated. Together they never move the date that one is counted from further than the end.
+- On any day, an award's current reminders are one to each investigator, for each report that isn't
+  submitted or overdue, at the latest lead time that has come. There are no others.
 - No route or job can queue a reminder again once it's recorded as handed over, or record one as
   handed over while its report is marked submitted. This trusts the library that stores the rows.
 

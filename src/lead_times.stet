@@ -3,9 +3,20 @@
 // How many days before its due date a reminder goes out.
 pub type LeadDays = Int where 0 <= it <= 366
 
+// Whether `lead` is the latest lead time to have come, for a report that isn't overdue.
+pub spec fn is_current(lead: Int, leads: [LeadDays], days_left: Int) -> Bool {
+  0 <= days_left <= lead
+    and (any listed in leads { listed == lead })
+    and every other in leads { other < days_left or other >= lead }
+}
+
 // Returns the lead time whose reminder is current, `days_left` days before the due date. If several
 // have passed, as after an outage, only the latest is, so that nobody gets a burst of them.
 pub fn current_lead(leads: [LeadDays], days_left: Int) -> LeadDays? {
+  claim every lead: Int {
+    (result is some(found) and found == lead) == is_current(lead, leads, days_left)
+  }
+
   claim (result is not none) == (days_left >= 0 and any lead in leads { lead >= days_left })
   claim if result is some(current) {
     leads.has(current)

@@ -8,6 +8,7 @@ import server/jobs
 import server/saved_state { Tx }
 import server/verbs { Verbs }
 import ./lead_times
+import ./schedule { Deadline, days_apart }
 import ./state { database, Award, Delivery, Reminder, ReminderKey, State, Status }
 
 pub fn add_routes(edit router: http.Router<Text>) {
@@ -28,17 +29,71 @@ pub Outbox is jobs.Queue {
 // Returns the date at the research office.
 pub fn office_date(now: Moment) -> Date { settings.Given<Zone>.get().to_local(now).date }
 
+// Whether the award's investigators should have this reminder of `deadline` by `today`.
+spec fn is_owed_for(reminder: Reminder, award: Award, deadline: Deadline, today: Date) -> Bool {
+  reminder.report == deadline.report
+    and reminder.due == deadline.due
+    and lead_times.is_current(reminder.lead_days, award.lead_days, days_apart(today, deadline.due))
+    and any investigator in award.investigators { reminder.to == investigator.email.lower_ascii() }
+}
+
+// Whether this is today's reminder to one of an award's investigators, about an open report.
+pub spec fn is_owed(state: State, reminder: Reminder, today: Date) -> Bool {
+  award = state.awards.row(reminder.award) else return false
+  state.submissions.row((reminder.award, reminder.report)) is none
+    and any deadline in state.deadlines(award) { is_owed_for(reminder, award, deadline, today) }
+}
+
 // Returns the award's reminders that are current today, whether or not they've been sent.
 pub fn current(state: State, id: Str, today: Date) -> List<Reminder> {
   claim every reminder in result { not state.submissions.has((reminder.award, reminder.report)) }
+  claim every reminder: Reminder {
+    result.has(reminder) == (reminder.award == id and is_owed(state, reminder, today))
+  }
+
+  // From the first lead time through the due date, nobody is left out for any open report.
+  claim if state.awards.row(id) is some(award) {
+    every deadline in state.deadlines(award) {
+      days_left = days_apart(today, deadline.due)
+      is_near = any lead in award.lead_days { 0 <= days_left <= lead }
+      if is_near and not state.submissions.has((id, deadline.report)) {
+        every investigator in award.investigators {
+          any reminder in result {
+            reminder.report == deadline.report and reminder.to == investigator.email.lower_ascii()
+          }
+        }
+      }
+    }
+  }
 
   award = state.awards.get(id) else return []
   var found = List<Reminder>()
-  for deadline in state.deadlines(award) {
+  deadlines = state.deadlines(award)
+  for done, deadline in deadlines {
+    invariant every reminder: Reminder {
+      found.has(reminder)
+        == (reminder.award == id
+          and state.submissions.row((id, reminder.report)) is none
+          and any earlier in deadlines[..done] { is_owed_for(reminder, award, earlier, today) })
+    }
+
     if state.submissions.has((id, deadline.report)) { continue }
     days_left = time.days_between(today, deadline.due)
     lead_days = lead_times.current_lead(award.lead_days, days_left) else continue
-    for investigator in award.investigators {
+    spec before = found
+    for told, investigator in award.investigators {
+      invariant every reminder: Reminder {
+        found.has(reminder)
+          == (before.has(reminder)
+            or (reminder.award == id
+              and reminder.report == deadline.report
+              and reminder.due == deadline.due
+              and reminder.lead_days == lead_days
+              and any earlier in award.investigators[..told] {
+                reminder.to == earlier.email.lower_ascii()
+              }))
+      }
+
       found.push(Reminder {
         award: id,
         report: deadline.report,

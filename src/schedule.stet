@@ -97,7 +97,7 @@ spec fn Deadline.moves_to(self, next: Deadline, end: Date, extension: Extension)
   days_apart(@counted_from, next.counted_from) == days_apart(end, extension.new_end)
 }
 
-spec fn days_apart(from: Date, to: Date) -> Int { time.epoch_day(to) - time.epoch_day(from) }
+pub spec fn days_apart(from: Date, to: Date) -> Int { time.epoch_day(to) - time.epoch_day(from) }
 
 // Whether this is the report's deadline, once each of the extensions has been applied in turn.
 spec fn Deadline.is_result_of(
