@@ -76,6 +76,9 @@ Proved, for every input:
   backdated. Together they never move the date that one is counted from further than the end.
 - On any day, an award's current reminders are one to each investigator, for each report that isn't
   submitted or overdue, at the latest lead time that has come. There are no others.
+- Looking at an award queues each of its current reminders that's new or was dropped, and touches no
+  other. It's then set to be looked at again by the start of the day of its next one, and at once if
+  it, its sponsor or its submitted marks change. Finding which rows changed is only tested.
 - No route or job can queue a reminder again once it's recorded as handed over, or record one as
   handed over while its report is marked submitted. This trusts the library that stores the rows.
 
@@ -85,5 +88,5 @@ moves its end later.
 Only tested:
 - That a mail is only completed after it's recorded as handed over. The tests count what the relay
   gets through SIGTERM, kills, power losses, disk faults and lost replies.
-- That reminders go out on the right day, to the right people.
+- That an award is looked at when its time comes, and that what's queued is mailed to the right person.
 - That only staff get in, and what the replies and the CSV hold.

@@ -30,7 +30,9 @@ pub fn current_lead(leads: [LeadDays], days_left: Int) -> LeadDays? {
 
 // Returns how many days it is until the next reminder becomes current.
 pub fn days_to_next(leads: [LeadDays], days_left: Int) -> Int? {
-  claim if result is some(days) { days >= 1 }
+  claim if result is some(days) {
+    days >= 1 and any lead in leads { lead == days_left - days }
+  }
 
   // Waiting that long sleeps through no reminder.
   claim every lead in leads {

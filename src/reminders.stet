@@ -14,7 +14,7 @@ import ./state { database, Award, Delivery, Reminder, ReminderKey, State, Status
 pub fn add_routes(edit router: http.Router<Text>) {
   router.read("GET /reminders", list)
   router.background(
-    () => jobs.when_due(database, state => state.checks.times(it => it.at), check_award)
+    () => jobs.when_due(database, state => state.checks.times(it => it.at), check_in_office_zone)
   )
 }
 
@@ -107,13 +107,61 @@ pub fn current(state: State, id: Str, today: Date) -> List<Reminder> {
   found
 }
 
+fn check_in_office_zone(edit state: State, edit tx: Tx, id: Str) {
+  check_award(edit state, edit tx, id, settings.Given<Zone>.get())
+}
+
+spec fn key_of(reminder: Reminder) -> ReminderKey {
+  (reminder.award, reminder.report, reminder.due, reminder.lead_days, reminder.to)
+}
+
 // Queues the award's current reminders, and sets when to look at it again.
-fn check_award(edit state: State, edit tx: Tx, id: Str) {
+fn check_award(edit state: State, edit tx: Tx, id: Str, office: Zone) {
+  spec first_day = office.to_local((old tx).now).date
+
+  // Each reminder that's owed is queued, unless it has been already. No other is touched.
+  claim every reminder: Reminder {
+    was_row = (old state).deliveries.row(key_of(reminder))
+    is_missing = was_row?.status is none | some(:dropped)
+    if reminder.award == id and is_owed(old state, reminder, first_day) and is_missing {
+      state.deliveries.row(key_of(reminder))?.status is some(:queued)
+    } else {
+      state.deliveries.row(key_of(reminder)) == was_row
+    }
+  }
+
+  claim identical(state, State { ..old state, deliveries: state.deliveries, checks: state.checks })
+  claim state.checks.differs_only_at((old state).checks, id)
+
+  // No further reminder comes to be owed before the award is looked at again.
+  claim every reminder: Reminder {
+    every later: Moment {
+      day = office.to_local(later).date
+      is_new = is_owed(old state, reminder, day) and not is_owed(old state, reminder, first_day)
+      if reminder.award == id
+          and is_new
+          and 0 < first_day.year
+          and first_day < day
+          and day.year < 9999 {
+        state.checks.row(id) is some(next) and next <= later
+      }
+    }
+  }
+
   state.checks.remove(id)
   award = state.awards.get(id) else return
-  today = office_date(tx.now)
+  today = office.to_local(tx.now).date
   spec was = state.deliveries
-  for reminder in current(state, id, today) {
+  owed = current(state, id, today)
+  for done, reminder in owed {
+    invariant every other: Reminder {
+      if owed[..done].has(other) and was.row(key_of(other))?.status is none | some(:dropped) {
+        state.deliveries.row(key_of(other))?.status is some(:queued)
+      } else {
+        state.deliveries.row(key_of(other)) == was.row(key_of(other))
+      }
+    }
+
     // Only a reminder that's new or was dropped is changed, and then only to be queued.
     invariant every key: ReminderKey {
       state.deliveries.row(key) == was.row(key)
@@ -127,11 +175,20 @@ fn check_award(edit state: State, edit tx: Tx, id: Str) {
   }
 
   if next_reminder_date(state, award, today) is some(date) {
-    state.checks.put(id, settings.Given<Zone>.get().start_of_day(date))
+    state.checks.put(id, office.start_of_day(date))
   }
 }
 
 fn next_reminder_date(state: State, award: Award, today: Date) -> Date? {
+  claim if result is some(date) { today < date }
+  claim every deadline in state.deadlines(award) {
+    every lead in award.lead_days {
+      if lead < days_apart(today, deadline.due) {
+        result is some(date) and lead <= days_apart(date, deadline.due)
+      }
+    }
+  }
+
   waits = state.deadlines(award).filter_map(deadline => {
     lead_times.days_to_next(award.lead_days, time.days_between(today, deadline.due))
   })

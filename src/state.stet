@@ -87,7 +87,25 @@ pub fn State.has_reports(self, award_id: Str, reports: [Text]) -> Bool {
   reports.all(report => known.has(report))
 }
 
-// Returns the keys of the rows that a change added, edited or removed.
+fn State.awards_of(self, sponsor: Str) -> List<Text> {
+  claim every id: Text {
+    if @awards.row(id)?.sponsor == sponsor { result.has(id) }
+  }
+
+  var ids = List<Text>()
+  for row in @awards.all() {
+    invariant every id: Text {
+      if @awards.row(id)?.sponsor == sponsor { ids.has(id) or _rest.rows_left().has(id) }
+    }
+
+    if row.value().sponsor == sponsor { ids.push(row.key()) }
+  }
+
+  ids
+}
+
+// Returns the keys of the rows that a change added, edited or removed. This is only tested, since
+// a proof can't see which rows `all_changes` gives to a closure that edits something.
 fn changed_keys<K: store.SavedKey, V: Copy + Owned + Equal>(
   before: store.Table<K, V>,
   after: store.Table<K, V>,
@@ -101,6 +119,8 @@ fn changed_keys<K: store.SavedKey, V: Copy + Owned + Equal>(
   keys
 }
 
+spec fn State.is_checked_at(self, id: Text, at: Moment) -> Bool { @checks.row(id) == some(at) }
+
 const max_sponsors = 1_000
 const max_awards = 2_000
 
@@ -109,15 +129,26 @@ pub State is saved_state.Stored {
 
   // Whichever route changes what an award's reminders depend on, the award is looked at again.
   fn add_to_change(before: State, edit after: State, edit tx: Tx) {
-    var ids = changed_keys(before.awards, after.awards)
-    for (id, _) in changed_keys(before.submissions, after.submissions) { ids.push(id) }
-    for sponsor in changed_keys(before.sponsors, after.sponsors) {
-      for row in after.awards.all() {
-        if row.value().sponsor == sponsor { ids.push(row.key()) }
+    claim every id in changed_keys(before.awards, after.awards) { after.is_checked_at(id, tx.now) }
+    claim every key in changed_keys(before.submissions, after.submissions) {
+      after.is_checked_at(key.0, tx.now)
+    }
+
+    claim every id: Text {
+      if after.awards.row(id) is some(award)
+          and changed_keys(before.sponsors, after.sponsors).has(award.sponsor) {
+        after.is_checked_at(id, tx.now)
       }
     }
 
-    for id in ids { after.checks.put(id, tx.now) }
+    ids = changed_keys(before.awards, after.awards)
+      + changed_keys(before.submissions, after.submissions).map(((id, _)) => id)
+      + changed_keys(before.sponsors, after.sponsors).flat_map(sponsor => after.awards_of(sponsor))
+    for done, id in ids {
+      invariant every earlier in ids[..done] { after.is_checked_at(earlier, tx.now) }
+
+      after.checks.put(id, tx.now)
+    }
   }
 
   fn rules(before: State, after: State, edit tx: Tx) {

@@ -89,3 +89,23 @@ test "there are at most 1,000 sponsors and 2,000 awards" {
   expect not is_allowed(full, state => state.sponsors.put("nih", nsf()))
   expect not is_allowed(full, state => state.awards.put("kelp", reef()))
 }
+
+type Letter = a | b | c
+
+// A value of none removes the row.
+test "every row that a change edits is found" (
+  rows: List<(Letter, Bool)>,
+  edits: List<(Letter, Bool?)>,
+) {
+  var before: store.Table<Text, Bool> = store.Table()
+  for (letter, value) in rows { before.put(letter.name, value) }
+  var after = copy before
+  for (letter, value) in edits {
+    if value is some(saved) { after.put(letter.name, saved) } else { after.remove(letter.name) }
+  }
+
+  found = changed_keys(before, after)
+  for letter in Letter.all {
+    expect found.has(letter.name) == (before.get(letter.name) != after.get(letter.name))
+  }
+}
