@@ -41,6 +41,8 @@ Each has the answer that the program uses until the owner gives another.
   the office's time zone, even on a weekend, in a separate mail to each investigator.
 - If several lead times have passed, as for an award entered late or after an outage, only the
   latest is sent. Nothing is sent after the due date. Until then, a relay that's down is retried.
+- A changed time zone holds from the next start. If the clock has been wrong, reminders resume by the
+  next day at the latest. One that a fast clock sent early isn't sent again.
 - A reminder counts as handed over just before its last line is sent. Marking the report submitted
   stops it up to that moment.
 - The record of reminders is kept for good, so entering an award again under the same id repeats

@@ -1,10 +1,12 @@
 // Queues each reminder when its day comes, and lists what became of them.
 import json { Json }
 import settings
+import tasks
 import time { Date }
 import zone { Zone }
 import server/http { Request, SignedIn }
 import server/jobs
+import server/rules
 import server/saved_state { Tx }
 import server/verbs { Verbs }
 import ./lead_times
@@ -16,6 +18,7 @@ pub fn add_routes(edit router: http.Router<Text>) {
   router.background(
     () => jobs.when_due(database, state => state.checks.times(it => it.at), check_in_office_zone)
   )
+  router.background(() => check_all_on_each_date())
 }
 
 // The queue that mailing.stet sends from. A reminder has one job for as long as it's queued.
@@ -105,6 +108,25 @@ pub fn current(state: State, id: Str, today: Date) -> List<Reminder> {
   }
 
   found
+}
+
+// An award's next check is only right by the clock and the time zone that it was set with. A clock
+// that was years fast would leave it with none at all. So every award is also looked at when the
+// service starts, and when the date changes in either direction.
+fn check_all_on_each_date() {
+  var checked_on: Date? = none
+  loop {
+    today = office_date(Clock.now())
+    if checked_on != today {
+      database.change(rules.no_caller(), (state, tx) => {
+        for id in state.awards.all().keys() { state.checks.put(id, tx.now) }
+      })
+
+      checked_on = today
+    }
+
+    if tasks.sleep(1m) is not :woke { return }
+  }
 }
 
 fn check_in_office_zone(edit state: State, edit tx: Tx, id: Str) {

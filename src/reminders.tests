@@ -83,3 +83,27 @@ test "an award can have its own lead times, and reminders can be listed by award
     expect listed_reminders("from={next}") == ["interim 2027-04-01 30 bo@uni.example"]
   })
 }
+
+test "reminders still go out after the clock has been years fast" {
+  with_award(() => {
+    go_to("2035-01-01T00:00:00Z")
+    wait(each(0s, 5m))
+    go_to("2027-03-01T23:50:00Z")
+    wait(9m)
+    expect listed_reminders().is_empty()
+    wait(2m)
+    expect listed_reminders().size == 2
+  })
+}
+
+test "a change of time zone holds for an award that's already waiting" {
+  with_award(() => {
+    wait(5s)
+    kill()
+    start(["TIME_ZONE=Asia/Tokyo"])
+    go_to("2027-03-01T14:59:00Z")
+    expect listed_reminders().is_empty()
+    wait(2m)
+    expect listed_reminders().size == 2
+  })
+}
