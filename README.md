@@ -16,6 +16,7 @@ investigators, and exports the calendar as CSV. NOTES.md has the open questions 
 | `MAIL_FROM` | The address that reminders come from |
 | `SMTP_LOGIN` | Optional: `user:password@host`, if the relay wants a login |
 | `SMTP_TLS` | Optional: `false` for a relay on this machine that has no TLS and no login |
+| `SSL_CERT_FILE` | Optional: the roots to trust, if the relay's certificate is from a campus authority |
 | `TIME_ZONE` | The office's zone, such as `America/Chicago`. The default is UTC |
 | `HOST`, `PORT`, `DATA` | Where it listens and keeps its data: `127.0.0.1`, `8080` and `data` by default |
 | `HOSTS` | The names that it's called by, once it's deployed |
@@ -89,4 +90,7 @@ Only tested:
 - That a mail is only completed after it's recorded as handed over. The tests count what the relay
   gets through SIGTERM, kills, power losses, disk faults and lost replies.
 - That an award is looked at when its time comes, and that what's queued is mailed to the right person.
+- That the relay is reached over TLS and logged in to. A relay with no TLS, or with a certificate
+  that's untrusted or for another host, gets neither the password nor the mail. That's tried with
+  STARTTLS on a real socket. Port 465, which uses TLS from the start, isn't tested.
 - That only staff get in, and what the replies and the CSV hold.

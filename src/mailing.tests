@@ -1,6 +1,6 @@
 import server/scenarios {
-  becomes_true, checkpoint, close, kill, last_as_reply, listen_at, move_clock, set_peer, start,
-  wait, write,
+  becomes_true, checkpoint, close, kill, last_as_reply, listen_at, mail_relay_address, move_clock,
+  run_command, set_peer, start, wait, write,
 }
 import ./office { extend, go_to, listed_reminders, reef_award, staff, submit, unsubmit, with_award }
 
@@ -88,8 +88,8 @@ test "a dropped reminder is sent after all if the report wasn't really submitted
   })
 }
 
-// Plays the relay by hand for a single reminder, up to the line that names its recipient.
-fn begin_conversation() {
+// Plays the relay by hand for a single reminder, up to the line that names its sender.
+fn greet() {
   kill()
   start(["SMTP=127.0.0.1:2525", "SMTP_TLS=false"])
   listen_at("smtp", 2525)
@@ -98,6 +98,11 @@ fn begin_conversation() {
   move_clock(24h)
   expect relay_says("220 ready").starts_with("EHLO")
   expect relay_says("250 hello").starts_with("MAIL FROM:<research@uni.example>")
+}
+
+// Goes on to the line that names its recipient.
+fn begin_conversation() {
+  greet()
   expect relay_says("250 ok").starts_with("RCPT TO:<bo@uni.example>")
 }
 
@@ -134,5 +139,57 @@ test "a mail that the relay has had in full isn't offered again, even if it says
     listen_at("smtp", 2525)
     expect write("smtp", "220 ready\r\n", 11m)[0].end is :refused
     expect listed_reminders("status=unconfirmed").size == 1
+  })
+}
+
+test "a reminder waits for a relay that wants a login, and is sent once that's mended" {
+  with_award(() => {
+    greet()
+    _ = relay_says("530 5.7.0 log in first")
+    close("smtp")
+    wait(5s)
+    expect listed_reminders("status=queued").size == 1
+
+    since = checkpoint()
+    start([
+      "SMTP={mail_relay_address("relay")}",
+      "SMTP_TLS=true",
+      "SMTP_LOGIN=office:secret@{relay_host()}",
+    ])
+    expect becomes_true(15m, () => listed_reminders("status=sent").size == 1)
+    expect since.outgoing_calls("MAIL").size == 1
+  })
+}
+
+fn relay_host() -> Text { mail_relay_address("relay").cut_last(':').0 }
+
+test "it won't start with settings that would send mail or a password to the wrong place" {
+  cases: [(Str, Int, Str)] = [
+    ("SMTP_TLS=false", 1, "has to be on this machine"),
+    ("SMTP_TLS=flase", 2, "SMTP_TLS has to be true or false"),
+    ("SMTP_LOGIN=office:hunter2@other.example", 1, "for another host"),
+    ("SMTP_LOGIN=office:hunter2", 1, "user:password@HOST"),
+  ]
+
+  with_award(() => {
+    kill()
+    for (setting, exit_code, reason) in cases {
+      ended = run_command("SMTP=relay.uni.example:587 {setting}")
+      expect ended.exit_code == exit_code and ended.stderr.contains(reason)
+      expect not ended.stderr.contains("hunter2")
+    }
+  })
+}
+
+test "with SMTP=log, each reminder is printed once and listed as sent" {
+  with_award(() => {
+    kill()
+    start(["SMTP=log"])
+    since = checkpoint()
+    go_to("2027-03-02T09:00:00Z")
+    wait(1m)
+    expect listed_reminders("status=sent").size == 2
+    expect since.log_lines().join("\n").count("report interim is due 2027-04-01") == 2
+    expect since.outgoing_calls("MAIL").is_empty()
   })
 }

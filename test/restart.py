@@ -1,13 +1,12 @@
 #!/usr/bin/env python3
 """Stops the built program midway through a batch, and counts the mail that a real socket gets."""
 import datetime
-import json
 import signal
 import socketserver
 import threading
 import time
 
-from support.service import RELAY_PORT, call, running
+from support.service import RELAY_PORT, call, count_reminders, running, wait_until
 
 received = []
 may_answer = threading.Event()
@@ -34,17 +33,6 @@ class Relay(socketserver.StreamRequestHandler):
             self.wfile.write(b"221 bye\r\n" if line.startswith(b"QUIT") else b"250 ok\r\n")
 
 
-def wait_until(condition):
-    give_up = time.monotonic() + 60
-    while not condition():
-        assert time.monotonic() < give_up, "it never happened"
-        time.sleep(0.05)
-
-
-def count(query):
-    return len(json.loads(call("GET", f"/reminders?{query}"))["reminders"])
-
-
 def interrupt_batch(name, stop):
     """Has 30 reminders sent across a restart, and returns how many of them were confirmed."""
     today = str(datetime.date.today())
@@ -66,7 +54,7 @@ def interrupt_batch(name, stop):
     with running() as service:
         call("PUT", f"/sponsors/{name}", {"name": name, "holidays": []}, 201)
         call("PUT", f"/awards/{name}", award, 201)
-        wait_until(lambda: 0 < len(received) == count(f"award={name}&status=unconfirmed"))
+        wait_until(lambda: 0 < len(received) == count_reminders(f"award={name}&status=unconfirmed"))
         service.send_signal(stop)
         time.sleep(1)
         may_answer.set()
@@ -74,10 +62,10 @@ def interrupt_batch(name, stop):
 
     assert len(received) < 30, "the batch wasn't interrupted"
     with running():
-        wait_until(lambda: count(f"award={name}&status=queued") == 0)
+        wait_until(lambda: count_reminders(f"award={name}&status=queued") == 0)
         time.sleep(3)
         assert all(received.count(recipient) <= 3 for recipient in received), received
-        return count(f"award={name}&status=sent")
+        return count_reminders(f"award={name}&status=sent")
 
 
 socketserver.ThreadingTCPServer.daemon_threads = True

@@ -4,6 +4,7 @@ import http.client
 import json
 import os
 import subprocess
+import time
 
 PORT = int(os.environ["PORT"])
 RELAY_PORT = PORT + 1
@@ -11,16 +12,18 @@ TOKEN = "a-token-for-the-scripts"
 
 
 @contextlib.contextmanager
-def running():
+def running(**changes):
+    """Runs the service with these changes to its settings. None leaves one unset."""
     settings = {
         "STAFF_TOKENS": f"ann:{TOKEN}",
         "SMTP": f"127.0.0.1:{RELAY_PORT}",
         "SMTP_TLS": "false",
         "MAIL_FROM": "research@uni.example",
-    }
+    } | changes
+    environment = {name: value for name, value in (dict(os.environ) | settings).items() if value}
     with open("service.log", "a") as log:
         service = subprocess.Popen(
-            [os.environ["PROGRAM"]], env=os.environ | settings, stdout=subprocess.PIPE, stderr=log
+            [os.environ["PROGRAM"]], env=environment, stdout=subprocess.PIPE, stderr=log
         )
     try:
         assert service.stdout.readline(), "the service didn't start: " + open("service.log").read()
@@ -38,3 +41,14 @@ def call(method, path, body=None, status=200):
         content = reply.read()
     assert reply.status == status, (method, path, reply.status, content[:500])
     return content
+
+
+def count_reminders(query):
+    return len(json.loads(call("GET", f"/reminders?{query}"))["reminders"])
+
+
+def wait_until(condition):
+    give_up = time.monotonic() + 60
+    while not condition():
+        assert time.monotonic() < give_up, "it never happened"
+        time.sleep(0.05)
