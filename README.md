@@ -82,14 +82,18 @@ Proved, for every input:
   it, its sponsor or its submitted marks change. Finding which rows changed is only tested.
 - No route or job can queue a reminder again once it's recorded as handed over, or record one as
   handed over while its report is marked submitted. This trusts the library that stores the rows.
+- A mail has one recipient, who is the reminder's investigator. The mail library is only told to
+  complete it by a change that records it as handed over. That change does so exactly when the
+  reminder is queued and still current.
 
 Checked on every change: an award keeps its sponsor and its submitted reports, and each extension
 moves its end later.
 
 Only tested:
-- That a mail is only completed after it's recorded as handed over. The tests count what the relay
+- That the record is on the disk before the relay has the whole mail. The tests count what the relay
   gets through SIGTERM, kills, power losses, disk faults and lost replies.
-- That an award is looked at when its time comes, and that what's queued is mailed to the right person.
+- That an award is looked at when its time comes, that a queued reminder gets a job that sends it,
+  and what the mail says.
 - That the relay is reached over TLS and logged in to. A relay with no TLS, or with a certificate
   that's untrusted or for another host, gets neither the password nor the mail. That's tried with
   STARTTLS on a real socket. Port 465, which uses TLS from the start, isn't tested.

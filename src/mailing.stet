@@ -37,10 +37,17 @@ pub fn run(relay: mail.Relay, sender: smtp.Mailbox) {
 type Outcome = sent | refused | not_wanted
 
 fn send(relay: mail.Relay, sender: smtp.Mailbox, reminder: Reminder) -> Outcome {
+  claim before mail.try_send_smtp_if(_, _, offered, _, _, _) { is_only_for(offered, reminder.to) }
+  claim mail.try_send_smtp_if.calls.size <= 1
+
   email =
     compose(database.state(), sender, reminder, office_date(Clock.now())) else return :not_wanted
   verdict = mail.try_send_smtp_if(relay, "", email, confirm: () => {
-    database.change(rules.no_caller(), (state, tx) => hand_over(edit state, reminder, tx.now))
+    claim if succeeds and result { hand_over(_, reminder, _, _) returned true }
+
+    database.change(rules.no_caller(), (state, tx) => {
+      hand_over(edit state, reminder, office_date(tx.now), tx.now)
+    })
   })
 
   if verdict is :give_up(reason, _) {
@@ -52,18 +59,32 @@ fn send(relay: mail.Relay, sender: smtp.Mailbox, reminder: Reminder) -> Outcome 
   :sent
 }
 
+// Whether the mail has one recipient, whose address is `mailbox` in any case.
+spec fn is_only_for(email: smtp.Mail, mailbox: Text) -> Bool {
+  email.to.size == 1
+    and email.to[0].address.as_str().lower_ascii() == mailbox
+    and email.cc.is_empty()
+    and email.bcc.is_empty()
+}
+
+spec fn is_ready(state: State, reminder: Reminder, today: Date) -> Bool {
+  state.deliveries.row(reminders.key_of(reminder))?.status is some(:queued)
+    and reminders.is_owed(state, reminder, today)
+}
+
 fn is_wanted(state: State, reminder: Reminder, today: Date) -> Bool {
   state.status_of(reminder) == some(Status.queued)
     and reminders.current(state, reminder.award, today).has(reminder)
 }
 
 // Returns whether the mail may be completed. If so, it never may again.
-fn hand_over(edit state: State, reminder: Reminder, now: Moment) -> Bool {
+fn hand_over(edit state: State, reminder: Reminder, today: Date, now: Moment) -> Bool {
+  claim result == is_ready(old state, reminder, today)
   claim if result { (old state).status_of(reminder) == some(Status.queued) }
   claim if result { state.status_of(reminder) == some(Status.unconfirmed) }
   claim if result { not state.submissions.has((reminder.award, reminder.report)) }
 
-  if not is_wanted(state, reminder, office_date(now)) { return false }
+  if not is_wanted(state, reminder, today) { return false }
   state.deliveries.put(reminder.key(), Delivery { status: :unconfirmed, at: now })
   true
 }
@@ -86,6 +107,9 @@ fn record(edit state: State, edit tx: Tx, reminder: Reminder, outcome: Outcome) 
 
 // Returns none if the reminder shouldn't be sent.
 fn compose(state: State, sender: smtp.Mailbox, reminder: Reminder, today: Date) -> smtp.Mail? {
+  claim (result is not none) == is_ready(state, reminder, today)
+  claim if result is some(email) { is_only_for(email, reminder.to) }
+
   if not is_wanted(state, reminder, today) { return none }
   award = state.awards.get(reminder.award) else panic("a current reminder has its award")
   investigator = award.investigators.first_where(each_one => each_one.mailbox() == reminder.to)

@@ -133,7 +133,7 @@ fn check_in_office_zone(edit state: State, edit tx: Tx, id: Str) {
   check_award(edit state, edit tx, id, settings.Given<Zone>.get())
 }
 
-spec fn key_of(reminder: Reminder) -> ReminderKey {
+pub spec fn key_of(reminder: Reminder) -> ReminderKey {
   (reminder.award, reminder.report, reminder.due, reminder.lead_days, reminder.to)
 }
 
