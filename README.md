@@ -85,6 +85,7 @@ Proved, for every input:
 - A mail has one recipient, who is the reminder's investigator. The mail library is only told to
   complete it by a change that records it as handed over. That change does so exactly when the
   reminder is queued and still current.
+- Every route but `/healthz` needs a token.
 
 Checked on every change: an award keeps its sponsor and its submitted reports, and each extension
 moves its end later.
@@ -97,4 +98,5 @@ Only tested:
 - That the relay is reached over TLS and logged in to. A relay with no TLS, or with a certificate
   that's untrusted or for another host, gets neither the password nor the mail. That's tried with
   STARTTLS on a real socket. Port 465, which uses TLS from the start, isn't tested.
-- That only staff get in, and what the replies and the CSV hold.
+- That only staff's tokens are accepted, and that no reply tells a stranger whether an award exists.
+- What the replies and the CSV hold.

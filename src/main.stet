@@ -24,6 +24,11 @@ claim never uses mail.try_send_smtp_if except [mailing.send]
 fn add_routes(edit router: http.Router<Text>, relay: mail.Relay, sender: smtp.Mailbox) {
   from relay
 
+  // Only staff have a token, and only the health check can be called without one.
+  claim before http.Router.adds(_, route, _) {
+    route.entry is :credential or route.text == "GET /healthz"
+  }
+
   sponsor_routes.add_routes(edit router)
   award_routes.add_routes(edit router)
   calendar_routes.add_routes(edit router)
