@@ -65,7 +65,8 @@ should follow up on those and on refused ones.
 
 Proved, for every input:
 - No due date is a weekend or a listed holiday, and each is the business day that the award's rule
-  gives. Under modified following it stays in the month of its unrolled date.
+  gives. Under modified following it stays in the month of its unrolled date. Holidays are only
+  found to close a month if they cover every one of its weekdays.
 - An award has one deadline for each report that its terms ask for, and no others. Before any
   extension, each is its term's days or months after the start, the end or its own budget period.
 - If an award's terms are accepted, they're the ones that were entered. Where no budget periods were

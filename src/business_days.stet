@@ -16,6 +16,15 @@ pub fn Calendar.of(holidays: [Date]) -> Calendar? {
     every date: Date { calendar.holidays.has(date) == holidays.has(date) }
   }
 
+  // They're only refused if they close every weekday of some month.
+  claim if result is none {
+    any holiday in holidays {
+      every date: Date {
+        if same_month(date, holiday) and date.weekday() <= 5 { holidays.has(date) }
+      }
+    }
+  }
+
   listed = Set.of(holidays)
   if not listed.all(holiday => has_open_day(listed, holiday)) { return none }
   Calendar { holidays: listed }
