@@ -100,4 +100,5 @@ Only tested:
   that's untrusted or for another host, gets neither the password nor the mail. That's tried with
   STARTTLS on a real socket. Port 465, which uses TLS from the start, isn't tested.
 - That only staff's tokens are accepted, and that no reply tells a stranger whether an award exists.
-- What the replies and the CSV hold.
+- What the replies and the CSV hold. They and the mail are compared with a plain model, through
+  generated extensions, holidays, submitted marks, restarts and passing days.

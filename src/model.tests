@@ -1,0 +1,186 @@
+// Runs generated actions on the service and on a plain model of one award. After each, the award's
+// page, the calendar and the mail that has gone out all have to agree with the model.
+import time { Date }
+import server/scenarios { Checkpoint, checkpoint, last_as_reply, power_loss, start, wait }
+import ./dates { after, on }
+import ./office {
+  due_dates, extend, go_to, listed_reminders, set_holidays, staff, submit, unsubmit, with_server,
+}
+
+with scenarios
+
+// Everything falls within a few weeks of the first day, so that the actions affect each other.
+const short_award = """
+  \{
+    "sponsor": "nsf",
+    "title": "Coral reefs",
+    "investigators": [
+      \{"name": "Ada", "email": "Ada@uni.example"},
+      \{"name": "Bo", "email": "bo@uni.example"}
+    ],
+    "lead_days": [3, 10, 0],
+    "start": "2027-02-01",
+    "end": "2027-03-14",
+    "period_ends": ["2027-03-04", "2027-03-14"],
+    "roll": "following",
+    "reports": [
+      \{"kind": "interim", "due": \{"days": 33}, "after": "start"},
+      \{"kind": "annual", "due": \{"days": 7}, "after": "each_period"},
+      \{"kind": "final", "due": \{"days": 12}, "after": "end"}
+    ]
+  }
+  """
+
+table Report | id: Str    | unrolled: Str {
+  interim    | "interim"  | "2027-03-06"
+  annual_1   | "annual.1" | "2027-03-11"
+  annual_2   | "annual.2" | "2027-03-21"
+  final      | "final"    | "2027-03-26"
+}
+
+type DayOfMarch = Int where 1 <= it <= 31
+type FewDays = Int where 1 <= it <= 7
+
+type Action =
+  | pass_days(FewDays)
+  | extend(effective: DayOfMarch, days: FewDays)
+  | withdraw
+  | submit(Report)
+  | unsubmit(Report)
+  | add_holiday(DayOfMarch)
+  | save_again
+  | lose_power
+
+type Actions = List<Action> where it.size <= 12
+
+type Model {
+  today: Date,
+  holidays: List<Date> = [],
+  extensions: List<(Date, Int)> = [],  // each one's effective date, and the days that it adds
+  submitted: Set<Report> = Set(),
+  mailed: Set<Text> = Set(),
+}
+
+fn march(day: DayOfMarch) -> Date { on("2027-03-{day.zero_pad(2)}") }
+
+fn Model.end(self) -> Date {
+  after(on("2027-03-14"), @extensions.sum(((_, days)) => days))
+}
+
+fn Model.rolled(self, date: Date) -> Date {
+  var day = date
+  while day.weekday() > 5 or @holidays.has(day) { day = after(day, 1) }
+  day
+}
+
+fn Model.due(self, report: Report) -> Date {
+  var unrolled = on(report.unrolled)
+  for (effective, days) in @extensions {
+    if @rolled(unrolled) >= effective { unrolled = after(unrolled, days) }
+  }
+
+  @rolled(unrolled)
+}
+
+fn Model.send_reminders(edit self) {
+  for report in Report.all {
+    days_left = time.days_between(@today, @due(report))
+    if days_left < 0 or @submitted.has(report) { continue }
+    lead = [0, 3, 10].first_where(days => days >= days_left) else continue
+    for name in ["ada", "bo"] {
+      @mailed.add("{report.id} {@due(report)} {lead} {name}@uni.example")
+    }
+  }
+}
+
+// Takes the action in both the model and the service.
+fn Model.take_action(edit self, action: Action) {
+  match action {
+    :pass_days(days) => {
+      @today = after(@today, days)
+      go_to("{@today}T00:00:00Z")
+    }
+    :extend(effective, days) => {
+      @extensions.push((march(effective), days))
+      expect extend("{march(effective)}", "{@end()}").status() == 201
+    }
+    :withdraw => {
+      status = staff().delete("/awards/reef/extensions/{@end()}").status()
+      expect status == if @extensions.pop() is none { 404 } else { 200 }
+    }
+    :submit(report) => {
+      @submitted.add(report)
+      expect submit(report.id).status() == 200
+    }
+    :unsubmit(report) => {
+      @submitted.swap_remove(report)
+      expect unsubmit(report.id).status() == 200
+    }
+    :add_holiday(day) => {
+      @holidays.push(march(day))
+      listed = @holidays.map(date => "{date}")
+      set_holidays(listed.map(date => date[..]))
+    }
+    :save_again => expect staff().put("/awards/reef", short_award).status() == 200
+    :lose_power => {
+      power_loss()
+      start([])
+    }
+  }
+}
+
+fn Model.expect_agreement(edit self, since: Checkpoint) {
+  wait(5s)
+  @send_reminders()
+  by_date = Report.all.sorted_by(report => @due(report))
+  expect due_dates(staff().get("/awards/reef"))
+    == by_date.map(report => "{report.id} {@due(report)}").join(", ")
+
+  rows = staff().get("/calendar.csv").body.lines()[1..].map(line => {
+    cells = line.split(',').list()
+    "{cells[0]} {cells[4]} {cells[7]}"
+  })
+
+  expect rows == by_date.map(report => {
+    "{@due(report)} {report.id} {if @submitted.has(report) { "yes" } else { "no" }}"
+  })
+
+  expect listed_reminders("status=sent").sorted() == @mailed.keys().sorted()
+  expect listed_reminders().size == @mailed.size
+  for address in ["Ada@uni.example", "bo@uni.example"] {
+    subjects =
+      since.outgoing_calls("MAIL {address}").map(call => last_as_reply([call]).header("subject"))
+    expected = @mailed.keys().filter(line => line.ends_with(address.lower_ascii())).map(line => {
+      words = line.words().list()
+      "Award reef: report {words[0]} is due {words[1]}"
+    })
+
+    expect subjects.sorted() == expected.sorted()
+  }
+}
+
+fn play(actions: [Action]) {
+  with_server(() => {
+    since = checkpoint()
+    set_holidays([])
+    expect staff().put("/awards/reef", short_award).status() == 201
+    var model = Model { today: march(1) }
+    model.expect_agreement(since)
+    for action in actions {
+      model.take_action(action)
+      model.expect_agreement(since)
+    }
+  })
+}
+
+test "the service agrees with a plain model" (actions: Actions) {
+  set_time_limit(120s)
+  play(actions)
+}
+
+// Generated runs are too short and busy to reach this.
+test "an extended award that's left alone for a month misses no reminder" {
+  var actions: List<Action> = [:add_holiday(11), :extend(12, 3), :extend(24, 2)]
+  actions.grow_by(35, :pass_days(1))
+  play(actions)
+}
