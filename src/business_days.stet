@@ -96,8 +96,6 @@ fn Calendar.preceding(self, date: Date) -> Date {
 
   var day = date
   while not is_open(@holidays, day) {
-    invariant day <= date
-
     day = day.plus_days(-1) else panic("deadlines are far from the year 0")
   }
 

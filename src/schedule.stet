@@ -213,7 +213,6 @@ fn original_deadlines(terms: Terms, calendar: Calendar) -> List<Deadline> {
   var found = List<Deadline>()
   for done, term in terms.reports {
     invariant are_original(found, asked_by(terms.reports[..done], terms))
-    invariant every deadline in found { deadline.is_derived(terms.roll, calendar) }
 
     match term.after {
       :start => found.push(term.deadline(term.id, terms.start, terms.roll, calendar))

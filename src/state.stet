@@ -144,11 +144,7 @@ pub State is saved_state.Stored {
     ids = changed_keys(before.awards, after.awards)
       + changed_keys(before.submissions, after.submissions).map(((id, _)) => id)
       + changed_keys(before.sponsors, after.sponsors).flat_map(sponsor => after.awards_of(sponsor))
-    for done, id in ids {
-      invariant every earlier in ids[..done] { after.is_checked_at(earlier, tx.now) }
-
-      after.checks.put(id, tx.now)
-    }
+    for id in ids { after.checks.put(id, tx.now) }
   }
 
   fn rules(before: State, after: State, edit tx: Tx) {

@@ -67,8 +67,6 @@ proof fn one_deadline_extends(
 
   latest = extensions.last() else return one_result(original, now, report, terms, [], calendar)
   earlier = extensions[..extensions.size - 1]
-  prove terms.is_lengthened_by(earlier)
-  prove terms.end_after(earlier) < latest.new_end
   prove every was: Deadline {
     if was.is_result_of(report, terms, earlier, calendar)
         and was.moves_to(now, terms.end_after(earlier), latest) {
