@@ -21,13 +21,13 @@ import ./state { database }
 claim never uses Net.connect except [mail.try_send_smtp_if]
 claim never uses mail.try_send_smtp_if except [mailing.send]
 
+// Only staff have a token, and only the health check can be called without one.
+claim before http.Router.adds(_, route, _) {
+  route.entry is :credential or route.text == "GET /healthz"
+}
+
 fn add_routes(edit router: http.Router<Text>, relay: mail.Relay, sender: smtp.Mailbox) {
   from relay
-
-  // Only staff have a token, and only the health check can be called without one.
-  claim before http.Router.adds(_, route, _) {
-    route.entry is :credential or route.text == "GET /healthz"
-  }
 
   sponsor_routes.add_routes(edit router)
   award_routes.add_routes(edit router)
