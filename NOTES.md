@@ -26,6 +26,9 @@ Each has the answer that the program uses until the owner gives another.
 5. Nobody gets the same reminder twice, even if the service restarts midway through a batch.
 6. Nobody is reminded of a report that's already marked submitted.
 7. Only staff can see or change anything.
+8. Every report that an award's terms ask for has one deadline.
+9. Each investigator has a reminder queued for each open report, as its lead times come.
+10. Mail and the relay's password only leave this machine over TLS, to the relay that was named.
 
 ## Other rules
 - "After each budget period" counts from its last day. An extension adds no budget period.
@@ -41,6 +44,8 @@ Each has the answer that the program uses until the owner gives another.
   the office's time zone, even on a weekend, in a separate mail to each investigator.
 - If several lead times have passed, as for an award entered late or after an outage, only the
   latest is sent. Nothing is sent after the due date. Until then, a relay that's down is retried.
+- A relay that can't be trusted, or that rejects the login, is retried like one that's down. With
+  `SMTP_TLS=false`, `SMTP_LOGIN` is ignored.
 - A changed time zone holds from the next start. If the clock has been wrong, reminders resume by the
   next day at the latest. One that a fast clock sent early isn't sent again.
 - A reminder counts as handed over just before its last line is sent. Marking the report submitted

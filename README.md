@@ -63,42 +63,58 @@ should follow up on those and on refused ones.
 
 ## What's proved, and what's tested
 
-Proved, for every input:
+The proofs hold for every input. They're about calls that return, so they don't rule out a panic,
+and they trust the libraries that store rows, route requests and send mail.
+
+### Proved about deadlines
 - No due date is a weekend or a listed holiday, and each is the business day that the award's rule
-  gives. Under modified following it stays in the month of its unrolled date. Holidays are only
-  found to close a month if they cover every one of its weekdays.
+  gives. Under modified following it stays in the month of its unrolled date.
+- Holidays are only found to close a month if they cover every one of its weekdays.
+- An award that's made from what staff entered has those terms. If they gave no budget periods, each
+  ends the day before an anniversary of the start, and the last ends with the award.
 - An award has one deadline for each report that its terms ask for, and no others. Before any
   extension, each is its term's days or months after the start, the end or its own budget period.
-- If an award's terms are accepted, they're the ones that were entered. Where no budget periods were
-  given, each ends the day before an anniversary of the start, and the last ends with the award.
 - Each of an award's extensions is applied in turn to all of its deadlines. It leaves alone those
   that were due before its effective date. For every other, the date that it's counted from moves by
   the days between the previous end and the new one, and its term and rolling rule still hold.
 - So long as each extension ends later than the last, none makes a deadline earlier, even if it's
   backdated. Together they never move the date that one is counted from further than the end.
+
+These stop at the list of deadlines that's worked out for a stored award. Which awards are accepted,
+that the routes save what they're sent, and what the replies and the CSV show are only tested.
+
+### Proved about reminders
 - On any day, an award's current reminders are one to each investigator, for each report that isn't
   submitted or overdue, at the latest lead time that has come. There are no others.
 - Looking at an award queues each of its current reminders that's new or was dropped, and touches no
-  other. It's then set to be looked at again by the start of the day of its next one, and at once if
-  it, its sponsor or its submitted marks change. Finding which rows changed is only tested.
+  other. It's then set to be looked at again by the start of the day of its next one.
+- An award is set to be looked at at once if it, its sponsor or its submitted marks are found to
+  have changed. Finding which rows changed is only tested.
 - No route or job can queue a reminder again once it's recorded as handed over, or record one as
-  handed over while its report is marked submitted. This trusts the library that stores the rows.
+  handed over while its report is marked submitted.
 - A mail has one recipient, who is the reminder's investigator. The mail library is only told to
   complete it by a change that records it as handed over. That change does so exactly when the
   reminder is queued and still current.
-- Every route but `/healthz` needs a token.
 
-Checked on every change: an award keeps its sponsor and its submitted reports, and each extension
-moves its end later.
+These take the time and the office's zone as given, and don't say that any job runs.
 
-Only tested:
-- That the record is on the disk before the relay has the whole mail. The tests count what the relay
-  gets through SIGTERM, kills, power losses, disk faults and lost replies.
-- That an award is looked at when its time comes, that a queued reminder gets a job that sends it,
-  and what the mail says.
+### Proved about access
+- Every route but `/healthz` needs a token. Which tokens are accepted is only tested.
+
+### Checked on every change
+An award keeps its sponsor and its submitted reports, each extension moves its end later, and the
+numbers of sponsors and awards stay within their limits.
+
+### Only tested
+- That an award is looked at when its time comes in the office's zone, even after a wrong clock or a
+  change of zone. That a queued reminder is then mailed, and what the mail says.
+- That a hand-over is on the disk before the relay has the whole mail. The tests count what the
+  relay gets through SIGTERM, kills, power losses, disk faults and lost replies.
 - That the relay is reached over TLS and logged in to. A relay with no TLS, or with a certificate
   that's untrusted or for another host, gets neither the password nor the mail. That's tried with
   STARTTLS on a real socket. Port 465, which uses TLS from the start, isn't tested.
-- That only staff's tokens are accepted, and that no reply tells a stranger whether an award exists.
-- What the replies and the CSV hold. They and the mail are compared with a plain model, through
-  generated extensions, holidays, submitted marks, restarts and passing days.
+- That no reply tells a stranger whether an award exists.
+- That an award's page, the CSV and the mail agree with a plain model, through generated extensions,
+  holidays, submitted marks, restarts and passing days.
+
+The scripts in test/ need `python3` and `openssl`.
