@@ -46,8 +46,8 @@ Each has the answer that the program uses until the owner gives another.
   latest is sent. Nothing is sent after the due date. Until then, a relay that's down is retried.
 - A relay that can't be trusted, or that rejects the login, is retried like one that's down. With
   `SMTP_TLS=false`, `SMTP_LOGIN` is ignored.
-- A changed time zone holds from the next start. If the clock has been wrong, reminders resume by the
-  next day at the latest. One that a fast clock sent early isn't sent again.
+- A changed time zone holds from the next start. If the clock has been wrong, reminders resume by
+  the next day at the latest. One that a fast clock sent early isn't sent again.
 - A reminder counts as handed over just before its last line is sent. Marking the report submitted
   stops it up to that moment.
 - The record of reminders is kept for good, so entering an award again under the same id repeats

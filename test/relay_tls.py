@@ -1,5 +1,5 @@
 #!/usr/bin/env python3
-"""Sends a reminder to a relay that wants TLS and a login, and to impostors that must get nothing."""
+"""Sends a reminder to a relay that wants TLS and a login, and to impostors that get nothing."""
 import base64
 import datetime
 import os
