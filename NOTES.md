@@ -29,6 +29,7 @@ Each has the answer that the program uses until the owner gives another.
 8. Every report that an award's terms ask for has one deadline.
 9. Each investigator has a reminder queued for each open report, as its lead times come.
 10. Mail and the relay's password only leave this machine over TLS, to the relay that was named.
+11. A submitted mark never passes to another budget period's report.
 
 ## Other rules
 - "After each budget period" counts from its last day. An extension adds no budget period.
@@ -37,8 +38,10 @@ Each has the answer that the program uses until the owner gives another.
 - Deadlines are always worked out from today's terms and holidays, past ones included. So a new
   holiday that rolls a deadline across an effective date changes whether that extension moves it.
 - Saving an award again keeps its extensions and submitted marks. Its `end` stays the original one.
-  A mark belongs to a report's id, so check the marks after renumbering budget periods.
-- An edit or a removal that would lose a submitted report is refused. Sponsors are never removed.
+  A mark belongs to a report's id.
+- An edit or a removal that would lose a submitted report is refused. So is an edit that would
+  renumber its budget period or change that period's last day, until the mark is taken back.
+- Sponsors are never removed.
 - Holidays that leave a month with no business day are refused.
 - Lead times are calendar days before the rolled due date. A reminder goes out as that day begins in
   the office's time zone, even on a weekend, in a separate mail to each investigator.

@@ -102,8 +102,8 @@ These take the time and the office's zone as given, and don't say that any job r
 - Every route but `/healthz` needs a token. Which tokens are accepted is only tested.
 
 ### Checked on every change
-An award keeps its sponsor and its submitted reports, each extension moves its end later, and the
-numbers of sponsors and awards stay within their limits.
+An award keeps its sponsor, its submitted reports and their budget periods. Each extension moves its
+end later, and the numbers of sponsors and awards stay within their limits.
 
 ### Only tested
 - That an award is looked at when its time comes in the office's zone, even after a wrong clock or a

@@ -2,7 +2,9 @@
 import json
 import server/scenarios { Reply, checkpoint, last_as_reply, wait }
 import ./dates { on }
-import ./office { go_to, reef_award, set_holidays, staff, submit, with_award, with_server }
+import ./office {
+  go_to, reef_award, set_holidays, staff, submit, unsubmit, with_award, with_server,
+}
 
 with scenarios
 
@@ -33,6 +35,18 @@ test "removing a budget period doesn't silence the next one's reminders" {
     _ = staff().put("/awards/reef", reef_award.replace("2026-07-01", "2027-07-01"))
     go_to("2028-07-20T09:00:00Z")
     expect since.outgoing_calls("MAIL").size == 2
+  })
+}
+
+test "a submitted report's period can be corrected once its mark is taken back" {
+  with_award(() => {
+    corrected = reef_award.replace("2026-07-01", "2026-07-15")
+    _ = submit("annual.1")
+    refused = staff().put("/awards/reef", corrected)
+    expect refused.status() == 409 and refused.contains("Take its mark back")
+
+    _ = unsubmit("annual.1")
+    expect staff().put("/awards/reef", corrected).status() == 200
   })
 }
 

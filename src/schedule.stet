@@ -38,6 +38,12 @@ pub data Deadline {
   due: Date,
 }
 
+// Returns the last day of the budget period whose number is in a report's id, if it has one.
+pub fn Terms.period_end_of(self, report: Str) -> EnteredDate? {
+  number = try report.cut('.').1
+  @period_ends.get((number.to_int() else panic("a term's own id has no dot")) - 1)
+}
+
 // Whether `later` is `wait` after `date`. A month that's too short gives its last day.
 spec fn is_after(later: Date, wait: Wait, date: Date) -> Bool {
   match wait {

@@ -87,6 +87,10 @@ pub fn State.has_reports(self, award_id: Str, reports: [Text]) -> Bool {
   reports.all(report => known.has(report))
 }
 
+fn State.submitted_reports(self, award_id: Str) -> List<Text> {
+  @submissions.all().under(award_id).keys().map(((_, report)) => report)
+}
+
 fn State.awards_of(self, sponsor: Str) -> List<Text> {
   claim every id: Text {
     if @awards.row(id)?.sponsor == sponsor { result.has(id) }
@@ -200,13 +204,26 @@ pub State is saved_state.Stored {
     proved require kept_unsubmitted
 
     keeps_submitted = awards.all_changes(before.awards, (id, _, _) => {
-      after.has_reports(id, submissions.all().under(id).keys().map(((_, report)) => report))
+      after.has_reports(id, after.submitted_reports(id))
     })
 
     tx.guard_rule(
       "a submitted report is never removed",
       keeps_submitted,
       message: "That would remove a report that's marked submitted.",
+    )
+
+    // A mark is kept under its period's number, so it would pass to whichever period took that.
+    keeps_periods = awards.all_changes(before.awards, (id, was, now) => {
+      (some(old_award), some(award)) = (was, now) else return true
+      after.submitted_reports(id)
+        .all(report => award.terms.period_end_of(report) == old_award.terms.period_end_of(report))
+    })
+
+    tx.guard_rule(
+      "a submitted report keeps its budget period",
+      keeps_periods,
+      message: "That would change the budget period of a submitted report. Take its mark back first.",
     )
 
     tx.guard_rule(
