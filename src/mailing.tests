@@ -88,14 +88,19 @@ test "a dropped reminder is sent after all if the report wasn't really submitted
   })
 }
 
-// Plays the relay by hand for a single reminder, up to the line that names its sender.
-fn greet() {
+// Has the service call with a single reminder, so that the test can play the relay by hand.
+fn await_call() {
   kill()
   start(["SMTP=127.0.0.1:2525", "SMTP_TLS=false"])
   listen_at("smtp", 2525)
   _ = staff()
     .put("/awards/reef", reef_award.replace(`{"name": "Ada", "email": "ada@uni.example"},`, ""))
   move_clock(24h)
+}
+
+// Plays the relay up to the line that names the sender.
+fn greet() {
+  await_call()
   expect relay_says("220 ready").starts_with("EHLO")
   expect relay_says("250 hello").starts_with("MAIL FROM:<research@uni.example>")
 }
@@ -120,6 +125,36 @@ test "a mail isn't completed if its report is submitted while the relay is being
     expect relay_says("354 go on").ends_with("\r\n.\r\n") == not is_submitted
   })
 }
+
+// Plays a relay that takes the mail, and pauses this long before each of its six replies.
+fn expect_sent_despite(pauses: [Duration]) {
+  exchanges: [(Str, Str)] = [
+    ("220 ready", "EHLO"),
+    ("250 hello", "MAIL FROM"),
+    ("250 ok", "RCPT TO"),
+    ("250 ok", "DATA"),
+    ("354 go on", "\r\n.\r\n"),
+    ("250 taken", "QUIT"),
+  ]
+
+  with_award(() => {
+    await_call()
+    _ = write("smtp", "", 3s)  // This takes the call, so that a later try can't stand in for it.
+    for at, (reply, next) in exchanges {
+      wait(pauses[at])
+      expect relay_says(reply).contains(next)
+    }
+
+    close("smtp")
+    expect becomes_true(1m, () => listed_reminders("status=sent").size == 1)
+  })
+}
+
+test "a relay that takes half a minute to greet gets the mail" {
+  expect_sent_despite([30s, 0s, 0s, 0s, 0s, 0s])
+}
+
+test "a relay that takes 13 seconds over each reply gets the mail" { expect_sent_despite([13s; 6]) }
 
 test "an address that the relay rejects is listed as refused" {
   with_award(() => {
