@@ -156,6 +156,20 @@ test "a relay that takes half a minute to greet gets the mail" {
 
 test "a relay that takes 13 seconds over each reply gets the mail" { expect_sent_despite([13s; 6]) }
 
+// SMTP lets a relay take five minutes over each reply (RFC 5321, 4.5.3.2).
+type PauseSeconds = Int where 0 <= it < 295
+
+test "a relay gets the mail however it spends the time that SMTP allows" (
+  pauses: [PauseSeconds; 6],
+) {
+  set_time_limit(120s)
+  expect_sent_despite(pauses.map(seconds => 1s * seconds))
+}
+
+test "a relay that takes nearly five minutes over every reply gets the mail" {
+  expect_sent_despite([295s; 6])
+}
+
 test "an address that the relay rejects is listed as refused" {
   with_award(() => {
     begin_conversation()
