@@ -47,6 +47,7 @@ Each has the answer that the program uses until the owner gives another.
   the office's time zone, even on a weekend, in a separate mail to each investigator.
 - If several lead times have passed, as for an award entered late or after an outage, only the
   latest is sent. Nothing is sent after the due date. Until then, a relay that's down is retried.
+- The relay may take five minutes over each reply, and ten to confirm a mail, as SMTP allows.
 - A relay that can't be trusted, or that rejects the login, is retried like one that's down. With
   `SMTP_TLS=false`, `SMTP_LOGIN` is ignored.
 - A changed time zone holds from the next start. If the clock has been wrong, reminders resume by

@@ -26,11 +26,16 @@ pub fn relay_from_settings() -> mail.Relay {
   if settings.has("SMTP_LOGIN") { relay.with_login_from_env("SMTP_LOGIN") } else { relay }
 }
 
+// SMTP lets a relay take five minutes over each reply, and up to eight come before the hand-over.
+const relay_limits = mail.Options { command_timeout: 5m }
+const longest_try = 1h
+
 // Runs until the service stops. A job needs no limit on its tries, because it ends by itself once
 // its reminder is no longer current.
 pub fn run(relay: mail.Relay, sender: smtp.Mailbox) {
   Outbox {}.run(database, :one_peer, job => send(relay, sender, job.value), record, jobs.Options {
     give_up: :not_ever,
+    try_timeout: longest_try,
   })
 }
 
@@ -42,7 +47,7 @@ fn send(relay: mail.Relay, sender: smtp.Mailbox, reminder: Reminder) -> Outcome 
 
   email =
     compose(database.state(), sender, reminder, office_date(Clock.now())) else return :not_wanted
-  verdict = mail.try_send_smtp_if(relay, "", email, confirm: () => {
+  verdict = mail.try_send_smtp_if(relay, "", email, relay_limits, confirm: () => {
     claim if succeeds and result { hand_over(_, reminder, _, _) returned true }
 
     database.change(rules.no_caller(), (state, tx) => {

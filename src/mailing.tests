@@ -170,6 +170,16 @@ test "a relay that takes nearly five minutes over every reply gets the mail" {
   expect_sent_despite([295s; 6])
 }
 
+test "a relay that stays silent is given up on, and the reminder is offered again" {
+  with_award(() => {
+    begin_conversation()
+    wait(301s)
+    listen_at("smtp", 2525)
+    expect write("smtp", "220 ready\r\n", 2m)[0].body.starts_with("EHLO")
+    expect listed_reminders("status=queued").size == 1
+  })
+}
+
 test "an address that the relay rejects is listed as refused" {
   with_award(() => {
     begin_conversation()
