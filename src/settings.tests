@@ -1,0 +1,24 @@
+import server/scenarios { count_files_containing, run_command }
+import ./main
+
+with scenarios
+
+// Starts the service on an empty disk, with one setting that's wrong.
+fn expect_stop_before_data(wrong: Str) {
+  settings: [Str] = [
+    "STAFF_TOKENS=ann:ann-0123456789abcdef",
+    "SMTP=relay.uni.example:587",
+    "MAIL_FROM=research@uni.example",
+    "PORT=8090",
+  ]
+
+  scenarios.run(main.main, autostart: false, settings: settings, () => {
+    ended = run_command(wrong)
+    expect ended.exit_code != 0 and ended.stderr.contains(wrong.cut('=').0)
+    expect count_files_containing("") == 0
+  })
+}
+
+test "a relay with no port stops the service before it opens its data" {
+  expect_stop_before_data("SMTP=relay.uni.example")
+}
