@@ -22,3 +22,23 @@ fn expect_stop_before_data(wrong: Str) {
 test "a relay with no port stops the service before it opens its data" {
   expect_stop_before_data("SMTP=relay.uni.example")
 }
+
+test "no setting that's missing or wrong lets the service open its data" {
+  expect_stop_before_data(
+    each(
+      "STAFF_TOKENS=",
+      "STAFF_TOKENS=ann",
+      "SMTP=",
+      "SMTP=relay.uni.example:none",
+      "MAIL_FROM=",
+      "MAIL_FROM=research",
+      "SMTP_LOGIN=office:secret",
+      "SMTP_LOGIN=office:secret@other.example",
+      "SMTP_TLS=flase",
+      "TIME_ZONE=Chicago",
+      "HOST=no/host",
+      "PORT=80800",
+      "HOSTS=no/host",
+    )
+  )
+}
