@@ -49,6 +49,7 @@ fn main() {
 
   // Check the settings first, since opening the data may upgrade it, and that can't be undone.
   http_config.validate(host)
+  _ = mailing.relay_from_settings()
   with settings.Given = settings.give(office_zone), saved_state.Store = database.open() {
     cores.each(config.core_count(port), _ => {
       relay = mailing.relay_from_settings()  // Its connections belong to one core.

@@ -3,8 +3,9 @@ import ./main
 
 with scenarios
 
-// Starts the service on an empty disk, with one setting that's wrong.
-fn expect_stop_before_data(wrong: Str) {
+// Starts the service on an empty disk, with one setting that's wrong. The error has to name that
+// setting, or else give `reason`.
+fn expect_stop_before_data(wrong: Str, reason: Str? = none) {
   settings: [Str] = [
     "STAFF_TOKENS=ann:ann-0123456789abcdef",
     "SMTP=relay.uni.example:587",
@@ -14,7 +15,7 @@ fn expect_stop_before_data(wrong: Str) {
 
   scenarios.run(main.main, autostart: false, settings: settings, () => {
     ended = run_command(wrong)
-    expect ended.exit_code != 0 and ended.stderr.contains(wrong.cut('=').0)
+    expect ended.exit_code != 0 and ended.stderr.contains(reason else wrong.cut('=').0)
     expect count_files_containing("") == 0
   })
 }
@@ -33,7 +34,6 @@ test "no setting that's missing or wrong lets the service open its data" {
       "MAIL_FROM=",
       "MAIL_FROM=research",
       "SMTP_LOGIN=office:secret",
-      "SMTP_LOGIN=office:secret@other.example",
       "SMTP_TLS=flase",
       "TIME_ZONE=Chicago",
       "HOST=no/host",
@@ -41,4 +41,8 @@ test "no setting that's missing or wrong lets the service open its data" {
       "HOSTS=no/host",
     )
   )
+}
+
+test "a login for another host stops the service before it opens its data" {
+  expect_stop_before_data("SMTP_LOGIN=office:secret@other.example", reason: "for another host")
 }
