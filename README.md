@@ -93,8 +93,8 @@ that the routes save what they're sent, and what the replies and the CSV show ar
 - No route or job can queue a reminder again once it's recorded as handed over, or record one as
   handed over while its report is marked submitted.
 - A mail has one recipient, who is the reminder's investigator. The mail library is only told to
-  complete it by a change that records it as handed over. That change does so exactly when the
-  reminder is queued and still current.
+  complete it once the reminder has been marked as handed over and a change has been saved. It's
+  marked exactly when it's queued and still current. That the mark is in that change is only tested.
 
 These take the time and the office's zone as given, and don't say that any job runs.
 

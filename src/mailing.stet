@@ -49,6 +49,7 @@ fn send(relay: mail.Relay, sender: smtp.Mailbox, reminder: Reminder) -> Outcome 
     compose(database.state(), sender, reminder, office_date(Clock.now())) else return :not_wanted
   verdict = mail.try_send_smtp_if(relay, "", email, relay_limits, confirm: () => {
     claim if succeeds and result { hand_over(_, reminder, _, _) returned true }
+    claim if succeeds and result { saved_state.Database.change returned _ }
 
     database.change(rules.no_caller(), (state, tx) => {
       hand_over(edit state, reminder, office_date(tx.now), tx.now)
