@@ -86,8 +86,9 @@ that the routes save what they're sent, and what the replies and the CSV show ar
 ### Proved about reminders
 - On any day, an award's current reminders are one to each investigator, for each report that isn't
   submitted or overdue, at the latest lead time that has come. There are no others.
-- Looking at an award queues each of its current reminders that's new or was dropped, and touches no
-  other. It's then set to be looked at again by the start of the day of its next one.
+- Looking at an award queues each of its current reminders that's new or was dropped, with a job to
+  send it, and touches no other. It's then set to be looked at again by the start of the day of its
+  next one.
 - An award is due another look right away if it, its sponsor or its submitted marks are found to
   have changed. Finding which rows changed is only tested.
 - No route or job can queue a reminder again once it's recorded as handed over, or record one as

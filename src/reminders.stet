@@ -152,6 +152,14 @@ fn check_award(edit state: State, edit tx: Tx, id: Str, office: Zone) {
     }
   }
 
+  // One that's only listed as queued would never be sent, so each also gets its job.
+  claim every reminder: Reminder {
+    is_missing = (old state).deliveries.row(key_of(reminder))?.status is none | some(:dropped)
+    if reminder.award == id and is_owed(old state, reminder, first_day) and is_missing {
+      add_job(reminder: reminder) called
+    }
+  }
+
   claim identical(state, State { ..old state, deliveries: state.deliveries, checks: state.checks })
   claim state.checks.differs_only_at((old state).checks, id)
 
@@ -184,6 +192,12 @@ fn check_award(edit state: State, edit tx: Tx, id: Str, office: Zone) {
       }
     }
 
+    invariant every other: Reminder {
+      if owed[..done].has(other) and was.row(key_of(other))?.status is none | some(:dropped) {
+        add_job(reminder: other) called
+      }
+    }
+
     // Only a reminder that's new or was dropped is changed, and then only to be queued.
     invariant every key: ReminderKey {
       state.deliveries.row(key) == was.row(key)
@@ -193,12 +207,19 @@ fn check_award(edit state: State, edit tx: Tx, id: Str, office: Zone) {
 
     if state.status_of(reminder) is some(status) and status is not :dropped { continue }
     state.deliveries.put(reminder.key(), Delivery { status: :queued, at: tx.now })
-    Outbox {}.add(edit tx, id, reminder)
+    add_job(edit tx, reminder)
   }
 
   if next_reminder_date(state, award, today) is some(date) {
     state.checks.put(id, office.start_of_day(date))
   }
+}
+
+// A claim can't read the value that `Queue.add` is given, so `check_award` names this instead.
+fn add_job(edit tx: Tx, reminder: Reminder) {
+  claim jobs.Queue.add called
+
+  Outbox {}.add(edit tx, reminder.award, reminder)
 }
 
 fn next_reminder_date(state: State, award: Award, today: Date) -> Date? {
