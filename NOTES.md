@@ -14,9 +14,23 @@ Each has the answer that the program uses until the owner gives another.
    it's never offered again, even if the relay answers "try later" or the service dies before the
    answer. Staff can see which reminders those were.
 4. **Is a reminder about a changed due date a new reminder?** Yes. A reminder is one report, due
-   date, lead time and address, so investigators hear about the new date.
+   date, lead time and address, so investigators hear about the new date. A report is known by its
+   id, so renaming or renumbering an open one also sends its current reminder anew.
 5. **What is a month after September 30?** October 30, and not the 31st. The day of the month is
    kept, or is the last day of a month that's too short. That's the earlier of the two readings.
+6. **Should a change of holidays reopen which deadlines an extension moved?** It does, because
+   deadlines are always worked out from today's terms and holidays. Say that a holiday on April 1
+   rolls a report to April 2, and an extension that's effective April 2 moves it to October 1. If
+   staff later drop that holiday, the report is due on April 1 again, and may be overdue with no
+   reminder. The alternative is to save with each extension which reports it moved.
+7. **Should an extension be refused if it takes effect after its own new end?** It's accepted, so a
+   mistyped year can extend the award and move no deadline. Staff can withdraw it.
+8. **What should become of a reminder that the relay never takes?** One with an unknown address is
+   `refused`, and can't be sent again. At most other refusals, such as "relay access denied" for an
+   outside address, it's retried until it's out of date, and is then `dropped` like one that's no
+   longer wanted. The alternative is a status of its own, and a way for staff to send it again.
+9. **Should `SMTP_LOGIN` with `SMTP_TLS=false` stop the service from starting?** It starts, and the
+   login is never sent. If the relay wants one, reminders stay queued.
 
 ## What must always hold
 1. No report is due on a weekend, or on one of its sponsor's holidays.
@@ -35,10 +49,9 @@ Each has the answer that the program uses until the owner gives another.
 - "After each budget period" counts from its last day. An extension adds no budget period.
 - Extensions apply in the order that they were recorded, even if a later one is backdated. Each
   has to end after the one before, so recording one twice is refused.
-- Deadlines are always worked out from today's terms and holidays, past ones included. So a new
-  holiday that rolls a deadline across an effective date changes whether that extension moves it.
-- Saving an award again keeps its extensions and submitted marks. Its `end` stays the original one.
-  A mark belongs to a report's id.
+- Saving an award again keeps its extensions and submitted marks. Its `end` is the one before any
+  extension, and correcting it changes how far the first one moves deadlines. A mark belongs to a
+  report's id.
 - An edit or a removal that would lose a submitted report is refused. So is an edit that would
   renumber its budget period or change that period's last day, until the mark is taken back.
 - Sponsors are never removed.
@@ -48,8 +61,8 @@ Each has the answer that the program uses until the owner gives another.
 - If several lead times have passed, as for an award entered late or after an outage, only the
   latest is sent. Nothing is sent after the due date. Until then, a relay that's down is retried.
 - The relay may take five minutes over each reply, and ten to confirm a mail, as SMTP allows.
-- A relay that can't be trusted, or that rejects the login, is retried like one that's down. With
-  `SMTP_TLS=false`, `SMTP_LOGIN` is ignored.
+- A relay that can't be trusted, or that rejects the login, is retried like one that's down.
+- A wrong setting stops the service before it opens its data.
 - A changed time zone holds from the next start. If the clock has been wrong, reminders resume by
   the next day at the latest. One that a fast clock sent early isn't sent again.
 - A reminder counts as handed over just before its last line is sent. Marking the report submitted

@@ -57,9 +57,9 @@ investigators, and exports the calendar as CSV. NOTES.md has the open questions 
 | `GET /reminders` | Lists reminders, optionally by `award` and `status`. Pass its `next` as `from` for more |
 | `GET /healthz` | Says that it's up, to anyone |
 
-A reminder is `queued`, `sent`, `dropped` (no longer wanted), `refused` by the relay, or
-`unconfirmed`. An unconfirmed one may or may not have arrived, and is never sent again, so staff
-should follow up on those and on refused ones.
+A reminder is `queued`, `sent`, `dropped` (no longer wanted, or out of date), `refused` by the relay,
+or `unconfirmed`. An unconfirmed one may or may not have arrived, and is never sent again. Staff
+should follow up on those, on refused ones, and on any that stay queued.
 
 ## What's proved, and what's tested
 
@@ -114,6 +114,8 @@ end later, and the numbers of sponsors and awards stay within their limits.
 - That the relay is reached over TLS and logged in to. A relay with no TLS, or with a certificate
   that's untrusted or for another host, gets neither the password nor the mail. That's tried with
   STARTTLS on a real socket. Port 465, which uses TLS from the start, isn't tested.
+- That a relay gets the mail even if it's as slow as SMTP allows.
+- That editing an award's budget periods never changes which periods' reports are submitted.
 - That no reply tells a stranger whether an award exists.
 - That an award's page, the CSV and the mail agree with a plain model, through generated extensions,
   holidays, submitted marks, restarts and passing days.

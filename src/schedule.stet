@@ -156,7 +156,7 @@ fn Term.deadline(self, report: Str, from: Date, roll: RollRule, calendar: Calend
 }
 
 // Returns a deadline for each report, in the order of the terms. The extensions are applied in the
-// order that they were recorded, each to the deadlines that staff could see at the time.
+// order that they were recorded, each to the deadlines that the ones before it leave.
 pub fn deadlines(terms: Terms, extensions: [Extension], calendar: Calendar) -> List<Deadline> {
   claim every deadline in result { deadline.is_derived(terms.roll, calendar) }
   claim is_schedule(result, terms, extensions, calendar)
