@@ -3,21 +3,6 @@
 ## Open questions
 Each has the answer that the program uses until the owner gives another.
 
-1. **What does "moves every later deadline by the same rule" mean?** An extension gives a new end
-   date. For each later deadline, the date that it's counted from moves by as many days as the end
-   did, and its term and the award's rolling rule then apply as before. So "3 months after the end"
-   is 3 months after the new end. This includes reports counted from the start, or from a budget
-   period that's already over, which a real sponsor might leave alone.
-2. **Which deadlines are "later"?** Those whose rolled due date is on or after the effective date.
-3. **"Exactly once" or "at most once"?** SPEC.md says both, and SMTP can't always give the first.
-   Where they conflict, a reminder is lost and not repeated: once the relay may have the whole mail,
-   it's never offered again, even if the relay answers "try later" or the service dies before the
-   answer. Staff can see which reminders those were.
-4. **Is a reminder about a changed due date a new reminder?** Yes. A reminder is one report, due
-   date, lead time and address, so investigators hear about the new date. A report is known by its
-   id, so renaming or renumbering an open one also sends its current reminder anew.
-5. **What is a month after September 30?** October 30, and not the 31st. The day of the month is
-   kept, or is the last day of a month that's too short. That's the earlier of the two readings.
 6. **Should a change of holidays reopen which deadlines an extension moved?** It does, because
    deadlines are always worked out from today's terms and holidays. Say that a holiday on April 1
    rolls a report to April 2, and an extension that's effective April 2 moves it to October 1. If
@@ -46,6 +31,13 @@ Each has the answer that the program uses until the owner gives another.
 11. A submitted mark never passes to another budget period's report.
 
 ## Other rules
+- A month later keeps the day of the month, or is the last day of a month that's too short. So a
+  month after September 30 is October 30.
+- An extension moves each deadline whose rolled due date is on or after its effective date. That
+  includes reports counted from the start, or from a budget period that's already over.
+- The date that a moved deadline is counted from moves by as many days as the award's end did, and
+  its term and the award's rolling rule then apply as before. So "3 months after the end" is 3 months
+  after the new end.
 - "After each budget period" counts from its last day. An extension adds no budget period.
 - Extensions apply in the order that they were recorded, even if a later one is backdated. Each
   has to end after the one before, so recording one twice is refused.
@@ -56,6 +48,9 @@ Each has the answer that the program uses until the owner gives another.
   renumber its budget period or change that period's last day, until the mark is taken back.
 - Sponsors are never removed.
 - Holidays that leave a month with no business day are refused.
+- A reminder is one report, due date, lead time and address, so investigators hear about a changed
+  date. A report is known by its id, so renaming or renumbering an open one also sends its current
+  reminder anew.
 - Lead times are calendar days before the rolled due date. A reminder goes out as that day begins in
   the office's time zone, even on a weekend, in a separate mail to each investigator.
 - If several lead times have passed, as for an award entered late or after an outage, only the
@@ -67,6 +62,8 @@ Each has the answer that the program uses until the owner gives another.
   the next day at the latest. One that a fast clock sent early isn't sent again.
 - A reminder counts as handed over just before its last line is sent. Marking the report submitted
   stops it up to that moment.
+- A reminder is lost rather than repeated. Once the relay may have the whole mail, it's never offered
+  again, even if the relay answers "try later" or the service dies before the answer.
 - The record of reminders is kept for good, so entering an award again under the same id repeats
   none. Nor does moving a due date back to one that was already announced. An address's case is
   ignored.
