@@ -55,6 +55,29 @@ pub fn with_award(scene: fn()) {
   })
 }
 
+// Its one report's unrolled date is Thursday 2027-04-01.
+pub const one_year_award = """
+  \{
+    "sponsor": "nsf",
+    "title": "Coral reefs",
+    "investigators": [\{"name": "Ada", "email": "ada@uni.example"}],
+    "lead_days": [7, 1],
+    "start": "2026-04-01",
+    "end": "2027-03-31",
+    "roll": "following",
+    "reports": [\{"kind": "final", "due": \{"days": 1}, "after": "end"}]
+  }
+  """
+
+// Like `with_award`, but reef is `one_year_award`.
+pub fn with_one_year_award(scene: fn()) {
+  with_server(() => {
+    set_holidays([])
+    expect staff().put("/awards/reef", one_year_award).status() == 201
+    scene()
+  })
+}
+
 // Lists the reports and due dates in a reply that shows an award.
 pub fn due_dates(award: Reply) -> Text {
   List

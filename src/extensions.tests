@@ -1,0 +1,97 @@
+// Which holidays an extension is judged by.
+import server/scenarios { Reply, start }
+import ./office { due_dates, extend, one_year_award, set_holidays, staff, with_one_year_award }
+
+with scenarios
+
+fn record_extension() { expect extend("2027-04-02", "2027-09-30").status() == 201 }
+
+fn save(award: Str) -> Reply {
+  reply = staff().put("/awards/reef", award)
+  expect reply.status() == 200
+  reply
+}
+
+// Checks the one report's dates, on the award's page and in the calendar.
+fn expect_dates(unrolled: Str, due: Str) {
+  award = staff().get("/awards/reef")
+  expect award.text_at("deadlines.0.unrolled") == unrolled
+  expect award.text_at("deadlines.0.due") == due
+  cells = staff().get("/calendar.csv").body.lines()[1].split(',').list()
+  expect cells[6] == unrolled and cells[0] == due
+}
+
+test "dropping a holiday doesn't undo an extension's move, until that's recorded anew" {
+  with_one_year_award(() => {
+    set_holidays(["2027-04-01"])
+    record_extension()
+    expect_dates(unrolled: "2027-10-01", due: "2027-10-01")
+
+    set_holidays([])
+    expect_dates(unrolled: "2027-10-01", due: "2027-10-01")
+    start([])
+    expect_dates(unrolled: "2027-10-01", due: "2027-10-01")
+
+    expect staff().delete("/awards/reef/extensions/2027-09-30").status() == 200
+    expect_dates(unrolled: "2027-04-01", due: "2027-04-01")
+    record_extension()
+    expect_dates(unrolled: "2027-04-01", due: "2027-04-01")
+  })
+}
+
+test "a new holiday rolls a deadline that an extension left, and only counts for the next one" {
+  with_one_year_award(() => {
+    record_extension()
+    expect_dates(unrolled: "2027-04-01", due: "2027-04-01")
+
+    set_holidays(["2027-04-01"])
+    expect_dates(unrolled: "2027-04-01", due: "2027-04-02")
+    _ = save(one_year_award.replace("Coral", "Oyster"))
+    expect_dates(unrolled: "2027-04-01", due: "2027-04-02")
+
+    expect extend("2027-04-02", "2027-12-31").status() == 201
+    expect_dates(unrolled: "2027-07-02", due: "2027-07-02")
+  })
+}
+
+test "under preceding, a new holiday doesn't undo an extension's move" {
+  with_one_year_award(() => {
+    _ = save(one_year_award.replace("following", "preceding"))
+    expect extend("2027-04-01", "2028-03-31").status() == 201
+    expect_dates(unrolled: "2028-04-01", due: "2028-03-31")
+
+    set_holidays(["2027-04-01", "2028-03-31"])
+    expect_dates(unrolled: "2028-04-01", due: "2028-03-30")
+  })
+}
+
+test "new terms are judged by the holidays that the extension was recorded under" {
+  with_one_year_award(() => {
+    set_holidays(["2027-04-01"])
+    record_extension()
+    set_holidays([])
+
+    interim = `{"kind": "interim", "due": {"months": 12}, "after": "start"}`
+    changed = one_year_award
+      .replace(`"days": 1`, `"days": 0`)
+      .replace(`"reports": [`, "\"reports\": [{interim}, ")
+    expect due_dates(save(changed)) == "final 2027-03-31, interim 2027-10-01"
+  })
+}
+
+test "so are another sponsor and another rolling rule" {
+  with_one_year_award(() => {
+    set_holidays(["2027-04-01"])
+    record_extension()
+    expect staff().put("/sponsors/nih", `{"name": "NIH", "holidays": ["2027-10-01"]}`).status()
+      == 201
+
+    with_nih = one_year_award.replace("nsf", "nih")
+    _ = save(with_nih)
+    expect_dates(unrolled: "2027-10-01", due: "2027-10-04")
+    _ = save(with_nih.replace("following", "preceding"))
+    expect_dates(unrolled: "2027-04-01", due: "2027-04-01")
+    _ = save(with_nih.replace("following", "modified_following"))
+    expect_dates(unrolled: "2027-10-01", due: "2027-10-04")
+  })
+}
