@@ -1,5 +1,7 @@
 // Which holidays an extension is judged by.
 import server/scenarios { Reply, start }
+import ./business_days { RollRule }
+import ./dates { after, on }
 import ./office { due_dates, extend, one_year_award, set_holidays, staff, with_one_year_award }
 
 with scenarios
@@ -93,5 +95,60 @@ test "so are another sponsor and another rolling rule" {
     expect_dates(unrolled: "2027-04-01", due: "2027-04-01")
     _ = save(with_nih.replace("following", "modified_following"))
     expect_dates(unrolled: "2027-10-01", due: "2027-10-04")
+  })
+}
+
+// The fortnight from Thursday 2027-03-25, which has the end of a month in the middle.
+type Day = Int where 0 <= it < 14
+
+fn date_of(day: Day) -> Text { "{after(on("2027-03-25"), day)}" }
+
+fn close_days(is_closed: [Bool; 14]) {
+  var listed = List<Text>()
+  for day in 0..14 {
+    if is_closed[day] { listed.push(date_of(day)) }
+  }
+
+  set_holidays(listed.map(date => date[..]))
+}
+
+// Has a report on each day of the fortnight, whose id is that day's number.
+fn save_daily_reports(roll: RollRule) -> Reply {
+  reports = List.filled_by(14, day => {
+    "\{\"id\": \"{day}\", \"kind\": \"interim\", \"due\": \{\"days\": {358 + day}}, \"after\": \"start\"}"
+  })
+
+  save(
+    one_year_award
+      .replace("following", roll.name)
+      .replace(`{"kind": "final", "due": {"days": 1}, "after": "end"}`, reports.join(", "))
+  )
+}
+
+fn by_report(award: Reply, field: Str) -> Map<Text, Text> {
+  Map.of_pairs(List.filled_by(14, at => {
+    (award.text_at("deadlines.{at}.report"), award.text_at("deadlines.{at}.{field}"))
+  }))
+}
+
+test "an extension moves just what was due from its effective date on, whatever the holidays become" (
+  closed_then: [Bool; 14],
+  closed_later: [Bool; 14],
+  effective: Day,
+) {
+  set_time_limit(120s)
+  with_one_year_award(() => {
+    close_days(closed_then)
+    due_then = RollRule.all.map(roll => by_report(save_daily_reports(roll), "due"))
+    expect extend(date_of(effective), "2027-09-30").status() == 201
+
+    close_days(closed_later)
+    for at, roll in RollRule.all {
+      unrolled = by_report(save_daily_reports(roll), "unrolled")
+      for day in 0..14 {
+        is_left = due_then[at]["{day}"] < date_of(effective)
+        expect unrolled["{day}"] == "{after(on(date_of(day)), if is_left { 0 } else { 183 })}"
+      }
+    }
   })
 }

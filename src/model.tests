@@ -48,15 +48,20 @@ type Action =
   | submit(Report)
   | unsubmit(Report)
   | add_holiday(DayOfMarch)
+  | close_week(DayOfMarch)
+  | drop_holidays
   | save_again
   | lose_power
 
 type Actions = List<Action> where it.size <= 12
 
+// `holidays` are the sponsor's when it was recorded.
+type Extension { effective: Date, days: Int, holidays: List<Date> }
+
 type Model {
   today: Date,
   holidays: List<Date> = [],
-  extensions: List<(Date, Int)> = [],  // each one's effective date, and the days that it adds
+  extensions: List<Extension> = [],
   submitted: Set<Report> = Set(),
   mailed: Set<Text> = Set(),
 }
@@ -64,22 +69,24 @@ type Model {
 fn march(day: DayOfMarch) -> Date { on("2027-03-{day.zero_pad(2)}") }
 
 fn Model.end(self) -> Date {
-  after(on("2027-03-14"), @extensions.sum(((_, days)) => days))
+  after(on("2027-03-14"), @extensions.sum(extension => extension.days))
 }
 
-fn Model.rolled(self, date: Date) -> Date {
+fn rolled(date: Date, holidays: [Date]) -> Date {
   var day = date
-  while day.weekday() > 5 or @holidays.has(day) { day = after(day, 1) }
+  while day.weekday() > 5 or holidays.has(day) { day = after(day, 1) }
   day
 }
 
 fn Model.due(self, report: Report) -> Date {
   var unrolled = on(report.unrolled)
-  for (effective, days) in @extensions {
-    if @rolled(unrolled) >= effective { unrolled = after(unrolled, days) }
+  for extension in @extensions {
+    if rolled(unrolled, extension.holidays) >= extension.effective {
+      unrolled = after(unrolled, extension.days)
+    }
   }
 
-  @rolled(unrolled)
+  rolled(unrolled, @holidays)
 }
 
 fn Model.send_reminders(edit self) {
@@ -93,6 +100,12 @@ fn Model.send_reminders(edit self) {
   }
 }
 
+fn Model.change_holidays(edit self, take holidays: List<Date>) {
+  listed = holidays.map(date => "{date}")
+  set_holidays(listed.map(date => date[..]))
+  @holidays = holidays
+}
+
 // Takes the action in both the model and the service.
 fn Model.take_action(edit self, action: Action) {
   match action {
@@ -101,7 +114,7 @@ fn Model.take_action(edit self, action: Action) {
       go_to("{@today}T00:00:00Z")
     }
     :extend(effective, days) => {
-      @extensions.push((march(effective), days))
+      @extensions.push(Extension { effective: march(effective), days, holidays: @holidays })
       expect extend("{march(effective)}", "{@end()}").status() == 201
     }
     :withdraw => {
@@ -116,11 +129,9 @@ fn Model.take_action(edit self, action: Action) {
       @submitted.swap_remove(report)
       expect unsubmit(report.id).status() == 200
     }
-    :add_holiday(day) => {
-      @holidays.push(march(day))
-      listed = @holidays.map(date => "{date}")
-      set_holidays(listed.map(date => date[..]))
-    }
+    :add_holiday(day) => @change_holidays(@holidays + [march(day)])
+    :close_week(day) => @change_holidays(@holidays + List.filled_by(7, at => after(march(day), at)))
+    :drop_holidays => @change_holidays([])
     :save_again => expect staff().put("/awards/reef", short_award).status() == 200
     :lose_power => {
       power_loss()

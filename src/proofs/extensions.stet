@@ -32,6 +32,18 @@ pub proof fn all_extensions_together(terms: Terms, extensions: [Extension], cale
   }
 }
 
+// Holidays only roll a deadline. No change to them alters its unrolled date, whatever extensions
+// the award has.
+pub proof fn changing_the_holidays(terms: Terms, extensions: [Extension], a: Calendar, b: Calendar) {
+  claim if deadlines(terms, extensions, a) returns before {
+    if deadlines(terms, extensions, b) returns after {
+      after.size == before.size and every at, was in before {
+        after[at].report == was.report and after[at].unrolled == was.unrolled
+      }
+    }
+  }
+}
+
 // `State.rules` checks this of every award that's saved.
 spec fn Terms.is_lengthened_by(self, extensions: [Extension]) -> Bool {
   every at, extension in extensions { @end_after(extensions[..at]) < extension.new_end }
