@@ -3,11 +3,6 @@
 ## Open questions
 Each has the answer that the program uses until the owner gives another.
 
-6. **Should a change of holidays reopen which deadlines an extension moved?** It does, because
-   deadlines are always worked out from today's terms and holidays. Say that a holiday on April 1
-   rolls a report to April 2, and an extension that's effective April 2 moves it to October 1. If
-   staff later drop that holiday, the report is due on April 1 again, and may be overdue with no
-   reminder. The alternative is to save with each extension which reports it moved.
 7. **Should an extension be refused if it takes effect after its own new end?** It's accepted, so a
    mistyped year can extend the award and move no deadline. Staff can withdraw it.
 8. **What should become of a reminder that the relay never takes?** One with an unknown address is
@@ -20,7 +15,8 @@ Each has the answer that the program uses until the owner gives another.
 ## What must always hold
 1. No report is due on a weekend, or on one of its sponsor's holidays.
 2. Under modified following, a due date stays in the month of its unrolled date.
-3. An extension never changes a deadline that falls before its effective date.
+3. An extension never changes a deadline that falls before its effective date, by the sponsor's
+   holidays as they stood when it was recorded.
 4. An extension moves every other deadline by the same rule, and never makes one earlier.
 5. Nobody gets the same reminder twice, even if the service restarts midway through a batch.
 6. Nobody is reminded of a report that's already marked submitted.
@@ -29,12 +25,18 @@ Each has the answer that the program uses until the owner gives another.
 9. Each investigator has a reminder queued for each open report, as its lead times come.
 10. Mail and the relay's password only leave this machine over TLS, to the relay that was named.
 11. A submitted mark never passes to another budget period's report.
+12. Changing a sponsor's holidays never changes a deadline's unrolled date.
 
 ## Other rules
 - A month later keeps the day of the month, or is the last day of a month that's too short. So a
   month after September 30 is October 30.
 - An extension moves each deadline whose rolled due date is on or after its effective date. That
   includes reports counted from the start, or from a budget period that's already over.
+- An extension judges that by the holidays that it was recorded under, even if the award is saved
+  again with other terms, another rolling rule or another sponsor. The due date that's shown and
+  reminded of is rolled by today's holidays.
+- An extension that's withdrawn and recorded again takes the holidays of that moment. One that an
+  earlier release stored takes its sponsor's holidays at the upgrade, which changes no date.
 - The date that a moved deadline is counted from moves by as many days as the award's end did, and
   its term and the award's rolling rule then apply as before. So "3 months after the end" is 3 months
   after the new end.

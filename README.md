@@ -21,6 +21,9 @@ investigators, and exports the calendar as CSV. NOTES.md has the open questions 
 | `HOST`, `PORT`, `DATA` | Where it listens and keeps its data: `127.0.0.1`, `8080` and `data` by default |
 | `HOSTS` | The names that it's called by, once it's deployed |
 
+The first start on an earlier release's data upgrades its extensions. That release can't open the
+data afterward, so take a backup first.
+
 ## Using it
 
     api() { curl -s -H 'Authorization: Bearer [REDACTED]' -X "$1" "127.0.0.1:8080$2" "${@:3}"; }
@@ -75,8 +78,10 @@ and they trust the libraries that store rows, route requests and send mail.
 - An award has one deadline for each report that its terms ask for, and no others. Before any
   extension, each is its term's days or months after the start, the end or its own budget period.
 - Each of an award's extensions is applied in turn to all of its deadlines. It leaves alone those
-  that were due before its effective date. For every other, the date that it's counted from moves by
-  the days between the previous end and the new one, and its term and rolling rule still hold.
+  that were due before its effective date, by the holidays that it was recorded under. For every
+  other, the date that it's counted from moves by the days between the previous end and the new one,
+  and its term and rolling rule still hold.
+- No change of holidays alters a deadline's unrolled date, whatever extensions its award has.
 - So long as each extension ends later than the last, none makes a deadline earlier, even if it's
   backdated. Together they never move the date that one is counted from further than the end.
 
@@ -104,7 +109,8 @@ These take the time and the office's zone as given, and don't say that any job r
 
 ### Checked on every change
 An award keeps its sponsor, its submitted reports and their budget periods. Each extension moves its
-end later, and the numbers of sponsors and awards stay within their limits.
+end later, takes the sponsor's holidays of that moment, and keeps them. The numbers of sponsors and
+awards stay within their limits.
 
 ### Only tested
 - That an award is looked at when its time comes in the office's zone, even after a wrong clock or a
@@ -116,6 +122,7 @@ end later, and the numbers of sponsors and awards stay within their limits.
   STARTTLS on a real socket. Port 465, which uses TLS from the start, isn't tested.
 - That a relay gets the mail even if it's as slow as SMTP allows.
 - That editing an award's budget periods never changes which periods' reports are submitted.
+- That upgrading an earlier release's data changes no date, even if the upgrade is cut short.
 - That no reply tells a stranger whether an award exists.
 - That an award's page, the CSV and the mail agree with a plain model, through generated extensions,
   holidays, submitted marks, restarts and passing days.

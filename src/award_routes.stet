@@ -6,7 +6,7 @@ import server/http { Request, Response, SignedIn }
 import server/verbs { Verbs }
 import ./award_input { AwardBody }
 import ./business_days { RollRule }
-import ./fields { check_id, check_that }
+import ./fields { EnteredDate, check_id, check_that }
 import ./schedule { Extension, Kind, Term }
 import ./state { database, Investigator, State, Submission }
 
@@ -22,6 +22,9 @@ pub fn add_routes(edit router: http.Router<Text>) {
 }
 
 const max_extensions = 20
+
+// An extension, as it's sent and shown.
+data ExtensionDates is Json { effective: EnteredDate, new_end: EnteredDate }
 
 data SubmissionView is Json { marked_by: Text, marked_at: Moment }
 
@@ -44,7 +47,7 @@ data AwardView is Json {
   period_ends: List<Date>,
   roll: RollRule,
   reports: List<Term>,
-  extensions: List<Extension>,
+  extensions: List<ExtensionDates>,
   current_end: Date,
   deadlines: List<DeadlineView>,
 }
@@ -71,7 +74,10 @@ fn view(state: State, id: Str) -> AwardView {
     period_ends: award.terms.period_ends.map(date => date),
     roll: award.terms.roll,
     reports: award.terms.reports,
-    extensions: award.extensions,
+    extensions: award.extensions.map(extension => ExtensionDates {
+      effective: extension.effective,
+      new_end: extension.new_end,
+    }),
     current_end: award.current_end(),
     deadlines: deadlines.sorted_by(deadline => deadline.due),
   }
@@ -117,11 +123,11 @@ fn add_extension(
   caller: SignedIn<Text>,
   request: Request,
   id: Str,
-  extension: Extension,
+  dates: ExtensionDates,
 ) -> Response {
   database.write(request, caller, (state, _) => {
     var award = error.found(state.awards.get(id))
-    if extension.new_end <= award.current_end() {
+    if dates.new_end <= award.current_end() {
       fail error.conflict("The award already runs through that date.", code: "not_later")
     }
 
@@ -129,7 +135,7 @@ fn add_extension(
       fail error.conflict("An award may have at most 20 extensions.", code: "too_many")
     }
 
-    award.extensions.push(extension)
+    award.extensions.push(Extension(dates.effective, dates.new_end, state.calendar_of(award)))
     state.awards.put(id, award)
     http.json_of(201, view(state, id))
   })

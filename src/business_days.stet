@@ -132,3 +132,37 @@ spec fn Calendar.is_closed(self, date: Date, first: Int, end: Int) -> Bool {
     if same_month(other, date) and first <= other.day < end { not @is_business_day(other) }
   }
 }
+
+// The business days on either side of a date: the last one before it, and the first from it on.
+// Whatever the rule, they settle which dates roll to before it. So saving these two is as good as
+// saving all of the holidays.
+pub data Cutoff { last_before: Date, first_from: Date }
+
+pub fn Calendar.cutoff(self, date: Date) -> Cutoff {
+  claim result.stands_for(self, date)
+
+  eve = date.plus_days(-1) else panic("entered dates are far from the year 0")
+  Cutoff { last_before: @preceding(eve), first_from: @following(date) }
+}
+
+// Returns whether `rule` rolled `unrolled` to before the cutoff's date, when the cutoff was made.
+pub fn Cutoff.is_after(self, unrolled: Date, rule: RollRule) -> Bool {
+  match rule {
+    :following => unrolled <= @last_before
+    :preceding => unrolled < @first_from
+    :modified_following => unrolled <= @last_before or unrolled < @first_from.with_day(1)
+  }
+}
+
+// Whether the cutoff always answers as rolling by `calendar` and comparing with `date` would.
+pub spec fn Cutoff.stands_for(self, calendar: Calendar, date: Date) -> Bool {
+  every unrolled: Date {
+    every rule: RollRule {
+      every rolled: Date {
+        if calendar.rolls_to(unrolled, rule, rolled) {
+          @is_after(unrolled, rule) == (rolled < date)
+        }
+      }
+    }
+  }
+}

@@ -16,6 +16,7 @@ import ./mailing
 import ./reminders
 import ./sponsor_routes
 import ./state { database }
+import ./upgrade
 
 // Mail only leaves by the call that asks first whether it may be completed.
 claim never uses Net.connect except [mail.try_send_smtp_if]
@@ -51,6 +52,7 @@ fn main() {
   http_config.validate(host)
   _ = mailing.relay_from_settings()
   with settings.Given = settings.give(office_zone), saved_state.Store = database.open() {
+    upgrade.add_cutoffs()
     cores.each(config.core_count(port), _ => {
       relay = mailing.relay_from_settings()  // Its connections belong to one core.
       http.serve(

@@ -3,7 +3,7 @@ part proofs/extensions
 
 import json { Json }
 import time { Date }
-import ./business_days { Calendar, RollRule, same_month }
+import ./business_days { Calendar, Cutoff, RollRule, same_month }
 import ./fields { EnteredDate, Id }
 
 pub type Kind = interim | annual | final
@@ -25,8 +25,30 @@ pub data Terms {
   reports: List<Term>,
 }
 
-// A no-cost extension, which moves the award's end to `new_end`.
-pub data Extension is Json { effective: EnteredDate, new_end: EnteredDate }
+// A no-cost extension, which moves the award's end to `new_end`. `cutoff` stands for the sponsor's
+// holidays when it was recorded. It's only none in old data, until upgrade.stet has run.
+pub data Extension { effective: EnteredDate, new_end: EnteredDate, cutoff: Cutoff? = none }
+
+// `calendar` is the sponsor's at this moment.
+pub fn Extension.new(
+  effective: EnteredDate,
+  new_end: EnteredDate,
+  calendar: Calendar,
+) -> Extension {
+  claim result.effective == effective and result.new_end == new_end
+  claim result.is_judged_by(calendar)
+
+  Extension { effective, new_end, cutoff: calendar.cutoff(effective) }
+}
+
+pub spec fn Extension.is_judged_by(self, calendar: Calendar) -> Bool {
+  @cutoff is some(cutoff) and cutoff.stands_for(calendar, @effective)
+}
+
+// Whether the deadline falls before the effective date, by the holidays that it's judged by.
+spec fn Extension.leaves(self, deadline: Deadline, roll: RollRule) -> Bool {
+  @cutoff is some(cutoff) and cutoff.is_after(deadline.unrolled, roll)
+}
 
 // `report` is the term's id, followed by a dot and the period's number if it's due each period.
 pub data Deadline {
@@ -98,8 +120,14 @@ spec fn Terms.end_after(self, extensions: [Extension]) -> Date {
 }
 
 // Whether `extension` turns this deadline into `next`, in an award that was to finish on `end`.
-spec fn Deadline.moves_to(self, next: Deadline, end: Date, extension: Extension) -> Bool {
-  if @due < extension.effective { return next == self }
+spec fn Deadline.moves_to(
+  self,
+  next: Deadline,
+  end: Date,
+  extension: Extension,
+  roll: RollRule,
+) -> Bool {
+  if extension.leaves(self, roll) { return next == self }
   days_apart(@counted_from, next.counted_from) == days_apart(end, extension.new_end)
 }
 
@@ -118,7 +146,7 @@ spec fn Deadline.is_result_of(
   earlier = extensions[..extensions.size - 1]
   any was: Deadline {
     was.is_result_of(report, terms, earlier, calendar)
-      and was.moves_to(self, terms.end_after(earlier), latest)
+      and was.moves_to(self, terms.end_after(earlier), latest, terms.roll)
   }
 }
 
@@ -156,7 +184,8 @@ fn Term.deadline(self, report: Str, from: Date, roll: RollRule, calendar: Calend
 }
 
 // Returns a deadline for each report, in the order of the terms. The extensions are applied in the
-// order that they were recorded, each to the deadlines that the ones before it leave.
+// order that they were recorded, each to the deadlines that the ones before it leave. `calendar`
+// only rolls the dates, since each extension has its own cutoff.
 pub fn deadlines(terms: Terms, extensions: [Extension], calendar: Calendar) -> List<Deadline> {
   claim every deadline in result { deadline.is_derived(terms.roll, calendar) }
   claim is_schedule(result, terms, extensions, calendar)
@@ -176,7 +205,7 @@ pub fn deadlines(terms: Terms, extensions: [Extension], calendar: Calendar) -> L
     spec was = found
     found = found.map(deadline => deadline.extended(end, extension, terms.roll, calendar))
     prove extensions[..done + 1][..done] == extensions[..done]
-    prove every at, deadline in found { was[at].moves_to(deadline, end, extension) }
+    prove every at, deadline in found { was[at].moves_to(deadline, end, extension, terms.roll) }
     end = extension.new_end
   }
 
@@ -196,8 +225,8 @@ fn Deadline.extended(
   proved require @is_derived(roll, calendar)
   claim result.is_derived(roll, calendar)
   claim result.report == @report and result.kind == @kind and result.wait == @wait
-  claim if @due < extension.effective { result == self }
-  claim if @due >= extension.effective {
+  claim if extension.leaves(self, roll) { result == self }
+  claim if not extension.leaves(self, roll) {
     time.days_between(@counted_from, result.counted_from)
       == time.days_between(end, extension.new_end)
   }
@@ -205,7 +234,8 @@ fn Deadline.extended(
   // Nobody has less time for a report because the award was extended.
   claim if end <= extension.new_end { @due <= result.due }
 
-  if @due < extension.effective { return self }
+  cutoff = extension.cutoff else panic("old extensions are upgraded before anything is served")
+  if cutoff.is_after(@unrolled, roll) { return self }
   counted_from = @counted_from.plus_days(time.days_between(end, extension.new_end))
     else panic("it stays within the award's dates")
   unrolled = @wait.after(counted_from)

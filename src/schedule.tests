@@ -75,7 +75,7 @@ test "any terms that staff can enter give a deadline for each report" (terms: Te
 }
 
 fn extension(effective: Str, new_end: Str) -> Extension {
-  Extension { effective: on(effective), new_end: on(new_end) }
+  Extension(on(effective), on(new_end), calendar_of([]))
 }
 
 fn due_dates(roll: RollRule, extensions: [Extension]) -> Text {
@@ -116,7 +116,7 @@ test "each extension keeps earlier deadlines and moves the rest as far as the en
     (effective, days) = (after(terms.start, Int(weeks) * 7), Int(extra_days) + 1)
     before = deadlines(terms, extensions, calendar)
     end = after(end, days)
-    extensions.push(Extension { effective, new_end: end })
+    extensions.push(Extension(effective, end, calendar))
 
     now = deadlines(terms, extensions, calendar)
     expect now.size == before.size

@@ -68,12 +68,16 @@ pub State is store.Tables
 
 pub const database = saved_state.Database<State>.new()
 
+pub fn State.calendar_of(self, award: Award) -> Calendar {
+  sponsor = @sponsors.get(award.sponsor) else panic("the rules keep every award's sponsor")
+  sponsor.calendar
+}
+
 pub fn State.deadlines(self, award: Award) -> List<Deadline> {
   claim @sponsors.row(award.sponsor) is some(sponsor)
     and schedule.is_schedule(result, award.terms, award.extensions, sponsor.calendar)
 
-  sponsor = @sponsors.get(award.sponsor) else panic("the rules keep every award's sponsor")
-  schedule.deadlines(award.terms, award.extensions, sponsor.calendar)
+  schedule.deadlines(award.terms, award.extensions, @calendar_of(award))
 }
 
 pub fn State.status_of(self, reminder: Reminder) -> Status? {
@@ -161,7 +165,7 @@ pub State is saved_state.Stored {
       id => sponsors.has(id),
     ) and sponsors.all_changes(before.sponsors, (_, _, sponsor) => sponsor is not none)
     tx.guard_rule("every award has its sponsor", has_sponsor)
-    if not has_sponsor { return }  // A rule below needs the sponsor's calendar.
+    if not has_sponsor { return }  // Rules below need the sponsor's calendar.
 
     ends_move_later = awards.all_changes(before.awards, (_, _, award) => {
       saved = award else return true
@@ -175,6 +179,20 @@ pub State is saved_state.Stored {
     })
 
     tx.guard_rule("each extension moves the award's end later", ends_move_later)
+
+    keeps_cutoffs = awards.all_changes(before.awards, (_, was, now) => {
+      award = now else return true
+      for at, extension in award.extensions {
+        kept = was?.extensions.get(at)?.cutoff
+        expected = kept else after.calendar_of(award).cutoff(extension.effective)
+        if extension.cutoff != expected { return false }
+      }
+
+      true
+    })
+
+    tx.guard_rule("an extension keeps the holidays that it was recorded under", keeps_cutoffs)
+    if not keeps_cutoffs { return }  // Nor can deadlines be worked out without a cutoff.
 
     stays_handed_over = deliveries.all_changes(before.deliveries, (_, was, now) => {
       match was?.status {

@@ -70,7 +70,7 @@ test "every award has its sponsor" {
 }
 
 fn may_extend_to(new_end: Str) -> Bool {
-  extension = Extension { effective: on("2027-06-01"), new_end: on(new_end) }
+  extension = Extension(on("2027-06-01"), on(new_end), nsf().calendar)
   is_allowed(with_reef(), state => state.awards.put("reef", Award {
     ..reef(),
     extensions: [extension],
@@ -79,6 +79,24 @@ fn may_extend_to(new_end: Str) -> Bool {
 
 test "each extension moves the award's end later" {
   expect may_extend_to("2028-01-01") and not may_extend_to("2027-12-31")
+}
+
+fn extend_under(edit state: State, calendar: Calendar) {
+  extension = Extension(on("2027-06-01"), on("2028-06-30"), calendar)
+  state.awards.put("reef", Award { ..reef(), extensions: [extension] })
+}
+
+test "an extension takes its sponsor's holidays, and keeps them" {
+  (open, closed) = (nsf().calendar, Calendar.of([on("2027-05-31")]) else panic("it's open"))
+  var before = with_reef()
+  expect not is_allowed(before, state => extend_under(edit state, closed))
+  expect not is_allowed(before, state => state.awards.put("reef", Award {
+    ..reef(),
+    extensions: [Extension { effective: on("2027-06-01"), new_end: on("2028-06-30") }],
+  }))
+
+  extend_under(edit before, closed)
+  expect not is_allowed(before, state => extend_under(edit state, open))
 }
 
 test "there are at most 1,000 sponsors and 2,000 awards" {

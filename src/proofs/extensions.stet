@@ -1,20 +1,30 @@
 // What extensions do to an award's whole list of deadlines, by comparing it with and without them.
 part of schedule
 
-// Recording an extension keeps every deadline that was due before its effective date. It moves the
-// date that each other one is counted from as far as the award's end, and makes none earlier.
-pub proof fn recording_an_extension(terms: Terms, extensions: [Extension], calendar: Calendar) {
-  require extensions.size > 0
+// An extension keeps every deadline that's due before its effective date by the holidays of `then`,
+// when it was recorded, whatever they are `today`. It moves the date that each other one is counted
+// from as far as the award's end, and makes none earlier.
+pub proof fn recording_an_extension(
+  terms: Terms,
+  extensions: [Extension],
+  then: Calendar,
+  today: Calendar,
+) {
+  require extensions.last() is some(last) and last.is_judged_by(then)
 
   spec latest = extensions[extensions.size - 1]
   spec earlier = extensions[..extensions.size - 1]
   spec end = terms.end_after(earlier)
-  claim if deadlines(terms, earlier, calendar) returns before {
-    if deadlines(terms, extensions, calendar) returns after {
-      after.size == before.size and every at, was in before {
-        after[at].report == was.report
-          and was.moves_to(after[at], end, latest)
-          and if end <= latest.new_end { was.due <= after[at].due }
+  claim if deadlines(terms, earlier, then) returns judged {
+    if deadlines(terms, earlier, today) returns before {
+      if deadlines(terms, extensions, today) returns after {
+        after.size == before.size and judged.size == before.size and every at, was in before {
+          moved = days_apart(was.counted_from, after[at].counted_from)
+          after[at].report == was.report
+            and (if judged[at].due < latest.effective { after[at] == was })
+            and (if judged[at].due >= latest.effective { moved == days_apart(end, latest.new_end) })
+            and (if end <= latest.new_end { was.due <= after[at].due })
+        }
       }
     }
   }
@@ -34,7 +44,12 @@ pub proof fn all_extensions_together(terms: Terms, extensions: [Extension], cale
 
 // Holidays only roll a deadline. No change to them alters its unrolled date, whatever extensions
 // the award has.
-pub proof fn changing_the_holidays(terms: Terms, extensions: [Extension], a: Calendar, b: Calendar) {
+pub proof fn changing_the_holidays(
+  terms: Terms,
+  extensions: [Extension],
+  a: Calendar,
+  b: Calendar,
+) {
   claim if deadlines(terms, extensions, a) returns before {
     if deadlines(terms, extensions, b) returns after {
       after.size == before.size and every at, was in before {
@@ -52,8 +67,8 @@ spec fn Terms.is_lengthened_by(self, extensions: [Extension]) -> Bool {
 spec fn Deadline.extends_to(self, now: Deadline, terms: Terms, extensions: [Extension]) -> Bool {
   moved = days_apart(@counted_from, now.counted_from)
   gained = days_apart(terms.end, terms.end_after(extensions))
-  is_before_all = every extension in extensions { @due < extension.effective }
-  is_after_all = every extension in extensions { @due >= extension.effective }
+  is_before_all = every extension in extensions { extension.leaves(self, terms.roll) }
+  is_after_all = every extension in extensions { not extension.leaves(self, terms.roll) }
   @due <= now.due
     and 0 <= moved <= gained
     and (if is_before_all { now == self })
@@ -81,7 +96,7 @@ proof fn one_deadline_extends(
   earlier = extensions[..extensions.size - 1]
   prove every was: Deadline {
     if was.is_result_of(report, terms, earlier, calendar)
-        and was.moves_to(now, terms.end_after(earlier), latest) {
+        and was.moves_to(now, terms.end_after(earlier), latest, terms.roll) {
       original.extends_to(now, terms, extensions)
     }
   } by {
@@ -109,4 +124,23 @@ proof fn one_result(
   require b.is_result_of(report, terms, extensions, calendar)
 
   claim a == b
+}
+
+// Nor do the holidays have any say in the date that it's counted from.
+proof fn one_unrolled_date(
+  a: Deadline,
+  b: Deadline,
+  report: Report,
+  terms: Terms,
+  extensions: [Extension],
+  a_calendar: Calendar,
+  b_calendar: Calendar,
+) {
+  about a.is_result_of(report, terms, extensions, a_calendar),
+    b.is_result_of(report, terms, extensions, b_calendar)
+
+  require a.is_result_of(report, terms, extensions, a_calendar)
+  require b.is_result_of(report, terms, extensions, b_calendar)
+
+  claim a.counted_from == b.counted_from and a.unrolled == b.unrolled
 }

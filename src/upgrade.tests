@@ -1,0 +1,48 @@
+import server/scenarios { kill, power_loss, start, write_file }
+import ./office { due_dates, set_holidays, staff, with_server }
+
+with scenarios
+
+// The last release without cutoffs wrote this. Each of its awards is `one_year_award`.
+// - reef's sponsor, nsf, has the holiday 2027-04-01. It's extended to 2027-09-30 from 2027-04-02.
+// - kelp has the same extension, but its sponsor, nih, has no holidays.
+// - typo, of nih, is extended to 2027-09-30 from 2072-03-01, and to 2027-12-31 from 2001-03-01.
+const old_data = embed "../test/data_before_cutoffs/"
+
+// Runs the scene with the service stopped, and that data in the folder `old`.
+fn with_old_data(scene: fn()) {
+  with_server(() => {
+    kill()
+    for (name, bytes) in old_data { write_file("old/{name}", bytes) }
+    scene()
+  })
+}
+
+fn all_due_dates() -> List<Text> {
+  ["reef", "kelp", "typo"].map(id => due_dates(staff().get("/awards/{id}")))
+}
+
+fn expect_steady_dates() {
+  expect all_due_dates() == ["final 2027-10-01", "final 2027-04-01", "final 2027-07-02"]
+
+  set_holidays([])
+  expect staff().put("/sponsors/nih", `{"name": "NIH", "holidays": ["2027-04-01"]}`).status() == 200
+  power_loss()
+  start([])
+  expect all_due_dates() == ["final 2027-10-01", "final 2027-04-02", "final 2027-07-02"]
+}
+
+test "stored extensions are judged by their sponsor's holidays at the upgrade" {
+  with_old_data(() => {
+    start(["DATA=old"])
+    expect_steady_dates()
+  })
+}
+
+test "an upgrade that's cut short is finished by the next start" {
+  set_time_limit(120s)
+  with_old_data(() => {
+    simulate(() => start(["DATA=old"]))
+    expect_steady_dates()
+  })
+}

@@ -1,0 +1,2 @@
+
+1245911666 4695 20 2 3019

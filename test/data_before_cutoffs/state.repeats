@@ -1,0 +1,1 @@
+áY£/†ü„H:´VR¶ðÍmq¶ÇbÞýƒ«˜áÉ}.hòM¡
