@@ -1,0 +1,51 @@
+// What becomes of a reminder that the relay never takes.
+import server/scenarios { becomes_true, close, listen_at, start, write }
+import ./office { go_to, listed_reminders, one_year_award, staff, submit, with_one_year_award }
+
+with scenarios
+
+// Answers the service's next call with a greeting and these replies. Returns all that it says,
+// which is nothing if it doesn't call.
+fn play_relay(replies: [Str]) -> Text {
+  listen_at("smtp", 2525)
+  var heard = write("smtp", "220 ready\r\n", 11m)
+  for reply in replies { heard += write("smtp", "{reply}\r\n", 5s) }
+  close("smtp")
+  heard.map(answer => copy answer.body).join("")
+}
+
+fn deny_relaying() {
+  expect play_relay(["250 hello", "250 ok", "554 5.7.1 Relay access denied"])
+    .contains("RCPT TO:<ada@uni.example>")
+}
+
+fn take_mail() -> Text {
+  play_relay(["250 hello", "250 ok", "250 ok", "354 go on", "250 taken"])
+}
+
+test "a reminder that the relay denies until its time has passed is missed, and stays so" {
+  (week_before, day_before) =
+    ("final 2027-04-01 7 ada@uni.example", "final 2027-04-01 1 ada@uni.example")
+  with_one_year_award(() => {
+    start(["SMTP=127.0.0.1:2525", "SMTP_TLS=false"])
+    expect staff().put("/awards/kelp", one_year_award).status() == 201
+    go_to("2027-03-25T09:00:00Z")
+    deny_relaying()
+    expect listed_reminders("status=queued") == [week_before, week_before]
+
+    expect staff().put("/awards/kelp/reports/final/submitted", "").status() == 200
+    deny_relaying()
+    expect becomes_true(15m, () => listed_reminders("award=kelp&status=dropped") == [week_before])
+
+    go_to("2027-03-31T00:00:00Z")
+    expect take_mail().contains("Award reef: report final is due 2027-04-01")
+    expect take_mail().is_empty()
+    expect listed_reminders("status=sent") == [day_before]
+    expect listed_reminders("award=reef&status=dropped").is_empty()
+    expect listed_reminders("award=reef&status=missed") == [week_before]
+
+    _ = submit("final")
+    go_to("2027-04-02T00:00:00Z")
+    expect listed_reminders("status=missed") == [week_before] and listed_reminders().size == 3
+  })
+}
