@@ -96,6 +96,19 @@ fn hand_over(edit state: State, reminder: Reminder, today: Date, now: Moment) ->
 }
 
 fn record(edit state: State, edit tx: Tx, reminder: Reminder, outcome: Outcome) {
+  spec key = reminders.key_of(reminder)
+  spec is_unsent = outcome is :not_wanted and (old state).deliveries.row(key)?.status is some(:queued)
+  claim if is_unsent { state.deliveries.row(key)?.status is some(:missed | :dropped) }
+  claim (state.deliveries.row(key)?.status is some(:missed))
+    == (is_unsent and reminders.is_asked_for(old state, reminder))
+
+  // If only the date keeps it from being sent, staff can find it.
+  claim every day: Date {
+    if is_unsent and reminders.is_owed(old state, reminder, day) {
+      state.deliveries.row(key)?.status is some(:missed)
+    }
+  }
+
   was = state.status_of(reminder) else panic("a job's reminder is never removed")
   status: Status = match (was, outcome) {
     (:unconfirmed, :sent) => :sent

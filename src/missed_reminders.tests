@@ -1,8 +1,13 @@
 // What becomes of a reminder that the relay never takes.
-import server/scenarios { becomes_true, close, listen_at, start, write }
-import ./office { go_to, listed_reminders, one_year_award, staff, submit, with_one_year_award }
+import server/scenarios { becomes_true, close, listen_at, set_peer, start, write }
+import ./office {
+  go_to, listed_reminders, one_year_award, set_holidays, staff, submit, with_one_year_award,
+}
 
 with scenarios
+
+const week_before = "final 2027-04-01 7 ada@uni.example"
+const day_before = "final 2027-04-01 1 ada@uni.example"
 
 // Answers the service's next call with a greeting and these replies. Returns all that it says,
 // which is nothing if it doesn't call.
@@ -24,8 +29,6 @@ fn take_mail() -> Text {
 }
 
 test "a reminder that the relay denies until its time has passed is missed, and stays so" {
-  (week_before, day_before) =
-    ("final 2027-04-01 7 ada@uni.example", "final 2027-04-01 1 ada@uni.example")
   with_one_year_award(() => {
     start(["SMTP=127.0.0.1:2525", "SMTP_TLS=false"])
     expect staff().put("/awards/kelp", one_year_award).status() == 201
@@ -47,5 +50,62 @@ test "a reminder that the relay denies until its time has passed is missed, and 
     _ = submit("final")
     go_to("2027-04-02T00:00:00Z")
     expect listed_reminders("status=missed") == [week_before] and listed_reminders().size == 3
+  })
+}
+
+fn save_with(original: Str, replacement: Str) {
+  expect one_year_award.contains(original)
+  expect staff().put("/awards/reef", one_year_award.replace(original, replacement)).status() == 200
+}
+
+// What staff may do while the 7-day reminder is queued, and what that then has to end as.
+table Edit      | status: Str {
+  nothing       | "missed"
+  title         | "missed"
+  address_case  | "missed"
+  other_lead    | "missed"
+  other_holiday | "missed"
+  address       | "dropped"
+  lead          | "dropped"
+  report_id     | "dropped"
+  due_date      | "dropped"
+  submission    | "dropped"
+  removal       | "dropped"
+}
+
+fn Edit.make(self) {
+  match self {
+    :nothing => {}
+    :title => save_with("Coral", "Oyster")
+    :address_case => save_with("ada@", "ADA@")
+    :other_lead => save_with("[7, 1]", "[7, 2]")
+    :other_holiday => set_holidays(["2027-03-31"])
+    :address => save_with("ada@", "bo@")
+    :lead => save_with("[7, 1]", "[8, 1]")
+    :report_id => save_with(`"kind"`, `"id": "last", "kind"`)
+    :due_date => set_holidays(["2027-04-01"])
+    :submission => expect submit("final").status() == 200
+    :removal => expect staff().delete("/awards/reef").status() == 204
+  }
+}
+
+// Runs the scene with the 7-day reminder queued, and the relay down.
+fn with_waiting_reminder(scene: fn()) {
+  with_one_year_award(() => {
+    set_peer("relay", :down)
+    go_to("2027-03-25T09:00:00Z")
+    expect listed_reminders("status=queued") == [week_before]
+    scene()
+  })
+}
+
+test "an unsent reminder is missed if its award still asks for it, and is otherwise dropped" {
+  set_time_limit(120s)
+  with_waiting_reminder(() => {
+    change = each(Edit.all)
+    change.make()
+    go_to(each("2027-03-31T09:00:00Z", "2027-04-02T09:00:00Z"))
+    expect becomes_true(15m, () => not listed_reminders("status=queued").has(week_before))
+    expect listed_reminders("status={change.status}") == [week_before]
   })
 }

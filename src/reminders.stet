@@ -47,6 +47,17 @@ pub spec fn is_owed(state: State, reminder: Reminder, today: Date) -> Bool {
     and any deadline in state.deadlines(award) { is_owed_for(reminder, award, deadline, today) }
 }
 
+// Whether the award has this open report, due date, address and lead time, whatever the day is.
+pub spec fn is_asked_for(state: State, reminder: Reminder) -> Bool {
+  award = state.awards.row(reminder.award) else return false
+  state.submissions.row((reminder.award, reminder.report)) is none
+    and (any lead in award.lead_days { lead == reminder.lead_days })
+    and (any investigator in award.investigators { reminder.to == investigator.email.lower_ascii() })
+    and any deadline in state.deadlines(award) {
+      reminder.report == deadline.report and reminder.due == deadline.due
+    }
+}
+
 // Returns the award's reminders that are current today, whether or not they've been sent.
 pub fn current(state: State, id: Str, today: Date) -> List<Reminder> {
   claim every reminder in result { not state.submissions.has((reminder.award, reminder.report)) }

@@ -43,7 +43,8 @@ pub fn Reminder.key(self) -> ReminderKey { (@award, @report, @due, @lead_days, @
 // - unconfirmed: it was handed to the relay, which hasn't said that it took it.
 // - sent: the relay took it.
 // - refused: the relay rejected the address or the mail for good.
-pub type Status = queued | dropped | unconfirmed | sent | refused
+// - missed: its time passed before it was handed over. It's queued again if it becomes current.
+pub type Status = queued | dropped | unconfirmed | sent | refused | missed
 
 // What has become of a reminder, and since when.
 pub data Delivery { status: Status, at: Moment }
@@ -196,7 +197,7 @@ pub State is saved_state.Stored {
 
     stays_handed_over = deliveries.all_changes(before.deliveries, (_, was, now) => {
       match was?.status {
-        none | some(:queued | :dropped) => true
+        none | some(:queued | :dropped | :missed) => true
         some(:unconfirmed) => now?.status is some(:sent | :refused)
         some(:sent | :refused) => false
       }
@@ -212,7 +213,7 @@ pub State is saved_state.Stored {
         match now?.status {
           some(:unconfirmed) => not submissions.has((award, report))
           some(:sent) => was?.status is some(:unconfirmed)  // It can't skip the check above.
-          none | some(:queued | :dropped | :refused) => true
+          none | some(:queued | :dropped | :missed | :refused) => true
         }
       },
     )
