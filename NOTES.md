@@ -5,10 +5,6 @@ Each has the answer that the program uses until the owner gives another.
 
 7. **Should an extension be refused if it takes effect after its own new end?** It's accepted, so a
    mistyped year can extend the award and move no deadline. Staff can withdraw it.
-8. **What should become of a reminder that the relay never takes?** One with an unknown address is
-   `refused`, and can't be sent again. At most other refusals, such as "relay access denied" for an
-   outside address, it's retried until it's out of date, and is then `dropped` like one that's no
-   longer wanted. The alternative is a status of its own, and a way for staff to send it again.
 9. **Should `SMTP_LOGIN` with `SMTP_TLS=false` stop the service from starting?** It starts, and the
    login is never sent. If the relay wants one, reminders stay queued.
 
@@ -26,6 +22,8 @@ Each has the answer that the program uses until the owner gives another.
 10. Mail and the relay's password only leave this machine over TLS, to the relay that was named.
 11. A submitted mark never passes to another budget period's report.
 12. Changing a sponsor's holidays never changes a deadline's unrolled date.
+13. A queued reminder that ends unsent only because its time passed is listed as `missed`, and a
+    missed one was never handed to the relay.
 
 ## Other rules
 - A month later keeps the day of the month, or is the last day of a month that's too short. So a
@@ -64,6 +62,12 @@ Each has the answer that the program uses until the owner gives another.
   the next day at the latest. One that a fast clock sent early isn't sent again.
 - A reminder counts as handed over just before its last line is sent. Marking the report submitted
   stops it up to that moment.
+- A reminder whose address the relay doesn't know is `refused`, and can't be sent again. At most
+  other refusals, such as "relay access denied", it's retried for as long as it's current.
+- A queued reminder that's no longer current ends at its next try. It's `missed` if its award then
+  still has that report, unsubmitted and with that due date, and that address and lead time. Any
+  other is `dropped`. It stays that way, even if the report is submitted, unless it becomes current
+  again and is queued anew. A lead time for which nothing was queued isn't listed.
 - A reminder is lost rather than repeated. Once the relay may have the whole mail, it's never offered
   again, even if the relay answers "try later" or the service dies before the answer.
 - The record of reminders is kept for good, so entering an award again under the same id repeats

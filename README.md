@@ -60,9 +60,12 @@ data afterward, so take a backup first.
 | `GET /reminders` | Lists reminders, optionally by `award` and `status`. Pass its `next` as `from` for more |
 | `GET /healthz` | Says that it's up, to anyone |
 
-A reminder is `queued`, `sent`, `dropped` (no longer wanted, or out of date), `refused` by the relay,
-or `unconfirmed`. An unconfirmed one may or may not have arrived, and is never sent again. Staff
-should follow up on those, on refused ones, and on any that stay queued.
+A reminder is `queued`, `sent`, `dropped` (no longer wanted), `missed`, `refused` by the relay, or
+`unconfirmed`. A missed one never got to the relay before a later lead time came or the due date
+passed. An unconfirmed one may or may not have arrived, and is never sent again.
+
+Staff should follow up on missed reminders, which `GET /reminders?status=missed` lists, on refused
+and unconfirmed ones, and on any that stay queued.
 
 ## What's proved, and what's tested
 
@@ -91,13 +94,16 @@ that the routes save what they're sent, and what the replies and the CSV show ar
 ### Proved about reminders
 - On any day, an award's current reminders are one to each investigator, for each report that isn't
   submitted or overdue, at the latest lead time that has come. There are no others.
-- Looking at an award queues each of its current reminders that's new or was dropped, with a job to
-  send it, and touches no other. It's then set to be looked at again by the start of the day of its
-  next one.
+- Looking at an award queues each of its current reminders that's new, dropped or missed, with a job
+  to send it, and touches no other. It's then set to be looked at again by the start of the day of
+  its next one.
 - An award is due another look right away if it, its sponsor or its submitted marks are found to
   have changed. Finding which rows changed is only tested.
 - No route or job can queue a reminder again once it's recorded as handed over, or record one as
   handed over while its report is marked submitted.
+- When a queued reminder's job ends with nothing to send, it's recorded as missed exactly if its
+  award still has that open report, due date, address and lead time, and otherwise as dropped. No
+  route or job can record one as missed unless it was queued, so none was ever handed over.
 - A mail has one recipient, who is the reminder's investigator. The mail library is only told to
   complete it once the reminder has been marked as handed over and a change has been saved. It's
   marked exactly when it's queued and still current. That the mark is in that change is only tested.
@@ -114,7 +120,8 @@ awards stay within their limits.
 
 ### Only tested
 - That an award is looked at when its time comes in the office's zone, even after a wrong clock or a
-  change of zone. That a queued reminder is then mailed, and what the mail says.
+  change of zone. That a queued reminder is then mailed, or ends once its time has passed, and what
+  the mail says.
 - That a hand-over is on the disk before the relay has the whole mail. The tests count what the
   relay gets through SIGTERM, kills, power losses, disk faults and lost replies.
 - That the relay is reached over TLS and logged in to. A relay with no TLS, or with a certificate

@@ -97,8 +97,12 @@ fn hand_over(edit state: State, reminder: Reminder, today: Date, now: Moment) ->
 
 fn record(edit state: State, edit tx: Tx, reminder: Reminder, outcome: Outcome) {
   spec key = reminders.key_of(reminder)
-  spec is_unsent = outcome is :not_wanted and (old state).deliveries.row(key)?.status is some(:queued)
-  claim if is_unsent { state.deliveries.row(key)?.status is some(:missed | :dropped) }
+  spec is_unsent =
+    outcome is :not_wanted and (old state).deliveries.row(key)?.status is some(:queued)
+  claim if is_unsent {
+    state.deliveries.row(key)?.status is some(:missed | :dropped)
+  }
+
   claim (state.deliveries.row(key)?.status is some(:missed))
     == (is_unsent and reminders.is_asked_for(old state, reminder))
 
@@ -113,7 +117,11 @@ fn record(edit state: State, edit tx: Tx, reminder: Reminder, outcome: Outcome) 
   status: Status = match (was, outcome) {
     (:unconfirmed, :sent) => :sent
     (:queued | :unconfirmed, :refused) => :refused
-    (:queued, :not_wanted) => :dropped
+    (:queued, :not_wanted) => if reminders.still_applies(state, reminder) {
+      :missed
+    } else {
+      :dropped
+    }
     (:unconfirmed, :not_wanted) => return  // An earlier try handed it over, and wasn't confirmed.
     else => panic("a reminder has one job, which hands it over before it's sent")
   }
@@ -121,7 +129,7 @@ fn record(edit state: State, edit tx: Tx, reminder: Reminder, outcome: Outcome) 
   state.deliveries.put(reminder.key(), Delivery { status, at: tx.now })
 
   // It may have become wanted again while the job was ending.
-  if status is :dropped { state.checks.put(reminder.award, tx.now) }
+  if status is :dropped | :missed { state.checks.put(reminder.award, tx.now) }
 }
 
 // Returns none if the reminder shouldn't be sent.

@@ -1,5 +1,7 @@
 // What becomes of a reminder that the relay never takes.
-import server/scenarios { becomes_true, close, listen_at, set_peer, start, write }
+import server/scenarios {
+  becomes_true, checkpoint, close, day, kill, move_clock, wait, listen_at, set_peer, start, write,
+}
 import ./office {
   go_to, listed_reminders, one_year_award, set_holidays, staff, submit, with_one_year_award,
 }
@@ -107,5 +109,45 @@ test "an unsent reminder is missed if its award still asks for it, and is otherw
     go_to(each("2027-03-31T09:00:00Z", "2027-04-02T09:00:00Z"))
     expect becomes_true(15m, () => not listed_reminders("status=queued").has(week_before))
     expect listed_reminders("status={change.status}") == [week_before]
+  })
+}
+
+test "a missed reminder is sent after all if it becomes current again" {
+  with_waiting_reminder(() => {
+    since = checkpoint()
+    go_to("2027-03-31T09:00:00Z")
+    expect becomes_true(15m, () => listed_reminders("status=missed") == [week_before])
+
+    save_with("[7, 1]", "[7]")
+    set_peer("relay", :ok)
+    expect becomes_true(15m, () => listed_reminders("status=sent") == [week_before])
+    go_to("2027-04-02T09:00:00Z")
+    expect since.outgoing_calls("MAIL").size == 1 and listed_reminders("status=missed").is_empty()
+  })
+}
+
+test "a reminder is missed if the service is stopped until after the due date" {
+  with_waiting_reminder(() => {
+    since = checkpoint()
+    kill()
+    move_clock(day * 8)
+    set_peer("relay", :ok, optional: true)
+    start([])
+    expect becomes_true(15m, () => listed_reminders("status=missed") == [week_before])
+    expect listed_reminders().size == 1 and since.outgoing_calls("MAIL").is_empty()
+  })
+}
+
+test "a reminder whose time passes while the relay is being slow is missed, and isn't completed" {
+  with_one_year_award(() => {
+    start(["SMTP=127.0.0.1:2525", "SMTP_TLS=false"])
+    listen_at("smtp", 2525)
+    go_to("2027-04-01T23:58:00Z")
+    for reply in ["220 ready", "250 hello", "250 ok"] { _ = write("smtp", "{reply}\r\n", 5s) }
+    expect write("smtp", "250 ok\r\n", 5s)[0].body.starts_with("DATA")
+
+    wait(3m)
+    expect not write("smtp", "354 go on\r\n", 5s).any(sent => sent.body.ends_with("\r\n.\r\n"))
+    expect becomes_true(15m, () => listed_reminders("status=missed") == [day_before])
   })
 }

@@ -52,10 +52,24 @@ pub spec fn is_asked_for(state: State, reminder: Reminder) -> Bool {
   award = state.awards.row(reminder.award) else return false
   state.submissions.row((reminder.award, reminder.report)) is none
     and (any lead in award.lead_days { lead == reminder.lead_days })
-    and (any investigator in award.investigators { reminder.to == investigator.email.lower_ascii() })
+    and (any investigator in award.investigators {
+      reminder.to == investigator.email.lower_ascii()
+    })
     and any deadline in state.deadlines(award) {
       reminder.report == deadline.report and reminder.due == deadline.due
     }
+}
+
+// Returns whether only the date can keep this reminder from being current.
+pub fn still_applies(state: State, reminder: Reminder) -> Bool {
+  claim result == is_asked_for(state, reminder)
+
+  award = state.awards.get(reminder.award) else return false
+  not state.submissions.has((reminder.award, reminder.report))
+    and award.lead_days.any(lead => lead == reminder.lead_days)
+    and award.investigators.any(investigator => investigator.mailbox() == reminder.to)
+    and state.deadlines(award)
+      .any(deadline => deadline.report == reminder.report and deadline.due == reminder.due)
 }
 
 // Returns the award's reminders that are current today, whether or not they've been sent.
@@ -155,7 +169,7 @@ fn check_award(edit state: State, edit tx: Tx, id: Str, office: Zone) {
   // Each reminder that's owed is queued, unless it has been already. No other is touched.
   claim every reminder: Reminder {
     was_row = (old state).deliveries.row(key_of(reminder))
-    is_missing = was_row?.status is none | some(:dropped)
+    is_missing = was_row?.status is none | some(:dropped | :missed)
     if reminder.award == id and is_owed(old state, reminder, first_day) and is_missing {
       state.deliveries.row(key_of(reminder))?.status is some(:queued)
     } else {
@@ -165,7 +179,8 @@ fn check_award(edit state: State, edit tx: Tx, id: Str, office: Zone) {
 
   // One that's only listed as queued would never be sent, so each also gets its job.
   claim every reminder: Reminder {
-    is_missing = (old state).deliveries.row(key_of(reminder))?.status is none | some(:dropped)
+    is_missing =
+      (old state).deliveries.row(key_of(reminder))?.status is none | some(:dropped | :missed)
     if reminder.award == id and is_owed(old state, reminder, first_day) and is_missing {
       add_job(reminder: reminder) called
     }
@@ -196,7 +211,8 @@ fn check_award(edit state: State, edit tx: Tx, id: Str, office: Zone) {
   owed = current(state, id, today)
   for done, reminder in owed {
     invariant every other: Reminder {
-      if owed[..done].has(other) and was.row(key_of(other))?.status is none | some(:dropped) {
+      if owed[..done].has(other)
+          and was.row(key_of(other))?.status is none | some(:dropped | :missed) {
         state.deliveries.row(key_of(other))?.status is some(:queued)
       } else {
         state.deliveries.row(key_of(other)) == was.row(key_of(other))
@@ -204,19 +220,20 @@ fn check_award(edit state: State, edit tx: Tx, id: Str, office: Zone) {
     }
 
     invariant every other: Reminder {
-      if owed[..done].has(other) and was.row(key_of(other))?.status is none | some(:dropped) {
+      if owed[..done].has(other)
+          and was.row(key_of(other))?.status is none | some(:dropped | :missed) {
         add_job(reminder: other) called
       }
     }
 
-    // Only a reminder that's new or was dropped is changed, and then only to be queued.
+    // Only a reminder that's new, dropped or missed is changed, and then only to be queued.
     invariant every key: ReminderKey {
       state.deliveries.row(key) == was.row(key)
         or (state.deliveries.row(key)?.status is some(:queued)
-          and was.row(key)?.status is none | some(:dropped))
+          and was.row(key)?.status is none | some(:dropped | :missed))
     }
 
-    if state.status_of(reminder) is some(status) and status is not :dropped { continue }
+    if state.status_of(reminder) is some(status) and status is not (:dropped | :missed) { continue }
     state.deliveries.put(reminder.key(), Delivery { status: :queued, at: tx.now })
     add_job(edit tx, reminder)
   }

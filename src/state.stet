@@ -207,6 +207,14 @@ pub State is saved_state.Stored {
       tx.keeps_rule("a reminder that was handed over is never queued again", stays_handed_over)
     proved require kept_once
 
+    // With the rule above, this means that the relay never had a missed reminder.
+    was_queued = deliveries.all_changes(before.deliveries, (_, was, now) => {
+      now?.status is not some(:missed) or was?.status is some(:queued)
+    })
+
+    kept_queued = tx.keeps_rule("only a queued reminder can be missed", was_queued)
+    proved require kept_queued
+
     is_unsubmitted = deliveries.all_changes(
       before.deliveries,
       ((award, report, _, _, _), was, now) => {

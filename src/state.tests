@@ -42,9 +42,18 @@ test "a reminder that may have reached the relay can't start over" {
   set_status(edit before, each(Status.unconfirmed, Status.sent, Status.refused))
   expect not is_allowed(
     before,
-    state => set_status(edit state, each(Status.queued, Status.dropped)),
+    state => set_status(edit state, each(Status.queued, Status.dropped, Status.missed)),
   )
   expect not is_allowed(before, state => state.deliveries.clear())
+}
+
+test "only a queued reminder can be missed" {
+  var before = with_reef()
+  expect not is_allowed(before, state => set_status(edit state, :missed))
+  set_status(edit before, :dropped)
+  expect not is_allowed(before, state => set_status(edit state, :missed))
+  set_status(edit before, :queued)
+  expect is_allowed(before, state => set_status(edit state, :missed))
 }
 
 test "a submitted report's reminder can't be handed over" {
