@@ -1,4 +1,4 @@
-// Which holidays an extension is judged by.
+// Which holidays an extension is judged by, and when it may take effect.
 import server/scenarios { Reply, start }
 import ./business_days { RollRule }
 import ./dates { after, on }
@@ -150,5 +150,23 @@ test "an extension moves just what was due from its effective date on, whatever 
         expect unrolled["{day}"] == "{after(on(date_of(day)), if is_left { 0 } else { 183 })}"
       }
     }
+  })
+}
+
+fn expect_refused(effective: Str, new_end: Str) {
+  saved = staff().get("/awards/reef").body
+  reply = extend(effective, new_end)
+  expect reply.status() == 400 and reply.text_at("field") == "effective"
+  expect staff().get("/awards/reef").body == saved
+}
+
+test "an extension can't take effect before the award starts, or after its new end" {
+  with_one_year_award(() => {
+    for effective in ["2072-03-01", "2001-03-01", "2027-10-01", "2026-03-31"] {
+      expect_refused(effective, "2027-09-30")
+    }
+
+    expect extend("2072-03-01", "2027-03-31").status() == 409
+    expect extend(each("2027-09-30", "2026-04-01"), "2027-09-30").status() == 201
   })
 }
