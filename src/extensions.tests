@@ -1,7 +1,9 @@
 // Which holidays an extension is judged by, and when it may take effect.
+import time { Date }
 import server/scenarios { Reply, start }
 import ./business_days { RollRule }
 import ./dates { after, on }
+import ./fields { EnteredDate }
 import ./office { due_dates, extend, one_year_award, set_holidays, staff, with_one_year_award }
 
 with scenarios
@@ -168,5 +170,24 @@ test "an extension can't take effect before the award starts, or after its new e
 
     expect extend("2072-03-01", "2027-03-31").status() == 409
     expect extend(each("2027-09-30", "2026-04-01"), "2027-09-30").status() == 201
+  })
+}
+
+test "any extension that's recorded takes effect from the award's start through its new end" (
+  tries: [(EnteredDate, EnteredDate); 12],
+) {
+  set_time_limit(120s)
+  with_one_year_award(() => {
+    var end: Date = on("2027-03-31")
+    for (effective, new_end) in tries {
+      if new_end <= end {
+        expect extend("{effective}", "{new_end}").status() == 409
+      } else if on("2026-04-01") <= effective and effective <= new_end {
+        expect extend("{effective}", "{new_end}").status() == 201
+        end = new_end
+      } else {
+        expect_refused("{effective}", "{new_end}")
+      }
+    }
   })
 }
