@@ -3,8 +3,6 @@
 ## Open questions
 Each has the answer that the program uses until the owner gives another.
 
-7. **Should an extension be refused if it takes effect after its own new end?** It's accepted, so a
-   mistyped year can extend the award and move no deadline. Staff can withdraw it.
 9. **Should `SMTP_LOGIN` with `SMTP_TLS=false` stop the service from starting?** It starts, and the
    login is never sent. If the relay wants one, reminders stay queued.
 
@@ -41,6 +39,8 @@ Each has the answer that the program uses until the owner gives another.
 - "After each budget period" counts from its last day. An extension adds no budget period.
 - Extensions apply in the order that they were recorded, even if a later one is backdated. Each
   has to end after the one before, so recording one twice is refused.
+- An extension is refused with 400 unless its effective date is from the award's start through its
+  new end. That's checked last, and only as it's recorded, so a stored one never blocks an edit.
 - Saving an award again keeps its extensions and submitted marks. Its `end` is the one before any
   extension, and correcting it changes how far the first one moves deadlines. A mark belongs to a
   report's id.

@@ -88,8 +88,9 @@ and they trust the libraries that store rows, route requests and send mail.
 - So long as each extension ends later than the last, none makes a deadline earlier, even if it's
   backdated. Together they never move the date that one is counted from further than the end.
 
-These stop at the list of deadlines that's worked out for a stored award. Which awards are accepted,
-that the routes save what they're sent, and what the replies and the CSV show are only tested.
+These stop at the list of deadlines that's worked out for a stored award. Which awards and
+extensions are accepted, that the routes save what they're sent, and what the replies and the CSV
+show are only tested.
 
 ### Proved about reminders
 - On any day, an award's current reminders are one to each investigator, for each report that isn't

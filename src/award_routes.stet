@@ -135,6 +135,12 @@ fn add_extension(
       fail error.conflict("An award may have at most 20 extensions.", code: "too_many")
     }
 
+    check_that(
+      "effective",
+      award.terms.start <= dates.effective and dates.effective <= dates.new_end,
+      "must be from the award's start through the new end",
+    )
+
     award.extensions.push(Extension(dates.effective, dates.new_end, state.calendar_of(award)))
     state.awards.put(id, award)
     http.json_of(201, view(state, id))

@@ -96,6 +96,7 @@ test "an extension has to end later than the award does, and there can be 20" {
     expect extend("2028-06-01", "2028-06-30").status() == 409
     for year in 2029..2049 { expect extend("2028-06-01", "{year}-06-30").status() == 201 }
     expect extend("2028-06-01", "2049-06-30").text_at("error") == "too_many"
+    expect extend("2072-03-01", "2049-06-30").text_at("error") == "too_many"
   })
 }
 

@@ -191,3 +191,10 @@ test "any extension that's recorded takes effect from the award's start through 
     }
   })
 }
+
+test "an award's start can be corrected to after an extension's effective date" {
+  with_one_year_award(() => {
+    expect extend("2026-04-01", "2027-09-30").status() == 201
+    expect due_dates(save(one_year_award.replace("2026-04-01", "2026-05-01"))) == "final 2027-10-01"
+  })
+}

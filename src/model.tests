@@ -114,8 +114,13 @@ fn Model.take_action(edit self, action: Action) {
       go_to("{@today}T00:00:00Z")
     }
     :extend(effective, days) => {
-      @extensions.push(Extension { effective: march(effective), days, holidays: @holidays })
-      expect extend("{march(effective)}", "{@end()}").status() == 201
+      new_end = after(@end(), days)
+      is_in_time = march(effective) <= new_end
+      expect extend("{march(effective)}", "{new_end}").status()
+        == if is_in_time { 201 } else { 400 }
+      if is_in_time {
+        @extensions.push(Extension { effective: march(effective), days, holidays: @holidays })
+      }
     }
     :withdraw => {
       status = staff().delete("/awards/reef/extensions/{@end()}").status()
@@ -191,7 +196,7 @@ test "the service agrees with a plain model" (actions: Actions) {
 
 // Generated runs are too short and busy to reach this.
 test "an extended award that's left alone for a month misses no reminder" {
-  var actions: List<Action> = [:add_holiday(11), :extend(12, 3), :extend(24, 2)]
+  var actions: List<Action> = [:add_holiday(11), :extend(12, 3), :extend(19, 2)]
   actions.grow_by(35, :pass_days(1))
   play(actions)
 }

@@ -1,5 +1,5 @@
 import server/scenarios { kill, power_loss, start, write_file }
-import ./office { due_dates, set_holidays, staff, with_server }
+import ./office { due_dates, one_year_award, set_holidays, staff, with_server }
 
 with scenarios
 
@@ -44,5 +44,15 @@ test "an upgrade that's cut short is finished by the next start" {
   with_old_data(() => {
     simulate(() => start(["DATA=old"]))
     expect_steady_dates()
+  })
+}
+
+test "stored extensions with mistyped effective dates stay, and their award can be saved" {
+  with_old_data(() => {
+    start(["DATA=old"])
+    saved =
+      staff().put("/awards/typo", one_year_award.replace("nsf", "nih").replace("Coral", "Oyster"))
+    expect saved.status() == 200 and saved.int_at("extensions.size") == 2
+    expect saved.json_at("extensions.0") == `{"effective":"2072-03-01","new_end":"2027-09-30"}`
   })
 }
