@@ -21,6 +21,11 @@ pub fn sender_from_settings() -> smtp.Mailbox {
 }
 
 pub fn relay_from_settings() -> mail.Relay {
+  // A login is never ignored. Either none is set, or the relay is given it.
+  claim if succeeds {
+    settings.has("SMTP_LOGIN") returned false or mail.Relay.with_login_from_env returned _
+  }
+
   if settings.bool("SMTP_TLS") == some(false) { return mail.relay_plain("SMTP") }
   relay = mail.relay("SMTP")
   if settings.has("SMTP_LOGIN") { relay.with_login_from_env("SMTP_LOGIN") } else { relay }

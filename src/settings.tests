@@ -61,3 +61,9 @@ fn expect_login_refused(settings: Str) {
 test "a login without TLS stops the service before it opens its data" {
   expect_login_refused("SMTP=localhost:2525 SMTP_TLS=false SMTP_LOGIN=office:secret@localhost")
 }
+
+test "a login without TLS is refused, whatever the relay and the login are" {
+  relay = each("localhost:2525", "relay.uni.example:587", "log", "no-port", "")
+  login = each("office:secret@localhost", "secret")
+  expect_login_refused("SMTP={relay} SMTP_TLS={each("false", "OFF")} SMTP_LOGIN={login}")
+}
