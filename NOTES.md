@@ -1,10 +1,7 @@
 # Notes
 
 ## Open questions
-Each has the answer that the program uses until the owner gives another.
-
-9. **Should `SMTP_LOGIN` with `SMTP_TLS=false` stop the service from starting?** It starts, and the
-   login is never sent. If the relay wants one, reminders stay queued.
+None.
 
 ## What must always hold
 1. No report is due on a weekend, or on one of its sponsor's holidays.
@@ -57,7 +54,8 @@ Each has the answer that the program uses until the owner gives another.
   latest is sent. Nothing is sent after the due date. Until then, a relay that's down is retried.
 - The relay may take five minutes over each reply, and ten to confirm a mail, as SMTP allows.
 - A relay that can't be trusted, or that rejects the login, is retried like one that's down.
-- A wrong setting stops the service before it opens its data.
+- A wrong setting stops the service before it opens its data. `SMTP_LOGIN` with `SMTP_TLS=false` is
+  one, whatever `SMTP` is. Its message names both, and doesn't show the password.
 - A changed time zone holds from the next start. If the clock has been wrong, reminders resume by
   the next day at the latest. One that a fast clock sent early isn't sent again.
 - A reminder counts as handed over just before its last line is sent. Marking the report submitted

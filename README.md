@@ -14,7 +14,7 @@ investigators, and exports the calendar as CSV. NOTES.md has the open questions 
 | `STAFF_TOKENS` | Comma-separated `name:token` pairs. Each is a member of staff, who may do everything |
 | `SMTP` | The campus relay's `host:port`, reached over TLS. `log` prints each mail instead |
 | `MAIL_FROM` | The address that reminders come from |
-| `SMTP_LOGIN` | Optional: `user:password@host`, if the relay wants a login |
+| `SMTP_LOGIN` | Optional: `user:password@host`, if the relay wants a login. It needs TLS |
 | `SMTP_TLS` | Optional: `false` for a relay on this machine that has no TLS and no login |
 | `SSL_CERT_FILE` | Optional: the roots to trust, if the relay's certificate is from a campus authority |
 | `TIME_ZONE` | The office's zone, such as `America/Chicago`. The default is UTC |

@@ -26,7 +26,14 @@ pub fn relay_from_settings() -> mail.Relay {
     settings.has("SMTP_LOGIN") returned false or mail.Relay.with_login_from_env returned _
   }
 
-  if settings.bool("SMTP_TLS") == some(false) { return mail.relay_plain("SMTP") }
+  if settings.bool("SMTP_TLS") == some(false) {
+    if settings.has("SMTP_LOGIN") {
+      fail settings.invalid("SMTP_LOGIN", "a login needs TLS, but SMTP_TLS is false")
+    }
+
+    return mail.relay_plain("SMTP")
+  }
+
   relay = mail.relay("SMTP")
   if settings.has("SMTP_LOGIN") { relay.with_login_from_env("SMTP_LOGIN") } else { relay }
 }

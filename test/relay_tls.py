@@ -136,7 +136,7 @@ for folder, impostor, commands in [
 # A bad login leaves the reminder queued. The next try is a minute later, so it's in mailing.tests.
 assert try_reminder("wrong", "queued", password="a-newer-one") == SECURING + ["AUTH in TLS"]
 assert try_reminder("missing", "queued", SMTP_LOGIN=None) == SECURING + ["MAIL in TLS"]
-assert try_reminder("tls-turned-off", "queued", SMTP_TLS="false") == ["EHLO", "MAIL"]
+assert try_reminder("tls-off", "queued", SMTP_TLS="false", SMTP_LOGIN=None) == ["EHLO", "MAIL"]
 
 with open("service.log") as log:
     logged = log.read()
