@@ -9,7 +9,11 @@ import ./state { database, State }
 
 pub fn add_routes(edit router: http.Router<Text>) {
   // The rows are sorted in memory. At the limits on awards and reports, they can come to 420 MB.
-  router.with(http.Options { memory: 1 << 30 }, group => group.read("GET /calendar.csv", download))
+  // Copying a reply that large is one step, which can outlast the usual 250 ms of CPU time.
+  router.with(
+    http.Options { memory: 1 << 30, cpu: 2s },
+    group => group.read("GET /calendar.csv", download),
+  )
 }
 
 // Both dates are included.
