@@ -1,7 +1,11 @@
 # Notes
 
 ## Open questions
-None.
+Each has the answer that the program uses until the owner gives another.
+
+1. **Is a reminder missed if a fast clock queued it early, and the clock is then put right?** Yes,
+   because its award still asks for it, although its time hasn't passed. It's queued again when its
+   day really comes. The alternative is to list it as `dropped` until then.
 
 ## What must always hold
 1. No report is due on a weekend, or on one of its sponsor's holidays.

@@ -151,3 +151,14 @@ test "a reminder whose time passes while the relay is being slow is missed, and 
     expect becomes_true(15m, () => listed_reminders("status=missed") == [day_before])
   })
 }
+
+test "a reminder that a fast clock queued early is missed until its day really comes" {
+  with_waiting_reminder(() => {
+    go_to("2027-03-20T09:00:00Z")
+    expect becomes_true(15m, () => listed_reminders("status=missed") == [week_before])
+
+    set_peer("relay", :ok)
+    go_to("2027-03-25T00:00:00Z")
+    expect becomes_true(15m, () => listed_reminders("status=sent") == [week_before])
+  })
+}
