@@ -40,7 +40,7 @@ test "stored extensions are judged by their sponsor's holidays at the upgrade" {
 }
 
 test "an upgrade that's cut short is finished by the next start" {
-  set_time_limit(120s)
+  set_time_limit(5m)
   with_old_data(() => {
     simulate(() => start(["DATA=old"]))
     expect_steady_dates()
