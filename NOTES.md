@@ -1,11 +1,7 @@
 # Notes
 
 ## Open questions
-Each has the answer that the program uses until the owner gives another.
-
-1. **Is a reminder missed if a fast clock queued it early, and the clock is then put right?** Yes,
-   because its award still asks for it, although its time hasn't passed. It's queued again when its
-   day really comes. The alternative is to list it as `dropped` until then.
+None.
 
 ## What must always hold
 1. No report is due on a weekend, or on one of its sponsor's holidays.
@@ -23,6 +19,12 @@ Each has the answer that the program uses until the owner gives another.
 12. Changing a sponsor's holidays never changes a deadline's unrolled date.
 13. A queued reminder that ends unsent only because its time passed is listed as `missed`, and a
     missed one was never handed to the relay.
+14. A notice is only handed to the relay while its report is unsubmitted, and at least its chase day
+    past the due date as it then stands.
+15. Nobody gets the same notice twice.
+16. No notice is queued for the rest of the day on which staff save its award, record or withdraw
+    one of its extensions, or take back one of its marks. Reminders are never held.
+17. While nothing changes, the outstanding list's pages have each outstanding report exactly once.
 
 ## Other rules
 - A month later keeps the day of the month, or is the last day of a month that's too short. So a
@@ -55,7 +57,8 @@ Each has the answer that the program uses until the owner gives another.
 - Lead times are calendar days before the rolled due date. A reminder goes out as that day begins in
   the office's time zone, even on a weekend, in a separate mail to each investigator.
 - If several lead times have passed, as for an award entered late or after an outage, only the
-  latest is sent. Nothing is sent after the due date. Until then, a relay that's down is retried.
+  latest is sent. No reminder is sent after the due date. Until then, a relay that's down is
+  retried.
 - The relay may take five minutes over each reply, and ten to confirm a mail, as SMTP allows.
 - A relay that can't be trusted, or that rejects the login, is retried like one that's down.
 - A wrong setting stops the service before it opens its data. `SMTP_LOGIN` with `SMTP_TLS=false` is
@@ -70,11 +73,30 @@ Each has the answer that the program uses until the owner gives another.
   still has that report, unsubmitted and with that due date, and that address and lead time. Any
   other is `dropped`. It stays that way, even if the report is submitted, unless it becomes current
   again and is queued anew. A lead time for which nothing was queued isn't listed.
+- A reminder that a fast clock queued early is `missed` once the clock is put right, although its
+  time hasn't passed. It's queued again when its day really comes.
 - A reminder is lost rather than repeated. Once the relay may have the whole mail, it's never offered
   again, even if the relay answers "try later" or the service dies before the answer.
 - The record of reminders is kept for good, so entering an award again under the same id repeats
   none. Nor does moving a due date back to one that was already announced. An address's case is
   ignored.
+- A notice is one report, due date, chase day and address. It follows the rules above for reminders
+  on retries, statuses, restarts and wrong clocks, with its chase day in place of a lead time.
+- Only the latest chase day to have come is current, and the last stays current until the report is
+  submitted. So a person who's added to an award gets its current notices after the quiet day.
+- A contact gets the notices whose chase day is `from_day` or later, so nothing goes out on
+  `from_day` itself unless it's a chase day. A queued one is `dropped` if its contact is removed, or
+  `from_day` is moved past its chase day.
+- A notice counts the days late as the try that sends it begins.
+- Saving an award starts a quiet day even if nothing in it changes. Taking back a mark that isn't
+  there doesn't, and nor does marking a report, changing holidays or a refused request.
+- A quiet day lasts while the office's date is the one that the edit's time falls on. So an edit
+  under a fast clock doesn't hold notices until that time comes.
+- Notices that are already queued go on through a quiet day. One that was dropped or missed isn't
+  queued again until it's over.
+- On the outstanding list, `last_sent` counts mail to anyone, contacts included, and only what's
+  `sent`. `investigator` never matches a contact. A `from` that can't be read gives the first page.
 - Limits: 1,000 sponsors with 2,000 holidays each, and 2,000 awards. An award may have 200 budget
-  periods, 200 deadlines, 20 extensions, 10 investigators and 10 lead times of up to 366 days. A
-  term may be up to 3,660 days or 120 months, and dates are entered in the years 1900 to 2999.
+  periods, 200 deadlines, 20 extensions, 10 investigators, 5 contacts, and 10 lead times and 10
+  chase days of up to 366 days. A term may be up to 3,660 days or 120 months, and dates are entered
+  in the years 1900 to 2999.
