@@ -2,7 +2,7 @@
 import json { Json }
 import ./business_days { RollRule }
 import ./fields { EnteredDate, Id, Name, check_that }
-import ./lead_times { LeadDays }
+import ./lead_times { ChaseDay, LeadDays }
 import ./schedule { Anchor, Extension, Kind, Term, Terms, Wait }
 import ./state { Award, Investigator }
 
@@ -11,6 +11,7 @@ const max_deadlines = 200
 type PeriodEnds = List<EnteredDate> where 1 <= it.size <= 200, "must have 1 to 200 dates"
 type Investigators = List<Investigator> where 1 <= it.size <= 10, "must have 1 to 10 people"
 type Leads = List<LeadDays> where it.size <= 10, "may have at most 10 lead times"
+type ChaseDays = List<ChaseDay> where it.size <= 10, "may have at most 10 days"
 
 pub data TermBody is Json { id: Id?, kind: Kind, due: Wait, after: Anchor }
 
@@ -19,6 +20,7 @@ pub data AwardBody is Json {
   title: Name,
   investigators: Investigators,
   lead_days: Leads = [30, 14, 7, 1],
+  chase_days: ChaseDays = [],
   start: EnteredDate,
   end: EnteredDate,
   period_ends: PeriodEnds?,
@@ -38,6 +40,8 @@ pub fn AwardBody.award(self, take extensions: List<Extension>) -> Award {
     result.investigators == @investigators and result.lead_days == @lead_days
   }
 
+  claim if succeeds { result.chase_days == @chase_days }
+
   mailboxes = @investigators.map(investigator => investigator.mailbox())
   check_that("investigators", are_distinct(mailboxes), "must each have a different address")
   if extensions.first() is some(first) {
@@ -51,6 +55,7 @@ pub fn AwardBody.award(self, take extensions: List<Extension>) -> Award {
     lead_days: @lead_days,
     terms: @terms(),
     extensions,
+    chase_days: @chase_days,
   }
 }
 

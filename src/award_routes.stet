@@ -42,6 +42,7 @@ data AwardView is Json {
   title: Text,
   investigators: List<Investigator>,
   lead_days: List<Int>,
+  chase_days: List<Int>,
   start: Date,
   end: Date,
   period_ends: List<Date>,
@@ -69,6 +70,7 @@ fn view(state: State, id: Str) -> AwardView {
     title: award.title,
     investigators: award.investigators,
     lead_days: award.lead_days.map(days => days),
+    chase_days: award.chase_days.map(day => day),
     start: award.terms.start,
     end: award.terms.end,
     period_ends: award.terms.period_ends.map(date => date),

@@ -3,33 +3,43 @@
 // How many days before its due date a reminder goes out.
 pub type LeadDays = Int where 0 <= it <= 366
 
-// Whether `lead` is the latest lead time to have come, for a report that isn't overdue.
-pub spec fn is_current(lead: Int, leads: [LeadDays], days_left: Int) -> Bool {
-  0 <= days_left <= lead
+// How many days after its due date an overdue notice goes out.
+pub type ChaseDay = Int where 1 <= it <= 366
+
+// Either of those. A notice is a reminder with a negative lead time, so -7 is the seventh day late.
+pub type Lead = Int where -366 <= it <= 366
+
+// Whether `lead` is the latest lead time to have come. Once a report is overdue, only a notice's
+// is.
+pub spec fn is_current(lead: Int, leads: [Lead], days_left: Int) -> Bool {
+  (0 <= days_left <= lead or days_left <= lead < 0)
     and (any listed in leads { listed == lead })
     and every other in leads { other < days_left or other >= lead }
 }
 
 // Returns the lead time whose reminder is current, `days_left` days before the due date. If several
 // have passed, as after an outage, only the latest is, so that nobody gets a burst of them.
-pub fn current_lead(leads: [LeadDays], days_left: Int) -> LeadDays? {
+pub fn current_lead(leads: [Lead], days_left: Int) -> Lead? {
   claim every lead: Int {
     (result is some(found) and found == lead) == is_current(lead, leads, days_left)
   }
 
-  claim (result is not none) == (days_left >= 0 and any lead in leads { lead >= days_left })
+  claim (result is not none)
+    == any lead in leads { 0 <= days_left <= lead or days_left <= lead < 0 }
+
   claim if result is some(current) {
     leads.has(current)
       and current >= days_left
       and every lead in leads { lead < days_left or lead >= current }
   }
 
-  if days_left < 0 { return none }
-  leads.filter(lead => lead >= days_left).min()
+  latest = try leads.filter(lead => lead >= days_left).min()
+  if days_left < 0 and latest >= 0 { return none }
+  latest
 }
 
 // Returns how many days it is until the next reminder becomes current.
-pub fn days_to_next(leads: [LeadDays], days_left: Int) -> Int? {
+pub fn days_to_next(leads: [Lead], days_left: Int) -> Int? {
   claim if result is some(days) {
     days >= 1 and any lead in leads { lead == days_left - days }
   }
@@ -48,5 +58,10 @@ expect current_lead([7, 30, 0], 30) == 30
 expect current_lead([7, 30, 0], 3) == 7
 expect current_lead([7, 30, 0], 0) == 0
 expect current_lead([7, 30, 0], -1) is none
+expect current_lead([1, -14, -3], 0) == 1
+expect current_lead([1, -14, -3], -2) is none
+expect current_lead([1, -14, -3], -13) == -3
+expect current_lead([1, -14, -3], -9_000) == -14
 expect days_to_next([7, 30], 30) == 23
 expect days_to_next([7, 30], 7) is none
+expect days_to_next([7, -3], 7) == 10

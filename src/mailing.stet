@@ -12,7 +12,8 @@ import server/mail
 import server/rules
 import server/saved_state { Tx }
 import ./reminders { Outbox, office_date }
-import ./state { database, Delivery, Reminder, State, Status }
+import ./schedule { days_apart }
+import ./state { database, Award, Delivery, Reminder, State, Status }
 
 pub fn sender_from_settings() -> smtp.Mailbox {
   address = settings.parsed("MAIL_FROM", smtp.Address.parse, "an email address")
@@ -102,6 +103,16 @@ fn hand_over(edit state: State, reminder: Reminder, today: Date, now: Moment) ->
   claim if result { state.status_of(reminder) == some(Status.unconfirmed) }
   claim if result { not state.submissions.has((reminder.award, reminder.report)) }
 
+  // Nobody is told that a report is later than it is, by its due date as it now stands.
+  claim if result and reminder.lead_days < 0 {
+    (old state).awards.row(reminder.award) is some(award)
+      and any deadline in (old state).deadlines(award) {
+        deadline.report == reminder.report
+          and deadline.due == reminder.due
+          and days_apart(deadline.due, today) >= -reminder.lead_days
+      }
+  }
+
   if not is_wanted(state, reminder, today) { return false }
   state.deliveries.put(reminder.key(), Delivery { status: :unconfirmed, at: now })
   true
@@ -154,20 +165,47 @@ fn compose(state: State, sender: smtp.Mailbox, reminder: Reminder, today: Date) 
   investigator = award.investigators.first_where(each_one => each_one.mailbox() == reminder.to)
     else panic("a current reminder is for one of the award's investigators")
   address = smtp.Address.parse(investigator.email) else panic("an Email is an address")
-  due = zone.format("%A, %B %-d, %Y", reminder.due.start_of_day())
+  (subject, text) = if reminder.is_notice() {
+    notice_words(award, reminder, today)
+  } else {
+    reminder_words(award, reminder)
+  }
+
   smtp.Mail {
     sender,
     to: [smtp.Mailbox { name: investigator.name, address }],
-    subject: "Award {reminder.award}: report {reminder.report} is due {reminder.due}",
-    text: """
-      Dear {investigator.name},
-
-      A report on your award is due on {due}.
-
-      Award: {award.title} ({reminder.award})
-      Report: {reminder.report}
-
-      If you've already submitted it, please tell the research office.
-      """,
+    subject,
+    text: "Dear {investigator.name},\n\n{text}",
   }
+}
+
+fn in_full(date: Date) -> Text { zone.format("%A, %B %-d, %Y", date.start_of_day()) }
+
+// Returns a reminder's subject, and its text after the greeting.
+fn reminder_words(award: Award, reminder: Reminder) -> (Text, Text) {
+  text = """
+    A report on your award is due on {in_full(reminder.due)}.
+
+    Award: {award.title} ({reminder.award})
+    Report: {reminder.report}
+
+    If you've already submitted it, please tell the research office.
+    """
+  ("Award {reminder.award}: report {reminder.report} is due {reminder.due}", text)
+}
+
+// The same for a notice.
+fn notice_words(award: Award, notice: Reminder, today: Date) -> (Text, Text) {
+  days_late = time.days_between(notice.due, today)
+  text = """
+    A report on your award is {days_late.with_noun("day")} late.
+
+    Award: {award.title} ({notice.award})
+    Report: {notice.report}
+    Due: {in_full(notice.due)} ({notice.due})
+    Investigators: {award.investigators.map(person => copy person.name).join("; ")}
+
+    If it has already been submitted, please tell the research office.
+    """
+  ("Award {notice.award}: report {notice.report} is overdue (due {notice.due})", text)
 }

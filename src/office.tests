@@ -2,9 +2,12 @@
 // clock starts on Monday 2027-03-01, just after 09:00 UTC.
 import json
 import time
+import zone
 import server/scenarios {
-  Reply, TestClient, as_user, checkpoint, mail_relay_address, move_clock, wait,
+  Checkpoint, Reply, TestClient, as_user, checkpoint, last_as_reply, mail_relay_address, move_clock,
+  wait,
 }
+import ./dates { on }
 import ./main
 
 pub fn with_server(scene: fn()) {
@@ -78,6 +81,22 @@ pub fn with_one_year_award(scene: fn()) {
   })
 }
 
+// Returns `one_year_award`, with a reminder on the day before it's due, and these settings.
+pub fn award_with(settings: Str) -> Text { one_year_award.replace("[7, 1]", "[1], {settings}") }
+
+pub fn save_reef(body: Str) {
+  expect staff().put("/awards/reef", body).status() is 200 | 201
+}
+
+// Runs the scene with the sponsor nsf, and reef saved as `body` on the first day.
+pub fn with_reef(body: Str, scene: fn(Checkpoint)) {
+  with_server(() => {
+    set_holidays([])
+    save_reef(body)
+    scene(checkpoint())
+  })
+}
+
 // Lists the reports and due dates in a reply that shows an award.
 pub fn due_dates(award: Reply) -> Text {
   List
@@ -101,6 +120,31 @@ pub fn go_to(moment: Str) {
   target = time.parse(moment) else panic("{moment} isn't a time")
   move_clock(target - Moment.from_ms(checkpoint().at))
   wait(5s)
+}
+
+// Lets each day begin in turn, up to this one of 2027, as in "04-02".
+pub fn pass_days_to(day: Str) {
+  today = on("{Moment.from_ms(checkpoint().at)}"[..10])
+  for date in today.through(on("2027-{day}"))[1..] { go_to("{date}T00:00:00Z") }
+}
+
+// Lists the day that each mail to name@uni.example is dated, as in "04-02".
+pub fn days_mailed(since: Checkpoint, name: Str) -> List<Text> {
+  since.outgoing_calls("MAIL {name}@uni.example").map(call => {
+    sent = zone.parse_email_date(call.header("date"))?.moment() else panic("a mail has a date")
+    zone.format("%m-%d", sent)
+  })
+}
+
+pub fn last_mail(since: Checkpoint, name: Str) -> Reply {
+  last_as_reply(since.outgoing_calls("MAIL {name}@uni.example"))
+}
+
+// Lists the lead times of the reminders and notices to name@uni.example that have this status.
+pub fn leads_listed(name: Str, status: Str) -> List<Text> {
+  listed_reminders("status={status}")
+    .filter(line => line.ends_with(" {name}@uni.example"))
+    .map(line => copy line.words().list()[2])
 }
 
 // Lists each reminder's report, due date, lead time and address.

@@ -1,4 +1,4 @@
-// Queues each reminder when its day comes, and lists what became of them.
+// Queues each reminder and overdue notice when its day comes, and lists what became of them.
 import json { Json }
 import settings
 import tasks
@@ -36,7 +36,7 @@ pub fn office_date(now: Moment) -> Date { settings.Given<Zone>.get().to_local(no
 spec fn is_owed_for(reminder: Reminder, award: Award, deadline: Deadline, today: Date) -> Bool {
   reminder.report == deadline.report
     and reminder.due == deadline.due
-    and lead_times.is_current(reminder.lead_days, award.lead_days, days_apart(today, deadline.due))
+    and lead_times.is_current(reminder.lead_days, award.leads(), days_apart(today, deadline.due))
     and any investigator in award.investigators { reminder.to == investigator.email.lower_ascii() }
 }
 
@@ -51,7 +51,7 @@ pub spec fn is_owed(state: State, reminder: Reminder, today: Date) -> Bool {
 pub spec fn is_asked_for(state: State, reminder: Reminder) -> Bool {
   award = state.awards.row(reminder.award) else return false
   state.submissions.row((reminder.award, reminder.report)) is none
-    and (any lead in award.lead_days { lead == reminder.lead_days })
+    and (any lead in award.leads() { lead == reminder.lead_days })
     and (any investigator in award.investigators {
       reminder.to == investigator.email.lower_ascii()
     })
@@ -66,7 +66,7 @@ pub fn still_applies(state: State, reminder: Reminder) -> Bool {
 
   award = state.awards.get(reminder.award) else return false
   not state.submissions.has((reminder.award, reminder.report))
-    and award.lead_days.any(lead => lead == reminder.lead_days)
+    and award.leads().any(lead => lead == reminder.lead_days)
     and award.investigators.any(investigator => investigator.mailbox() == reminder.to)
     and state.deadlines(award)
       .any(deadline => deadline.report == reminder.report and deadline.due == reminder.due)
@@ -79,12 +79,14 @@ pub fn current(state: State, id: Str, today: Date) -> List<Reminder> {
     result.has(reminder) == (reminder.award == id and is_owed(state, reminder, today))
   }
 
-  // From the first lead time through the due date, nobody is left out for any open report.
+  // From the first lead time through the due date, and from the first chase day on, no investigator
+  // is left out for any open report.
   claim if state.awards.row(id) is some(award) {
     every deadline in state.deadlines(award) {
       days_left = days_apart(today, deadline.due)
       is_near = any lead in award.lead_days { 0 <= days_left <= lead }
-      if is_near and not state.submissions.has((id, deadline.report)) {
+      is_chased = any day in award.chase_days { day <= -days_left }
+      if (is_near or is_chased) and not state.submissions.has((id, deadline.report)) {
         every investigator in award.investigators {
           any reminder in result {
             reminder.report == deadline.report and reminder.to == investigator.email.lower_ascii()
@@ -97,6 +99,7 @@ pub fn current(state: State, id: Str, today: Date) -> List<Reminder> {
   award = state.awards.get(id) else return []
   var found = List<Reminder>()
   deadlines = state.deadlines(award)
+  leads = award.leads()
   for done, deadline in deadlines {
     invariant every reminder: Reminder {
       found.has(reminder)
@@ -107,7 +110,7 @@ pub fn current(state: State, id: Str, today: Date) -> List<Reminder> {
 
     if state.submissions.has((id, deadline.report)) { continue }
     days_left = time.days_between(today, deadline.due)
-    lead_days = lead_times.current_lead(award.lead_days, days_left) else continue
+    lead_days = lead_times.current_lead(leads, days_left) else continue
     spec before = found
     for told, investigator in award.investigators {
       invariant every reminder: Reminder {
@@ -253,19 +256,20 @@ fn add_job(edit tx: Tx, reminder: Reminder) {
 fn next_reminder_date(state: State, award: Award, today: Date) -> Date? {
   claim if result is some(date) { today < date }
   claim every deadline in state.deadlines(award) {
-    every lead in award.lead_days {
+    every lead in award.leads() {
       if lead < days_apart(today, deadline.due) {
         result is some(date) and lead <= days_apart(date, deadline.due)
       }
     }
   }
 
+  leads = award.leads()
   waits = state.deadlines(award).filter_map(deadline => {
-    lead_times.days_to_next(award.lead_days, time.days_between(today, deadline.due))
+    lead_times.days_to_next(leads, time.days_between(today, deadline.due))
   })
 
   days = try waits.min()
-  today.plus_days(days) else panic("it's no later than a due date")
+  today.plus_days(days) else panic("it's within 366 days of a due date")
 }
 
 type PageSize = Int where 1 <= it <= 1_000

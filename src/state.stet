@@ -5,7 +5,7 @@ import server/saved_state { Tx }
 import server/store
 import ./business_days { Calendar }
 import ./fields { Email, EnteredDate, Id, Name }
-import ./lead_times { LeadDays }
+import ./lead_times { ChaseDay, Lead, LeadDays }
 import ./schedule { Deadline, Extension, Terms }
 
 pub data Sponsor { name: Name, calendar: Calendar }
@@ -22,6 +22,20 @@ pub data Award {
   lead_days: List<LeadDays>,
   terms: Terms,
   extensions: List<Extension>,
+  chase_days: List<ChaseDay> = [],
+}
+
+// The lead times of the award's reminders and its notices.
+pub fn Award.leads(self) -> List<Lead> {
+  claim every lead: Int {
+    (any listed in result { listed == lead })
+      == ((any days in @lead_days { lead == days }) or any day in @chase_days { lead == -day })
+  }
+
+  var leads = List<Lead>()
+  for days in @lead_days { leads.push(days) }
+  for day in @chase_days { leads.push(-day) }
+  leads
 }
 
 // The award's last day, with its extensions.
@@ -30,9 +44,12 @@ pub fn Award.current_end(self) -> EnteredDate { @extensions.last()?.new_end else
 // Who marked a report as submitted, and when.
 pub data Submission { marked_by: Text, marked_at: Moment }
 
-// What makes one reminder different from another.
+// What makes one reminder different from another. One whose `lead_days` is negative is an overdue
+// notice, which is queued, sent and listed like any other.
 pub data Reminder { award: Text, report: Text, due: Date, lead_days: Int, to: Text }
 pub Reminder is Json { is_saved = true }
+
+pub fn Reminder.is_notice(self) -> Bool { @lead_days < 0 }
 
 pub type ReminderKey = (Text, Text, Date, Int, Text)
 
