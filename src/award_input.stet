@@ -4,12 +4,12 @@ import ./business_days { RollRule }
 import ./fields { EnteredDate, Id, Name, check_that }
 import ./lead_times { ChaseDay, LeadDays }
 import ./schedule { Anchor, Extension, Kind, Term, Terms, Wait }
-import ./state { Award, Investigator }
+import ./state { Award, Escalation, Person }
 
 const max_deadlines = 200
 
 type PeriodEnds = List<EnteredDate> where 1 <= it.size <= 200, "must have 1 to 200 dates"
-type Investigators = List<Investigator> where 1 <= it.size <= 10, "must have 1 to 10 people"
+type Investigators = List<Person> where 1 <= it.size <= 10, "must have 1 to 10 people"
 type Leads = List<LeadDays> where it.size <= 10, "may have at most 10 lead times"
 type ChaseDays = List<ChaseDay> where it.size <= 10, "may have at most 10 days"
 
@@ -21,6 +21,7 @@ pub data AwardBody is Json {
   investigators: Investigators,
   lead_days: Leads = [30, 14, 7, 1],
   chase_days: ChaseDays = [],
+  escalate: Escalation?,
   start: EnteredDate,
   end: EnteredDate,
   period_ends: PeriodEnds?,
@@ -40,10 +41,17 @@ pub fn AwardBody.award(self, take extensions: List<Extension>) -> Award {
     result.investigators == @investigators and result.lead_days == @lead_days
   }
 
-  claim if succeeds { result.chase_days == @chase_days }
+  claim if succeeds {
+    result.chase_days == @chase_days and result.escalate == @escalate
+  }
 
-  mailboxes = @investigators.map(investigator => investigator.mailbox())
-  check_that("investigators", are_distinct(mailboxes), "must each have a different address")
+  check_addresses("investigators", @investigators)
+  if @escalate is some(escalation) {
+    is_reached = @chase_days.any(day => day >= escalation.from_day)
+    check_that("escalate.from_day", is_reached, "must be from 1 through the largest of chase_days")
+    check_addresses("escalate.to", escalation.to)
+  }
+
   if extensions.first() is some(first) {
     check_that("end", @end < first.new_end, "must be the end before any extension")
   }
@@ -56,6 +64,7 @@ pub fn AwardBody.award(self, take extensions: List<Extension>) -> Award {
     terms: @terms(),
     extensions,
     chase_days: @chase_days,
+    escalate: @escalate,
   }
 }
 
@@ -113,6 +122,11 @@ fn AwardBody.terms(self) -> Terms {
   check_that("reports", count <= max_deadlines, "may give at most 200 deadlines")
 
   Terms { start: @start, end: @end, period_ends, roll: @roll, reports }
+}
+
+fn check_addresses(field: Str, people: [Person]) {
+  mailboxes = people.map(person => person.mailbox())
+  check_that(field, are_distinct(mailboxes), "must each have a different address")
 }
 
 fn are_distinct<T: Key + Copy>(items: [T]) -> Bool { Set.of(items).size == items.size }

@@ -8,7 +8,7 @@ import ./award_input { AwardBody }
 import ./business_days { RollRule }
 import ./fields { EnteredDate, check_id, check_that }
 import ./schedule { Extension, Kind, Term }
-import ./state { database, Investigator, State, Submission }
+import ./state { database, Escalation, Person, State, Submission }
 
 pub fn add_routes(edit router: http.Router<Text>) {
   router.read("GET /awards", list)
@@ -40,9 +40,10 @@ data AwardView is Json {
   id: Text,
   sponsor: Text,
   title: Text,
-  investigators: List<Investigator>,
+  investigators: List<Person>,
   lead_days: List<Int>,
   chase_days: List<Int>,
+  escalate: Escalation?,
   start: Date,
   end: Date,
   period_ends: List<Date>,
@@ -71,6 +72,7 @@ fn view(state: State, id: Str) -> AwardView {
     investigators: award.investigators,
     lead_days: award.lead_days.map(days => days),
     chase_days: award.chase_days.map(day => day),
+    escalate: award.escalate,
     start: award.terms.start,
     end: award.terms.end,
     period_ends: award.terms.period_ends.map(date => date),

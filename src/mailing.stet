@@ -162,9 +162,10 @@ fn compose(state: State, sender: smtp.Mailbox, reminder: Reminder, today: Date) 
 
   if not is_wanted(state, reminder, today) { return none }
   award = state.awards.get(reminder.award) else panic("a current reminder has its award")
-  investigator = award.investigators.first_where(each_one => each_one.mailbox() == reminder.to)
-    else panic("a current reminder is for one of the award's investigators")
-  address = smtp.Address.parse(investigator.email) else panic("an Email is an address")
+  recipients = award.recipients(reminder.lead_days)
+  person = recipients.first_where(each_one => each_one.mailbox() == reminder.to)
+    else panic("a current reminder is for one of the award's people")
+  address = smtp.Address.parse(person.email) else panic("an Email is an address")
   (subject, text) = if reminder.is_notice() {
     notice_words(award, reminder, today)
   } else {
@@ -173,9 +174,9 @@ fn compose(state: State, sender: smtp.Mailbox, reminder: Reminder, today: Date) 
 
   smtp.Mail {
     sender,
-    to: [smtp.Mailbox { name: investigator.name, address }],
+    to: [smtp.Mailbox { name: person.name, address }],
     subject,
-    text: "Dear {investigator.name},\n\n{text}",
+    text: "Dear {person.name},\n\n{text}",
   }
 }
 
@@ -197,8 +198,14 @@ fn reminder_words(award: Award, reminder: Reminder) -> (Text, Text) {
 // The same for a notice.
 fn notice_words(award: Award, notice: Reminder, today: Date) -> (Text, Text) {
   days_late = time.days_between(notice.due, today)
+  whose = if award.has_investigator(notice.to) {
+    "your award"
+  } else {
+    "an award that lists you as a contact"
+  }
+
   text = """
-    A report on your award is {days_late.with_noun("day")} late.
+    A report on {whose} is {days_late.with_noun("day")} late.
 
     Award: {award.title} ({notice.award})
     Report: {notice.report}

@@ -32,15 +32,15 @@ pub Outbox is jobs.Queue {
 // Returns the date at the research office.
 pub fn office_date(now: Moment) -> Date { settings.Given<Zone>.get().to_local(now).date }
 
-// Whether the award's investigators should have this reminder of `deadline` by `today`.
+// Whether this reminder of `deadline` is one that the award's people should have by `today`.
 spec fn is_owed_for(reminder: Reminder, award: Award, deadline: Deadline, today: Date) -> Bool {
   reminder.report == deadline.report
     and reminder.due == deadline.due
     and lead_times.is_current(reminder.lead_days, award.leads(), days_apart(today, deadline.due))
-    and any investigator in award.investigators { reminder.to == investigator.email.lower_ascii() }
+    and award.tells(reminder.lead_days, reminder.to)
 }
 
-// Whether this is today's reminder to one of an award's investigators, about an open report.
+// Whether this is today's reminder to one of an award's people, about an open report.
 pub spec fn is_owed(state: State, reminder: Reminder, today: Date) -> Bool {
   award = state.awards.row(reminder.award) else return false
   state.submissions.row((reminder.award, reminder.report)) is none
@@ -52,9 +52,7 @@ pub spec fn is_asked_for(state: State, reminder: Reminder) -> Bool {
   award = state.awards.row(reminder.award) else return false
   state.submissions.row((reminder.award, reminder.report)) is none
     and (any lead in award.leads() { lead == reminder.lead_days })
-    and (any investigator in award.investigators {
-      reminder.to == investigator.email.lower_ascii()
-    })
+    and award.tells(reminder.lead_days, reminder.to)
     and any deadline in state.deadlines(award) {
       reminder.report == deadline.report and reminder.due == deadline.due
     }
@@ -67,7 +65,7 @@ pub fn still_applies(state: State, reminder: Reminder) -> Bool {
   award = state.awards.get(reminder.award) else return false
   not state.submissions.has((reminder.award, reminder.report))
     and award.leads().any(lead => lead == reminder.lead_days)
-    and award.investigators.any(investigator => investigator.mailbox() == reminder.to)
+    and award.recipients(reminder.lead_days).any(person => person.mailbox() == reminder.to)
     and state.deadlines(award)
       .any(deadline => deadline.report == reminder.report and deadline.due == reminder.due)
 }
@@ -96,6 +94,15 @@ pub fn current(state: State, id: Str, today: Date) -> List<Reminder> {
     }
   }
 
+  // Nobody but an investigator hears of a report before it's overdue.
+  claim if state.awards.row(id) is some(award) {
+    every reminder in result {
+      reminder.due < today or any investigator in award.investigators {
+        reminder.to == investigator.email.lower_ascii()
+      }
+    }
+  }
+
   award = state.awards.get(id) else return []
   var found = List<Reminder>()
   deadlines = state.deadlines(award)
@@ -112,7 +119,8 @@ pub fn current(state: State, id: Str, today: Date) -> List<Reminder> {
     days_left = time.days_between(today, deadline.due)
     lead_days = lead_times.current_lead(leads, days_left) else continue
     spec before = found
-    for told, investigator in award.investigators {
+    recipients = award.recipients(lead_days)
+    for told, person in recipients {
       invariant every reminder: Reminder {
         found.has(reminder)
           == (before.has(reminder)
@@ -120,9 +128,7 @@ pub fn current(state: State, id: Str, today: Date) -> List<Reminder> {
               and reminder.report == deadline.report
               and reminder.due == deadline.due
               and reminder.lead_days == lead_days
-              and any earlier in award.investigators[..told] {
-                reminder.to == earlier.email.lower_ascii()
-              }))
+              and any earlier in recipients[..told] { reminder.to == earlier.email.lower_ascii() }))
       }
 
       found.push(Reminder {
@@ -130,7 +136,7 @@ pub fn current(state: State, id: Str, today: Date) -> List<Reminder> {
         report: deadline.report,
         due: deadline.due,
         lead_days,
-        to: investigator.mailbox(),
+        to: person.mailbox(),
       })
     }
   }

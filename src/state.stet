@@ -10,19 +10,26 @@ import ./schedule { Deadline, Extension, Terms }
 
 pub data Sponsor { name: Name, calendar: Calendar }
 
-pub data Investigator is Json { name: Name, email: Email }
+// An investigator, or a contact for escalation.
+pub data Person is Json { name: Name, email: Email }
 
 // The address in one spelling, so that correcting its case doesn't repeat a reminder.
-pub fn Investigator.mailbox(self) -> Text { @email.lower_ascii() }
+pub fn Person.mailbox(self) -> Text { @email.lower_ascii() }
+
+// The contacts in `to` also get each notice whose chase day is `from_day` or later.
+pub data Escalation is Json { from_day: ChaseDay, to: Contacts }
+
+pub type Contacts = List<Person> where 1 <= it.size <= 5, "must have 1 to 5 people"
 
 pub data Award {
   sponsor: Id,
   title: Name,
-  investigators: List<Investigator>,
+  investigators: List<Person>,
   lead_days: List<LeadDays>,
   terms: Terms,
   extensions: List<Extension>,
   chase_days: List<ChaseDay> = [],
+  escalate: Escalation? = none,
 }
 
 // The lead times of the award's reminders and its notices.
@@ -36,6 +43,32 @@ pub fn Award.leads(self) -> List<Lead> {
   for days in @lead_days { leads.push(days) }
   for day in @chase_days { leads.push(-day) }
   leads
+}
+
+// Whether the award's reminder or notice with this lead time is meant for `mailbox`.
+pub spec fn Award.tells(self, lead: Int, mailbox: Text) -> Bool {
+  (any investigator in @investigators { mailbox == investigator.email.lower_ascii() })
+    or (@escalate is some(escalation)
+      and -lead >= escalation.from_day
+      and any contact in escalation.to { mailbox == contact.email.lower_ascii() })
+}
+
+// Returns the investigators, and then any contacts who are told at this lead time. Someone who's
+// both comes twice, but has one address, and so one notice.
+pub fn Award.recipients(self, lead: Int) -> List<Person> {
+  claim every mailbox: Text {
+    (any person in result { mailbox == person.email.lower_ascii() }) == @tells(lead, mailbox)
+  }
+
+  if @escalate is some(escalation) and lead <= -escalation.from_day {
+    return @investigators + escalation.to
+  }
+
+  @investigators
+}
+
+pub fn Award.has_investigator(self, mailbox: Str) -> Bool {
+  @investigators.any(investigator => investigator.mailbox() == mailbox)
 }
 
 // The award's last day, with its extensions.
