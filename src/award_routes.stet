@@ -106,11 +106,11 @@ fn show(_: SignedIn<Text>, request: Request, id: Str) -> AwardView {
 
 fn save(caller: SignedIn<Text>, request: Request, id: Str, body: AwardBody) -> Response {
   check_id(id)
-  database.write(request, caller, (state, _) => {
+  database.write(request, caller, (state, tx) => {
     check_that("sponsor", state.sponsors.has(body.sponsor), "isn't a known sponsor")
     is_new = not state.awards.has(id)
     extensions = state.awards.get(id)?.extensions else []
-    state.awards.put(id, body.award(extensions))
+    state.put_edited(id, body.award(extensions), tx.now)
     http.json_of(if is_new { 201 } else { 200 }, view(state, id))
   })
 }
@@ -129,7 +129,7 @@ fn add_extension(
   id: Str,
   dates: ExtensionDates,
 ) -> Response {
-  database.write(request, caller, (state, _) => {
+  database.write(request, caller, (state, tx) => {
     var award = error.found(state.awards.get(id))
     if dates.new_end <= award.current_end() {
       fail error.conflict("The award already runs through that date.", code: "not_later")
@@ -146,7 +146,7 @@ fn add_extension(
     )
 
     award.extensions.push(Extension(dates.effective, dates.new_end, state.calendar_of(award)))
-    state.awards.put(id, award)
+    state.put_edited(id, award, tx.now)
     http.json_of(201, view(state, id))
   })
 }
@@ -158,7 +158,7 @@ fn withdraw_extension(
   id: Str,
   new_end: Date,
 ) -> Response {
-  database.write(request, caller, (state, _) => {
+  database.write(request, caller, (state, tx) => {
     var award = error.found(state.awards.get(id))
     at = error.found(award.extensions.find_where(extension => extension.new_end == new_end))
     if at != award.extensions.size - 1 {
@@ -166,7 +166,7 @@ fn withdraw_extension(
     }
 
     award.extensions.truncate(at)
-    state.awards.put(id, award)
+    state.put_edited(id, award, tx.now)
     http.json_of(200, view(state, id))
   })
 }
@@ -187,9 +187,13 @@ fn mark_submitted(caller: SignedIn<Text>, request: Request, id: Str, report: Str
 }
 
 fn unmark_submitted(caller: SignedIn<Text>, request: Request, id: Str, report: Str) -> Response {
-  database.write(request, caller, (state, _) => {
+  database.write(request, caller, (state, tx) => {
     if not state.has_reports(id, [report]) { fail error.not_found() }
-    state.submissions.remove((id, report))
+    if state.submissions.has((id, report)) {
+      state.submissions.remove((id, report))
+      state.put_edited(id, error.found(state.awards.get(id)), tx.now)
+    }
+
     http.json_of(200, view(state, id))
   })
 }

@@ -171,15 +171,27 @@ pub spec fn key_of(reminder: Reminder) -> ReminderKey {
   (reminder.award, reminder.report, reminder.due, reminder.lead_days, reminder.to)
 }
 
+// Whether this is a notice of an award that staff edited on `day`.
+spec fn is_held(state: State, reminder: Reminder, office: Zone, day: Date) -> Bool {
+  reminder.lead_days < 0
+    and state.awards.row(reminder.award)?.edited_at is some(edited_at)
+    and office.to_local(edited_at).date == day
+}
+
+// Whether the reminder should have been queued by the end of `day`.
+spec fn is_released(state: State, reminder: Reminder, office: Zone, day: Date) -> Bool {
+  is_owed(state, reminder, day) and not is_held(state, reminder, office, day)
+}
+
 // Queues the award's current reminders, and sets when to look at it again.
 fn check_award(edit state: State, edit tx: Tx, id: Str, office: Zone) {
   spec first_day = office.to_local((old tx).now).date
 
-  // Each reminder that's owed is queued, unless it has been already. No other is touched.
+  // Each reminder that's owed is queued, unless it's held or has been already. No other is touched.
   claim every reminder: Reminder {
     was_row = (old state).deliveries.row(key_of(reminder))
     is_missing = was_row?.status is none | some(:dropped | :missed)
-    if reminder.award == id and is_owed(old state, reminder, first_day) and is_missing {
+    if reminder.award == id and is_released(old state, reminder, office, first_day) and is_missing {
       state.deliveries.row(key_of(reminder))?.status is some(:queued)
     } else {
       state.deliveries.row(key_of(reminder)) == was_row
@@ -190,7 +202,7 @@ fn check_award(edit state: State, edit tx: Tx, id: Str, office: Zone) {
   claim every reminder: Reminder {
     is_missing =
       (old state).deliveries.row(key_of(reminder))?.status is none | some(:dropped | :missed)
-    if reminder.award == id and is_owed(old state, reminder, first_day) and is_missing {
+    if reminder.award == id and is_released(old state, reminder, office, first_day) and is_missing {
       add_job(reminder: reminder) called
     }
   }
@@ -198,11 +210,12 @@ fn check_award(edit state: State, edit tx: Tx, id: Str, office: Zone) {
   claim identical(state, State { ..old state, deliveries: state.deliveries, checks: state.checks })
   claim state.checks.differs_only_at((old state).checks, id)
 
-  // No further reminder comes to be owed before the award is looked at again.
+  // No further reminder comes to be owed, or stops being held, before the award is looked at again.
   claim every reminder: Reminder {
     every later: Moment {
       day = office.to_local(later).date
-      is_new = is_owed(old state, reminder, day) and not is_owed(old state, reminder, first_day)
+      is_new = is_owed(old state, reminder, day)
+        and not is_released(old state, reminder, office, first_day)
       if reminder.award == id
           and is_new
           and 0 < first_day.year
@@ -217,7 +230,8 @@ fn check_award(edit state: State, edit tx: Tx, id: Str, office: Zone) {
   award = state.awards.get(id) else return
   today = office.to_local(tx.now).date
   spec was = state.deliveries
-  owed = current(state, id, today)
+  is_quiet = award.edited_at is some(edited_at) and office.to_local(edited_at).date == today
+  owed = current(state, id, today).filter(reminder => not (is_quiet and reminder.is_notice()))
   for done, reminder in owed {
     invariant every other: Reminder {
       if owed[..done].has(other)
@@ -247,9 +261,8 @@ fn check_award(edit state: State, edit tx: Tx, id: Str, office: Zone) {
     add_job(edit tx, reminder)
   }
 
-  if next_reminder_date(state, award, today) is some(date) {
-    state.checks.put(id, office.start_of_day(date))
-  }
+  next_date = if is_quiet { today.plus_days(1) } else { next_reminder_date(state, award, today) }
+  if next_date is some(date) { state.checks.put(id, office.start_of_day(date)) }
 }
 
 // A claim can't read the value that `Queue.add` is given, so `check_award` names this instead.

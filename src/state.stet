@@ -30,6 +30,9 @@ pub data Award {
   extensions: List<Extension>,
   chase_days: List<ChaseDay> = [],
   escalate: Escalation? = none,
+
+  // When staff last saved it, changed its extensions or took back a mark. That day is a quiet one.
+  edited_at: Moment? = none,
 }
 
 // The lead times of the award's reminders and its notices.
@@ -129,6 +132,11 @@ pub fn State.deadlines(self, award: Award) -> List<Deadline> {
     and schedule.is_schedule(result, award.terms, award.extensions, sponsor.calendar)
 
   schedule.deadlines(award.terms, award.extensions, @calendar_of(award))
+}
+
+// Saves an award that staff have just edited, which holds its notices for the rest of the day.
+pub fn State.put_edited(edit self, id: Str, take award: Award, now: Moment) {
+  @awards.put(id, Award { ..award, edited_at: now })
 }
 
 pub fn State.status_of(self, reminder: Reminder) -> Status? {
