@@ -13,6 +13,7 @@ import server/saved_state
 import ./award_routes
 import ./calendar_routes
 import ./mailing
+import ./outstanding
 import ./reminders
 import ./sponsor_routes
 import ./state { database }
@@ -34,6 +35,7 @@ fn add_routes(edit router: http.Router<Text>, relay: mail.Relay, sender: smtp.Ma
   award_routes.add_routes(edit router)
   calendar_routes.add_routes(edit router)
   reminders.add_routes(edit router)
+  outstanding.add_routes(edit router)
   router.background(() => mailing.run(relay, sender))
   router.health("/healthz", () => true)
 }

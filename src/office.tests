@@ -162,3 +162,25 @@ pub fn listed_reminders(query: Str = "") -> List<Text> {
       .join(" ")
   })
 }
+
+// Lists the award, report and days left of each row in a page of the outstanding list.
+pub fn outstanding_rows(page: Reply) -> List<Text> {
+  List.filled_by(page.int_at("reports.size"), at => {
+    ["award", "report", "days_left"].map(field => page.text_at("reports.{at}.{field}")).join(" ")
+  })
+}
+
+// The same for each page in turn.
+pub fn outstanding_pages(query: Str) -> List<List<Text>> {
+  var pages = List<List<Text>>(), cursor = ""
+  loop {
+    page = staff().get("/outstanding?{query}&from={cursor}")
+    pages.push(outstanding_rows(page))
+    if not page.body.contains(`"next":`) { return pages }
+    cursor = page.text_at("next")
+  }
+}
+
+pub fn outstanding(query: Str = "") -> List<Text> {
+  outstanding_rows(staff().get("/outstanding?{query}"))
+}

@@ -291,7 +291,7 @@ fn next_reminder_date(state: State, award: Award, today: Date) -> Date? {
   today.plus_days(days) else panic("it's within 366 days of a due date")
 }
 
-type PageSize = Int where 1 <= it <= 1_000
+pub type PageSize = Int where 1 <= it <= 1_000
 data Wanted is http.Query { award: Text?, status: Status?, from: Text = "", limit: PageSize = 200 }
 
 data ReminderView is Json {

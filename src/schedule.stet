@@ -66,6 +66,10 @@ pub fn Terms.period_end_of(self, report: Str) -> EnteredDate? {
   @period_ends.get((number.to_int() else panic("a term's own id has no dot")) - 1)
 }
 
+pub fn Terms.kind_of(self, report: Str) -> Kind? {
+  @reports.first_where(term => term.id == report.cut('.').0)?.kind
+}
+
 // Whether `later` is `wait` after `date`. A month that's too short gives its last day.
 spec fn is_after(later: Date, wait: Wait, date: Date) -> Bool {
   match wait {
