@@ -1,10 +1,12 @@
 // Runs generated actions on the service and on a plain model of one award. After each, the award's
-// page, the calendar and the mail that has gone out all have to agree with the model.
+// page, the calendar, the outstanding list and the mail that has gone out all have to agree with
+// it.
 import time { Date }
 import server/scenarios { Checkpoint, checkpoint, last_as_reply, power_loss, start, wait }
 import ./dates { after, on }
 import ./office {
-  due_dates, extend, go_to, listed_reminders, set_holidays, staff, submit, unsubmit, with_server,
+  due_dates, extend, go_to, listed_reminders, outstanding_pages, set_holidays, staff, submit,
+  unsubmit, with_server,
 }
 
 with scenarios
@@ -19,6 +21,14 @@ const short_award = """
       \{"name": "Bo", "email": "bo@uni.example"}
     ],
     "lead_days": [3, 10, 0],
+    "chase_days": [4, 1, 9],
+    "escalate": \{
+      "from_day": 3,
+      "to": [
+        \{"name": "Head", "email": "head@uni.example"},
+        \{"name": "Bo", "email": "BO@uni.example"}
+      ]
+    },
     "start": "2027-02-01",
     "end": "2027-03-14",
     "period_ends": ["2027-03-04", "2027-03-14"],
@@ -60,6 +70,7 @@ type Extension { effective: Date, days: Int, holidays: List<Date> }
 
 type Model {
   today: Date,
+  edited_on: Date,
   holidays: List<Date> = [],
   extensions: List<Extension> = [],
   submitted: Set<Report> = Set(),
@@ -100,6 +111,25 @@ fn Model.send_reminders(edit self) {
   }
 }
 
+fn Model.send_notices(edit self) {
+  if @edited_on == @today { return }
+  for report in Report.all {
+    if @submitted.has(report) { continue }
+    day = [9, 4, 1].first_where(days => after(@due(report), days) <= @today) else continue
+    for name in ["ada", "bo", "head"] {
+      if name == "head" and day < 3 { continue }
+      @mailed.add("{report.id} {@due(report)} -{day} {name}@uni.example")
+    }
+  }
+}
+
+fn Model.outstanding(self, days_ahead: Int) -> List<Text> {
+  Report.all
+    .filter(report => not @submitted.has(report) and @due(report) <= after(@today, days_ahead))
+    .sorted_by(report => (@due(report), report.id))
+    .map(report => "reef {report.id} {time.days_between(@today, @due(report))}")
+}
+
 fn Model.change_holidays(edit self, take holidays: List<Date>) {
   listed = holidays.map(date => "{date}")
   set_holidays(listed.map(date => date[..]))
@@ -120,24 +150,30 @@ fn Model.take_action(edit self, action: Action) {
         == if is_in_time { 201 } else { 400 }
       if is_in_time {
         @extensions.push(Extension { effective: march(effective), days, holidays: @holidays })
+        @edited_on = @today
       }
     }
     :withdraw => {
       status = staff().delete("/awards/reef/extensions/{@end()}").status()
       expect status == if @extensions.pop() is none { 404 } else { 200 }
+      if status == 200 { @edited_on = @today }
     }
     :submit(report) => {
       @submitted.add(report)
       expect submit(report.id).status() == 200
     }
     :unsubmit(report) => {
+      if @submitted.has(report) { @edited_on = @today }
       @submitted.swap_remove(report)
       expect unsubmit(report.id).status() == 200
     }
     :add_holiday(day) => @change_holidays(@holidays + [march(day)])
     :close_week(day) => @change_holidays(@holidays + List.filled_by(7, at => after(march(day), at)))
     :drop_holidays => @change_holidays([])
-    :save_again => expect staff().put("/awards/reef", short_award).status() == 200
+    :save_again => {
+      expect staff().put("/awards/reef", short_award).status() == 200
+      @edited_on = @today
+    }
     :lose_power => {
       power_loss()
       start([])
@@ -148,6 +184,7 @@ fn Model.take_action(edit self, action: Action) {
 fn Model.expect_agreement(edit self, since: Checkpoint) {
   wait(5s)
   @send_reminders()
+  @send_notices()
   by_date = Report.all.sorted_by(report => @due(report))
   expect due_dates(staff().get("/awards/reef"))
     == by_date.map(report => "{report.id} {@due(report)}").join(", ")
@@ -161,14 +198,17 @@ fn Model.expect_agreement(edit self, since: Checkpoint) {
     "{@due(report)} {report.id} {if @submitted.has(report) { "yes" } else { "no" }}"
   })
 
+  expect outstanding_pages("within=12&limit=2").flat_map(page => copy page) == @outstanding(12)
+
   expect listed_reminders("status=sent").sorted() == @mailed.keys().sorted()
   expect listed_reminders().size == @mailed.size
-  for address in ["Ada@uni.example", "bo@uni.example"] {
+  for address in ["Ada@uni.example", "bo@uni.example", "head@uni.example"] {
     subjects =
       since.outgoing_calls("MAIL {address}").map(call => last_as_reply([call]).header("subject"))
     expected = @mailed.keys().filter(line => line.ends_with(address.lower_ascii())).map(line => {
       words = line.words().list()
-      "Award reef: report {words[0]} is due {words[1]}"
+      when = if words[2].starts_with("-") { "overdue (due {words[1]})" } else { "due {words[1]}" }
+      "Award reef: report {words[0]} is {when}"
     })
 
     expect subjects.sorted() == expected.sorted()
@@ -180,7 +220,7 @@ fn play(actions: [Action]) {
     since = checkpoint()
     set_holidays([])
     expect staff().put("/awards/reef", short_award).status() == 201
-    var model = Model { today: march(1) }
+    var model = Model { today: march(1), edited_on: march(1) }
     model.expect_agreement(since)
     for action in actions {
       model.take_action(action)
@@ -192,6 +232,13 @@ fn play(actions: [Action]) {
 test "the service agrees with a plain model" (actions: Actions) {
   set_time_limit(120s)
   play(actions)
+}
+
+// Most generated runs end before much is overdue, so these begin after two due dates.
+test "the service agrees with a plain model about overdue reports" (actions: Actions) {
+  set_time_limit(120s)
+  late: List<Action> = [:submit(:interim), :pass_days(7), :pass_days(4)]
+  play(late + actions)
 }
 
 // Generated runs are too short and busy to reach this.

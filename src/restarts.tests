@@ -4,7 +4,9 @@ import sim
 import server/scenarios {
   Checkpoint, becomes_true, checkpoint, kill, power_loss, send_sigterm, set_peer, start, wait,
 }
-import ./office { listed_reminders, reef_award, set_holidays, staff, with_server }
+import ./office {
+  escalated_award, go_to, listed_reminders, reef_award, save_reef, set_holidays, staff, with_server,
+}
 
 with scenarios
 
@@ -93,6 +95,19 @@ test "whatever fails, no reminder is repeated, or lost without being listed" {
     })
 
     add_urgent("reef")  // The first request may have been cut off.
+    expect_at_most_once(since, 2)
+  })
+}
+
+test "whatever fails as a quiet day ends, no notice is repeated, or lost without being listed" {
+  set_time_limit(120s)
+  with_server(() => {
+    set_holidays([])
+    go_to("2027-04-08T23:59:50Z")
+    save_reef(escalated_award)
+    since = checkpoint()
+    expect listed_reminders().is_empty()
+    simulate(() => wait(8s))
     expect_at_most_once(since, 2)
   })
 }
