@@ -1,5 +1,8 @@
-import server/scenarios { kill, power_loss, start, write_file }
-import ./office { due_dates, one_year_award, set_holidays, staff, with_server }
+import server/scenarios { checkpoint, kill, power_loss, start, write_file }
+import ./office {
+  days_mailed, due_dates, escalated_award, go_to, listed_reminders, one_year_award, outstanding,
+  pass_days_to, save_reef, set_holidays, staff, with_server,
+}
 
 with scenarios
 
@@ -54,5 +57,28 @@ test "stored extensions with mistyped effective dates stay, and their award can 
       staff().put("/awards/typo", one_year_award.replace("nsf", "nih").replace("Coral", "Oyster"))
     expect saved.status() == 200 and saved.int_at("extensions.size") == 2
     expect saved.json_at("extensions.0") == `{"effective":"2072-03-01","new_end":"2027-09-30"}`
+  })
+}
+
+// The last release without notices wrote this. Its award reef is `one_year_award`, but with a lead
+// time of 90 days, whose reminder was sent on 2027-01-07.
+const unchased_data = embed "../test/data_before_chasing/"
+
+test "a stored award's overdue report is listed, and isn't chased until staff ask for that" {
+  with_server(() => {
+    go_to("2027-04-08T09:00:00Z")
+    kill()
+    for (name, bytes) in unchased_data { write_file("old/{name}", bytes) }
+    since = checkpoint()
+    start(["DATA=old"])
+    expect outstanding() == ["reef final -7"]
+    expect staff().get("/outstanding").text_at("reports.0.last_sent").starts_with("2027-01-07")
+    expect staff().get("/awards/reef").json_at("chase_days") == "[]"
+    pass_days_to("04-10")
+    expect since.outgoing_calls("MAIL").is_empty() and listed_reminders().size == 1
+
+    save_reef(escalated_award)
+    pass_days_to("04-11")
+    expect days_mailed(since, "ada") == ["04-11"] and days_mailed(since, "head") == ["04-11"]
   })
 }

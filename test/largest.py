@@ -33,6 +33,11 @@ award = {
     "title": "t" * 400,
     "investigators": [{"name": "n" * 400, "email": f"{n:064}@uni.example"} for n in range(10)],
     "lead_days": [],
+    "chase_days": list(range(357, 367)),
+    "escalate": {
+        "from_day": 1,
+        "to": [{"name": "c" * 400, "email": f"c{n:063}@uni.example"} for n in range(5)],
+    },
     "start": day(0),
     "end": day(DEADLINES),
     "roll": "following",
@@ -63,3 +68,12 @@ with running():
     assert len(json.loads(timed("GET", "/awards"))["awards"]) == AWARDS
     assert timed("GET", "/calendar.csv").count(b"\n") == 1 + AWARDS * DEADLINES
     assert len(json.loads(timed("GET", "/reminders?limit=1000"))["reminders"]) == 1_000
+
+    # A page may begin anywhere, and each has to look at every award.
+    rows, cursor = [], ""
+    for _ in range(3):
+        page = json.loads(timed("GET", f"/outstanding?within=366&limit=1000&from={cursor}"))
+        rows += [(row["due"], row["award"], row["report"]) for row in page["reports"]]
+        cursor = page["next"]
+    assert len(rows) == 3_000 and rows == sorted(set(rows))
+    assert json.loads(timed("GET", "/outstanding?within=0")) == {"reports": []}

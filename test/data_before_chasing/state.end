@@ -1,0 +1,2 @@
+
+242526928 4320 9 2 3154

@@ -1,0 +1,1 @@
+ФzсIц─┴НmЭI\hы╞╟╫╤╜л▌]L?3ип/÷╢)2≈▒
