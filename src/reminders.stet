@@ -141,6 +141,36 @@ pub fn current(state: State, id: Str, today: Date) -> List<Reminder> {
     }
   }
 
+  prove every days in award.lead_days {
+    any lead in leads { lead == days }
+  }
+
+  prove every day in award.chase_days {
+    any lead in leads { lead == -day }
+  }
+
+  prove every deadline in deadlines {
+    days_left = time.days_between(today, deadline.due)
+    is_near = any lead in award.lead_days { 0 <= days_left <= lead }
+    is_chased = any day in award.chase_days { day <= -days_left }
+    if is_near or is_chased { lead_times.current_lead(leads, days_left) is not none }
+  }
+
+  prove every deadline in deadlines {
+    if lead_times.current_lead(leads, time.days_between(today, deadline.due)) is some(lead_days)
+        and not state.submissions.has((id, deadline.report)) {
+      every investigator in award.investigators {
+        found.has(Reminder {
+          award: id,
+          report: deadline.report,
+          due: deadline.due,
+          lead_days,
+          to: investigator.mailbox(),
+        })
+      }
+    }
+  }
+
   found
 }
 
