@@ -7,7 +7,10 @@ import ./reminders { PageSize, office_date }
 import ./schedule { Deadline, Kind, days_apart }
 import ./state { database, Award, Person, State }
 
-pub fn add_routes(edit router: http.Router<Text>) { router.read("GET /outstanding", list) }
+pub fn add_routes(edit router: http.Router<Text>) {
+  // At the limits on awards and reports, a page takes a little over the usual 250 ms of CPU time.
+  router.with(http.Options { cpu: 2s }, group => group.read("GET /outstanding", list))
+}
 
 type DaysAhead = Int where 0 <= it <= 366
 
