@@ -2,7 +2,8 @@
 
 An HTTP service for a research office. Staff enter each sponsor's holidays and each award's terms,
 and it works out when every report is due, applies no-cost extensions, mails reminders to the
-investigators, and exports the calendar as CSV. NOTES.md has the open questions and finer rules.
+investigators, chases overdue reports, lists what's outstanding, and exports the calendar as CSV.
+NOTES.md has the finer rules.
 
 ## Running it
 
@@ -13,7 +14,7 @@ investigators, and exports the calendar as CSV. NOTES.md has the open questions 
 |-|-|
 | `STAFF_TOKENS` | Comma-separated `name:token` pairs. Each is a member of staff, who may do everything |
 | `SMTP` | The campus relay's `host:port`, reached over TLS. `log` prints each mail instead |
-| `MAIL_FROM` | The address that reminders come from |
+| `MAIL_FROM` | The address that reminders and notices come from |
 | `SMTP_LOGIN` | Optional: `user:password@host`, if the relay wants a login. It needs TLS |
 | `SMTP_TLS` | Optional: `false` for a relay on this machine that has no TLS and no login |
 | `SSL_CERT_FILE` | Optional: the roots to trust, if the relay's certificate is from a campus authority |
@@ -21,8 +22,8 @@ investigators, and exports the calendar as CSV. NOTES.md has the open questions 
 | `HOST`, `PORT`, `DATA` | Where it listens and keeps its data: `127.0.0.1`, `8080` and `data` by default |
 | `HOSTS` | The names that it's called by, once it's deployed |
 
-The first start on an earlier release's data upgrades its extensions. That release can't open the
-data afterward, so take a backup first.
+This release opens an earlier one's data, and upgrades its extensions if they need it. The earlier
+release can't open the data afterward, so take a backup first.
 
 ## Using it
 
@@ -57,7 +58,8 @@ data afterward, so take a backup first.
 | `DELETE /awards/:id/extensions/:new_end` | Withdraws the latest extension |
 | `PUT`, `DELETE /awards/:id/reports/:report/submitted` | Marks a report submitted, or takes that back |
 | `GET /calendar.csv` | Downloads the deadlines by due date, optionally `from` and `to` a date |
-| `GET /reminders` | Lists reminders, optionally by `award` and `status`. Pass its `next` as `from` for more |
+| `GET /outstanding` | Lists the unsubmitted reports that are overdue or due soon |
+| `GET /reminders` | Lists reminders and notices, optionally by `award` and `status`. Pass its `next` as `from` for more |
 | `GET /healthz` | Says that it's up, to anyone |
 
 A reminder is `queued`, `sent`, `dropped` (no longer wanted), `missed`, `refused` by the relay, or
@@ -66,6 +68,44 @@ passed. An unconfirmed one may or may not have arrived, and is never sent again.
 
 Staff should follow up on missed reminders, which `GET /reminders?status=missed` lists, on refused
 and unconfirmed ones, and on any that stay queued.
+
+## Chasing overdue reports
+
+No award is chased until you give it `chase_days`. Saving an award replaces all of its settings, so
+send the whole of it, with these added:
+
+    api PUT /awards/reef --json '{
+      "sponsor": "nsf", "title": "Coral reefs", "start": "2026-07-01", "end": "2028-06-30",
+      "roll": "modified_following",
+      "investigators": [{"name": "Ada Park", "email": "ada@uni.example"}],
+      "reports": [
+        {"kind": "interim", "due": {"months": 9}, "after": "start"},
+        {"kind": "annual", "due": {"days": 30}, "after": "each_period"},
+        {"kind": "final", "due": {"days": 90}, "after": "end"}
+      ],
+      "chase_days": [1, 7, 14],
+      "escalate": {"from_day": 7, "to": [{"name": "Dept Head", "email": "head@uni.example"}]}}'
+
+- `chase_days` lists up to 10 days after the rolled due date, from 1 to 366. As each begins, every
+  investigator gets a notice for each report that's still unsubmitted. If several have passed, only
+  the latest is sent.
+- `escalate` is optional. Its 1 to 5 contacts also get each notice whose chase day is `from_day` or
+  later, which can't be past the largest chase day. They get no reminders.
+- **Mark an award's old reports submitted on the day that you save it.** After you save an award,
+  record or withdraw one of its extensions, or take back one of its marks, none of its notices is
+  queued until the next day begins. Reminders, and notices that are already queued, still go out.
+- `GET /reminders` lists a notice with a negative `lead_days`, so -7 is the seventh day late. It has
+  the same statuses as a reminder, and is `missed` if a later chase day overtook it.
+
+To see what's outstanding, whether or not it's chased:
+
+    api GET '/outstanding?within=0'
+    api GET '/outstanding?within=60&sponsor=nsf&investigator=ada@uni.example'
+
+That lists each unsubmitted report that's overdue, or due within so many days (0 to 366, or 30 by
+default), by due date. A row's `days_left` is negative if it's overdue. Its `last_sent` is when the
+relay last took a reminder or a notice for that due date, if it ever has. A page has `limit` rows
+(up to 1,000, or 200 by default). Pass its `next` as `from` for more.
 
 ## What's proved, and what's tested
 
@@ -92,12 +132,21 @@ These stop at the list of deadlines that's worked out for a stored award. Which 
 extensions are accepted, that the routes save what they're sent, and what the replies and the CSV
 show are only tested.
 
-### Proved about reminders
+### Proved about reminders and notices
 - On any day, an award's current reminders are one to each investigator, for each report that isn't
   submitted or overdue, at the latest lead time that has come. There are no others.
+- Its current notices are for each unsubmitted report, at the latest chase day that has come: one
+  to each investigator's address, and from `from_day` on, one to each contact's. There are no
+  others, and no contact hears of a report before it's overdue.
+- A notice is only marked as handed over while its report is unsubmitted, and at least its chase day
+  past the due date as it then stands.
+
+The rest of these hold for notices too, with a chase day in place of a lead time.
+
 - Looking at an award queues each of its current reminders that's new, dropped or missed, with a job
-  to send it, and touches no other. It's then set to be looked at again by the start of the day of
-  its next one.
+  to send it, and touches no other. The exception is that it queues no notice on the day of the
+  award's last edit. It's then set to be looked at again by the start of the day of its next one, or
+  of the day after that edit if a notice is waiting. Which requests count as edits is only tested.
 - An award is due another look right away if it, its sponsor or its submitted marks are found to
   have changed. Finding which rows changed is only tested.
 - No route or job can queue a reminder again once it's recorded as handed over, or record one as
@@ -105,11 +154,20 @@ show are only tested.
 - When a queued reminder's job ends with nothing to send, it's recorded as missed exactly if its
   award still has that open report, due date, address and lead time, and otherwise as dropped. No
   route or job can record one as missed unless it was queued, so none was ever handed over.
-- A mail has one recipient, who is the reminder's investigator. The mail library is only told to
+- A mail has one recipient, whose address is the reminder's. The mail library is only told to
   complete it once the reminder has been marked as handed over and a change has been saved. It's
   marked exactly when it's queued and still current. That the mark is in that change is only tested.
 
 These take the time and the office's zone as given, and don't say that any job runs.
+
+### Proved about the outstanding list
+- For the same data, day and filters, each unsubmitted report that's overdue or due within the days
+  asked for is either on a page or left for the pages after it, and never both. A page has no other
+  report, is in order with no repeats, and is full unless it's the last.
+- A page's cursor reads back as the report that it was made from.
+
+These stop at which reports are on a page. That the route passes the cursor on, and what a row
+shows, including `last_sent`, are only tested.
 
 ### Proved about access
 - Every route but `/healthz` needs a token. Which tokens are accepted is only tested.
@@ -131,8 +189,9 @@ awards stay within their limits.
 - That a relay gets the mail even if it's as slow as SMTP allows.
 - That editing an award's budget periods never changes which periods' reports are submitted.
 - That upgrading an earlier release's data changes no date, even if the upgrade is cut short.
+- That the last release's awards aren't chased until they're given chase days.
 - That no reply tells a stranger whether an award exists.
-- That an award's page, the CSV and the mail agree with a plain model, through generated extensions,
-  holidays, submitted marks, restarts and passing days.
+- That an award's page, the CSV, the outstanding list and the mail agree with a plain model, through
+  generated extensions, holidays, submitted marks, edits, restarts and passing days.
 
 The scripts in test/ need `python3` and `openssl`.
