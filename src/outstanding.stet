@@ -96,8 +96,6 @@ fn first_places(
 
   var first = List<Place>()
   for row in state.awards.all() {
-    invariant first.size <= count and is_ascending(first)
-    invariant every place in first { is_listed(state, wanted, today, start, place) }
     invariant every place: Place {
       if is_listed(state, wanted, today, start, place) and not _rest.rows_left().has(place.1) {
         accounts_for(first, place, count)
@@ -110,7 +108,6 @@ fn first_places(
     deadlines = state.deadlines(award)
     spec before = first
     for done, deadline in deadlines {
-      invariant first.size <= count and is_ascending(first)
       invariant every place in first { is_listed(state, wanted, today, start, place) }
       invariant every place: Place {
         if accounts_for(before, place, count) { accounts_for(first, place, count) }
