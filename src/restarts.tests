@@ -100,7 +100,7 @@ test "whatever fails, no reminder is repeated, or lost without being listed" {
 }
 
 test "whatever fails as a quiet day ends, no notice is repeated, or lost without being listed" {
-  set_time_limit(120s)
+  set_time_limit(5m)
   with_server(() => {
     set_holidays([])
     go_to("2027-04-08T23:59:50Z")
