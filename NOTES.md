@@ -23,8 +23,13 @@ None.
     past the due date as it then stands.
 15. Nobody gets the same notice twice.
 16. No notice is queued for the rest of the day on which staff save its award, record or withdraw
-    one of its extensions, or take back one of its marks. Reminders are never held.
+    one of its extensions, set an agreed date, or take back one of its marks or agreed dates.
+    Reminders are never held.
 17. While nothing changes, the outstanding list's pages have each outstanding report exactly once.
+18. Setting or taking back one report's agreed date changes no other report's dates.
+19. Once an agreed date is taken back, the report is due when it would have been had none been set.
+20. A submitted report's agreed date can't be set or taken back.
+21. An agreed date never outlasts its report, or passes to another budget period's.
 
 ## Other rules
 - A month later keeps the day of the month, or is the last day of a month that's too short. So a
@@ -44,6 +49,16 @@ None.
   has to end after the one before, so recording one twice is refused.
 - An extension is refused with 400 unless its effective date is from the award's start through its
   new end. That's checked last, and only as it's recorded, so a stored one never blocks an edit.
+- An agreed date is its report's unrolled date, so rules 1 and 2 hold for it. It's rolled by the
+  award's rule and today's holidays, and `due` may differ from `agreed`.
+- Rules 3 and 4 hold for an agreed deadline too. An extension that's recorded after the date was set
+  judges it by its rolled date, and moves it by as many days as the award's end. `agreed` still
+  shows what was entered.
+- An agreed date already allows for the extensions that were recorded before it was set. They don't
+  move it, and nor does withdrawing them. One that's withdrawn and recorded again is a later one.
+- Setting the same date again counts as setting it anew, so it undoes any extension's move of it.
+- Only a report that's due after each period has a budget period. Any other keeps its agreed date
+  through a change to the award's start or end, or to its own term.
 - Saving an award again keeps its extensions and submitted marks. Its `end` is the one before any
   extension, and correcting it changes how far the first one moves deadlines. A mark belongs to a
   report's id.
@@ -88,8 +103,9 @@ None.
   `from_day` itself unless it's a chase day. A queued one is `dropped` if its contact is removed, or
   `from_day` is moved past its chase day.
 - A notice counts the days late as the try that sends it begins.
-- Saving an award starts a quiet day even if nothing in it changes. Taking back a mark that isn't
-  there doesn't, and nor does marking a report, changing holidays or a refused request.
+- Saving an award or setting an agreed date starts a quiet day even if nothing changes. Taking back
+  a mark or a date that isn't there doesn't, and nor does marking a report, changing holidays or a
+  refused request.
 - A quiet day lasts while the office's date is the one that the edit's time falls on. So an edit
   under a fast clock doesn't hold notices until that time comes.
 - Notices that are already queued go on through a quiet day. One that was dropped or missed isn't
