@@ -1,4 +1,5 @@
-// Works out an award's deadlines from its terms. They're never stored, so they can't go stale.
+// Works out an award's deadlines from its terms, its agreed dates and its extensions. They're never
+// stored, so they can't go stale.
 part proofs/extensions
 
 import json { Json }
@@ -50,6 +51,13 @@ spec fn Extension.leaves(self, deadline: Deadline, roll: RollRule) -> Bool {
   @cutoff is some(cutoff) and cutoff.is_after(deadline.unrolled, roll)
 }
 
+// A date that the sponsor agreed for one report, in place of its term's. It already allows for the
+// award's first `extensions_before` extensions, so only the ones after those can move it.
+pub data Agreement { date: EnteredDate, extensions_before: Size }
+
+// An award's agreed dates, by report.
+pub type Agreements = Map<Text, Agreement>
+
 // `report` is the term's id, followed by a dot and the period's number if it's due each period.
 pub data Deadline {
   report: Text,
@@ -84,11 +92,23 @@ spec fn Deadline.is_derived(self, roll: RollRule, calendar: Calendar) -> Bool {
   is_after(@unrolled, @wait, @counted_from) and calendar.rolls_to(@unrolled, roll, @due)
 }
 
-// A report that an award's terms ask for, before any extension.
-spec data Report { id: [u8], kind: Kind, wait: Wait, counted_from: Date }
+// A report that an award's terms ask for, before any extension has moved it. The first
+// `extensions_before` of them don't apply to it.
+spec data Report { id: [u8], kind: Kind, wait: Wait, counted_from: Date, extensions_before: Int }
 
 spec fn Term.report(self, id: [u8], counted_from: Date) -> Report {
-  Report { id, kind: @kind, wait: @due, counted_from }
+  Report { id, kind: @kind, wait: @due, counted_from, extensions_before: 0 }
+}
+
+// The report with its agreed date, if it has one, in place of its term.
+spec fn Report.under(self, agreement: Agreement?) -> Report {
+  agreed = agreement else return self
+  Report {
+    ..self,
+    wait: :days(0),
+    counted_from: agreed.date,
+    extensions_before: agreed.extensions_before,
+  }
 }
 
 // The reports that one line of the terms asks for. Budget periods are numbered from 1.
@@ -137,7 +157,7 @@ spec fn Deadline.moves_to(
 
 pub spec fn days_apart(from: Date, to: Date) -> Int { time.epoch_day(to) - time.epoch_day(from) }
 
-// Whether this is the report's deadline, once each of the extensions has been applied in turn.
+// Whether this is the report's deadline, once each extension that applies to it has, in turn.
 spec fn Deadline.is_result_of(
   self,
   report: Report,
@@ -146,7 +166,11 @@ spec fn Deadline.is_result_of(
   calendar: Calendar,
 ) -> Bool {
   if not (@is_for(report) and @is_derived(terms.roll, calendar)) { return false }
-  latest = extensions.last() else return @counted_from == report.counted_from
+  if extensions.size <= max(report.extensions_before, 0) {
+    return @counted_from == report.counted_from
+  }
+
+  latest = extensions[extensions.size - 1]
   earlier = extensions[..extensions.size - 1]
   any was: Deadline {
     was.is_result_of(report, terms, earlier, calendar)
@@ -159,11 +183,13 @@ pub spec fn is_schedule(
   found: [Deadline],
   terms: Terms,
   extensions: [Extension],
+  agreed: Agreements,
   calendar: Calendar,
 ) -> Bool {
   reports = terms.asks_for()
   found.size == reports.size and every at, deadline in found {
-    deadline.is_result_of(reports[at], terms, extensions, calendar)
+    report = reports[at].under(agreed.get(deadline.report))
+    deadline.is_result_of(report, terms, extensions, calendar)
   }
 }
 
@@ -190,30 +216,60 @@ fn Term.deadline(self, report: Str, from: Date, roll: RollRule, calendar: Calend
 // Returns a deadline for each report, in the order of the terms. The extensions are applied in the
 // order that they were recorded, each to the deadlines that the ones before it leave. `calendar`
 // only rolls the dates, since each extension has its own cutoff.
-pub fn deadlines(terms: Terms, extensions: [Extension], calendar: Calendar) -> List<Deadline> {
+pub fn deadlines(
+  terms: Terms,
+  extensions: [Extension],
+  agreed: Agreements,
+  calendar: Calendar,
+) -> List<Deadline> {
   claim every deadline in result { deadline.is_derived(terms.roll, calendar) }
-  claim is_schedule(result, terms, extensions, calendar)
+  claim is_schedule(result, terms, extensions, agreed, calendar)
   claim result.size == terms.asks_for().size
-  claim every at, report in terms.asks_for() { result[at].is_for(report) }
-  claim if extensions.is_empty() { are_original(result, terms.asks_for()) }
+  claim every at, report in terms.asks_for() {
+    result[at].is_for(report.under(agreed.get(result[at].report)))
+  }
+
+  claim if extensions.is_empty() and agreed.is_empty() { are_original(result, terms.asks_for()) }
   claim every deadline in result { calendar.is_business_day(deadline.due) }
   claim if terms.roll is :modified_following {
     every deadline in result { same_month(deadline.due, deadline.unrolled) }
   }
 
-  var found = original_deadlines(terms, calendar), end = terms.end
-  for done, extension in extensions {
-    invariant end == terms.end_after(extensions[..done])
-    invariant is_schedule(found, terms, extensions[..done], calendar)
+  var found = original_deadlines(terms, calendar)
+  for edit deadline in found {
+    agreement = agreed.get(deadline.report)
+    if agreement is some(latest) {
+      deadline = deadline.agreed_for(latest.date, terms.roll, calendar)
+    }
 
-    spec was = found
-    found = found.map(deadline => deadline.extended(end, extension, terms.roll, calendar))
-    prove extensions[..done + 1][..done] == extensions[..done]
-    prove every at, deadline in found { was[at].moves_to(deadline, end, extension, terms.roll) }
-    end = extension.new_end
+    deadline.extend_from(agreement?.extensions_before else 0, terms, extensions, calendar)
   }
 
   found
+}
+
+fn Deadline.agreed_for(self, date: Date, roll: RollRule, calendar: Calendar) -> Deadline {
+  Deadline {
+    ..self,
+    wait: :days(0),
+    counted_from: date,
+    unrolled: date,
+    due: calendar.roll(date, roll),
+  }
+}
+
+// Applies each of the extensions in turn, from the one at `first` on.
+fn Deadline.extend_from(
+  edit self,
+  first: Size,
+  terms: Terms,
+  extensions: [Extension],
+  calendar: Calendar,
+) {
+  for at in first..extensions.size {
+    end = extensions[..at].last()?.new_end else terms.end
+    self = @extended(end, extensions[at], terms.roll, calendar)
+  }
 }
 
 // Applies an extension to a deadline of an award that was to finish on `end`. It's the date that
@@ -241,7 +297,7 @@ fn Deadline.extended(
   cutoff = extension.cutoff else panic("old extensions are upgraded before anything is served")
   if cutoff.is_after(@unrolled, roll) { return self }
   counted_from = @counted_from.plus_days(time.days_between(end, extension.new_end))
-    else panic("it stays within the award's dates")
+    else panic("entered dates are far from the year 9999")
   unrolled = @wait.after(counted_from)
   Deadline { ..self, counted_from, unrolled, due: calendar.roll(unrolled, roll) }
 }

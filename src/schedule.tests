@@ -23,7 +23,7 @@ fn described(found: [Deadline]) -> List<Text> {
 }
 
 test "reports are counted from the start, each budget period and the end" {
-  expect described(deadlines(two_years(:following), [], calendar_of(["2027-07-01"]))) == [
+  expect described(deadlines(two_years(:following), [], Map(), calendar_of(["2027-07-01"]))) == [
     "interim 2027-07-01 2027-07-02",
     "annual.1 2028-02-29 2028-02-29",
     "annual.2 2029-02-28 2029-02-28",
@@ -33,9 +33,9 @@ test "reports are counted from the start, each budget period and the end" {
 
 test "the award's own rule rolls its deadlines" {
   holidays = calendar_of(["2027-07-01"])
-  expect deadlines(two_years(:preceding), [], holidays)[0].due == on("2027-06-30")
-  expect deadlines(two_years(:modified_following), [], holidays)[0].due == on("2027-07-02")
-  expect deadlines(two_years(:modified_following), [], holidays)[3].due == on("2029-03-30")
+  expect deadlines(two_years(:preceding), [], Map(), holidays)[0].due == on("2027-06-30")
+  expect deadlines(two_years(:modified_following), [], Map(), holidays)[0].due == on("2027-07-02")
+  expect deadlines(two_years(:modified_following), [], Map(), holidays)[3].due == on("2029-03-30")
 }
 
 test "a month later keeps the day of the month" {
@@ -71,7 +71,7 @@ test "no default period is longer than a leap year, and only the last is shorter
 test "any terms that staff can enter give a deadline for each report" (terms: Terms) {
   count =
     terms.reports.sum(term => if term.after is :each_period { terms.period_ends.size } else { 1 })
-  expect deadlines(terms, [], calendar_of(["1900-01-01", "2999-12-31"])).size == count
+  expect deadlines(terms, [], Map(), calendar_of(["1900-01-01", "2999-12-31"])).size == count
 }
 
 fn extension(effective: Str, new_end: Str) -> Extension {
@@ -79,7 +79,7 @@ fn extension(effective: Str, new_end: Str) -> Extension {
 }
 
 fn due_dates(roll: RollRule, extensions: [Extension]) -> Text {
-  deadlines(two_years(roll), extensions, calendar_of([]))
+  deadlines(two_years(roll), extensions, Map(), calendar_of([]))
     .map(deadline => "{deadline.due}")
     .join(" ")
 }
@@ -114,11 +114,11 @@ test "each extension keeps earlier deadlines and moves the rest as far as the en
   var extensions = List<Extension>(), end = terms.end
   for (weeks, extra_days) in steps.first_items(20) {
     (effective, days) = (after(terms.start, Int(weeks) * 7), Int(extra_days) + 1)
-    before = deadlines(terms, extensions, calendar)
+    before = deadlines(terms, extensions, Map(), calendar)
     end = after(end, days)
     extensions.push(Extension(effective, end, calendar))
 
-    now = deadlines(terms, extensions, calendar)
+    now = deadlines(terms, extensions, Map(), calendar)
     expect now.size == before.size
     for at, was in before {
       if was.due < effective {
@@ -128,4 +128,35 @@ test "each extension keeps earlier deadlines and moves the rest as far as the en
       }
     }
   }
+}
+
+fn agreed_final(date: Str, extensions_before: Size) -> Agreements {
+  Map.of_pairs([("final", Agreement { date: on(date), extensions_before })])
+}
+
+// 2029-06-30 is a Saturday.
+test "an agreed date takes the place of one report's term, and is rolled by the award's rule" {
+  (roll, due) = each(
+    (RollRule.following, "2029-07-02"),
+    (RollRule.preceding, "2029-06-28"),
+    (RollRule.modified_following, "2029-06-28"),
+  )
+  holidays = calendar_of(["2029-06-29"])
+  found = deadlines(two_years(roll), [], agreed_final("2029-06-30", 0), holidays)
+  expect described(found[3..]) == ["final 2029-06-30 {due}"]
+  expect found[..3] == deadlines(two_years(roll), [], Map(), holidays)[..3]
+}
+
+// By its term, the final report is due on 2029-04-02. The extensions add 7 days and then 14.
+fn final_due(agreed: Str, extensions_before: Size) -> Text {
+  extensions = [extension("2029-03-01", "2029-01-07"), extension("2029-03-01", "2029-01-21")]
+  agreements = agreed_final(agreed, extensions_before)
+  "{deadlines(two_years(:following), extensions, agreements, calendar_of([]))[3].due}"
+}
+
+test "an agreed date is only moved by later extensions, from their effective date on" {
+  expect final_due("2029-03-01", extensions_before: 0) == "2029-03-22"
+  expect final_due("2029-03-01", extensions_before: 1) == "2029-03-15"
+  expect final_due("2029-03-01", extensions_before: 2) == "2029-03-01"
+  expect final_due("2029-02-28", extensions_before: 0) == "2029-02-28"
 }

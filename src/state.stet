@@ -6,7 +6,7 @@ import server/store
 import ./business_days { Calendar }
 import ./fields { Email, EnteredDate, Id, Name }
 import ./lead_times { ChaseDay, Lead, LeadDays }
-import ./schedule { Deadline, Extension, Terms }
+import ./schedule { Agreements, Deadline, Extension, Terms }
 
 pub data Sponsor { name: Name, calendar: Calendar }
 
@@ -30,8 +30,10 @@ pub data Award {
   extensions: List<Extension>,
   chase_days: List<ChaseDay> = [],
   escalate: Escalation? = none,
+  agreed: Agreements = Map(),
 
-  // When staff last saved it, changed its extensions or took back a mark. That day is a quiet one.
+  // When staff last saved it, changed its extensions or agreed dates, or took back a mark. That day
+  // is a quiet one.
   edited_at: Moment? = none,
 }
 
@@ -129,9 +131,9 @@ pub fn State.calendar_of(self, award: Award) -> Calendar {
 
 pub fn State.deadlines(self, award: Award) -> List<Deadline> {
   claim @sponsors.row(award.sponsor) is some(sponsor)
-    and schedule.is_schedule(result, award.terms, award.extensions, sponsor.calendar)
+    and schedule.is_schedule(result, award.terms, award.extensions, award.agreed, sponsor.calendar)
 
-  schedule.deadlines(award.terms, award.extensions, @calendar_of(award))
+  schedule.deadlines(award.terms, award.extensions, award.agreed, @calendar_of(award))
 }
 
 // Saves an award that staff have just edited, which holds its notices for the rest of the day.

@@ -7,17 +7,19 @@ part of schedule
 pub proof fn recording_an_extension(
   terms: Terms,
   extensions: [Extension],
+  agreed: Agreements,
   then: Calendar,
   today: Calendar,
 ) {
   require extensions.last() is some(last) and last.is_judged_by(then)
+  require every _, agreement in agreed { agreement.extensions_before < extensions.size }
 
   spec latest = extensions[extensions.size - 1]
   spec earlier = extensions[..extensions.size - 1]
   spec end = terms.end_after(earlier)
-  claim if deadlines(terms, earlier, then) returns judged {
-    if deadlines(terms, earlier, today) returns before {
-      if deadlines(terms, extensions, today) returns after {
+  claim if deadlines(terms, earlier, agreed, then) returns judged {
+    if deadlines(terms, earlier, agreed, today) returns before {
+      if deadlines(terms, extensions, agreed, today) returns after {
         after.size == before.size and judged.size == before.size and every at, was in before {
           moved = days_apart(was.counted_from, after[at].counted_from)
           after[at].report == was.report
@@ -33,10 +35,15 @@ pub proof fn recording_an_extension(
 // However many extensions there are, and in whatever order they take effect, nobody has less time
 // for a report, and the date that it's counted from never moves further than the award's end has.
 // A deadline that none of them reaches is untouched, and one that all do keeps pace with the end.
-pub proof fn all_extensions_together(terms: Terms, extensions: [Extension], calendar: Calendar) {
+pub proof fn all_extensions_together(
+  terms: Terms,
+  extensions: [Extension],
+  agreed: Agreements,
+  calendar: Calendar,
+) {
   require terms.is_lengthened_by(extensions)
-  claim if deadlines(terms, [], calendar) returns original {
-    if deadlines(terms, extensions, calendar) returns extended {
+  claim if deadlines(terms, [], agreed, calendar) returns original {
+    if deadlines(terms, extensions, agreed, calendar) returns extended {
       every at, was in original { was.extends_to(extended[at], terms, extensions) }
     }
   }
@@ -47,11 +54,12 @@ pub proof fn all_extensions_together(terms: Terms, extensions: [Extension], cale
 pub proof fn changing_the_holidays(
   terms: Terms,
   extensions: [Extension],
+  agreed: Agreements,
   a: Calendar,
   b: Calendar,
 ) {
-  claim if deadlines(terms, extensions, a) returns before {
-    if deadlines(terms, extensions, b) returns after {
+  claim if deadlines(terms, extensions, agreed, a) returns before {
+    if deadlines(terms, extensions, agreed, b) returns after {
       after.size == before.size and every at, was in before {
         after[at].report == was.report and after[at].unrolled == was.unrolled
       }
