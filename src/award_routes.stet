@@ -19,12 +19,16 @@ pub fn add_routes(edit router: http.Router<Text>) {
   router.write("DELETE /awards/:id/extensions/:new_end", withdraw_extension)
   router.write("PUT /awards/:id/reports/:report/submitted", mark_submitted)
   router.write("DELETE /awards/:id/reports/:report/submitted", unmark_submitted)
+  router.write("PUT /awards/:id/reports/:report/agreed", set_agreed)
+  router.write("DELETE /awards/:id/reports/:report/agreed", take_back_agreed)
 }
 
 const max_extensions = 20
 
 // An extension, as it's sent and shown.
 data ExtensionDates is Json { effective: EnteredDate, new_end: EnteredDate }
+
+data AgreedBody is Json { date: EnteredDate }
 
 data SubmissionView is Json { marked_by: Text, marked_at: Moment }
 
@@ -33,6 +37,7 @@ data DeadlineView is Json {
   kind: Kind,
   unrolled: Date,
   due: Date,
+  agreed: Date?,
   submitted: SubmissionView?,
 }
 
@@ -61,6 +66,7 @@ fn view(state: State, id: Str) -> AwardView {
     kind: deadline.kind,
     unrolled: deadline.unrolled,
     due: deadline.due,
+    agreed: award.agreed.get(deadline.report).map(agreement => agreement.date),
     submitted: state.submissions.get((id, deadline.report))
       .map(mark => SubmissionView { marked_by: mark.marked_by, marked_at: mark.marked_at }),
   })
@@ -110,7 +116,9 @@ fn save(caller: SignedIn<Text>, request: Request, id: Str, body: AwardBody) -> R
     check_that("sponsor", state.sponsors.has(body.sponsor), "isn't a known sponsor")
     is_new = not state.awards.has(id)
     extensions = state.awards.get(id)?.extensions else []
-    state.put_edited(id, body.award(extensions), tx.now)
+    var award = body.award(extensions)
+    if state.awards.get(id) is some(was) { award.agreed = was.agreed_under(award.terms) }
+    state.put_edited(id, award, tx.now)
     http.json_of(if is_new { 201 } else { 200 }, view(state, id))
   })
 }
@@ -196,4 +204,42 @@ fn unmark_submitted(caller: SignedIn<Text>, request: Request, id: Str, report: S
 
     http.json_of(200, view(state, id))
   })
+}
+
+fn set_agreed(
+  caller: SignedIn<Text>,
+  request: Request,
+  id: Str,
+  report: Str,
+  body: AgreedBody,
+) -> Response {
+  database.write(request, caller, (state, tx) => {
+    if not state.has_reports(id, [report]) { fail error.not_found() }
+    check_unsubmitted(state, id, report)
+    var award = error.found(state.awards.get(id))
+    check_that("date", award.terms.start <= body.date, "can't be before the award's start")
+    award.agree(report, body.date)
+    state.put_edited(id, award, tx.now)
+    http.json_of(200, view(state, id))
+  })
+}
+
+fn take_back_agreed(caller: SignedIn<Text>, request: Request, id: Str, report: Str) -> Response {
+  database.write(request, caller, (state, tx) => {
+    if not state.has_reports(id, [report]) { fail error.not_found() }
+    var award = error.found(state.awards.get(id))
+    if award.agreed.has(report) {
+      check_unsubmitted(state, id, report)
+      award.agreed.swap_remove(report)
+      state.put_edited(id, award, tx.now)
+    }
+
+    http.json_of(200, view(state, id))
+  })
+}
+
+fn check_unsubmitted(state: State, id: Str, report: Str) {
+  if state.submissions.has((id, report)) {
+    fail error.conflict("That report is submitted. Take its mark back first.", code: "submitted")
+  }
 }

@@ -3,7 +3,9 @@ import server/access_test { Customer }
 import server/request_search
 import server/scenarios { anonymous, as_user }
 import server/two_worlds
-import ./office { extend, reef_award, set_holidays, staff, submit, unsubmit, with_server }
+import ./office {
+  agree, extend, reef_award, set_holidays, staff, submit, take_back_date, unsubmit, with_server,
+}
 
 with scenarios
 
@@ -18,6 +20,8 @@ fn set_up_office(name: Str) -> Customer {
   _ = staff().delete("/awards/reef/extensions/2028-12-31")
   _ = submit("final")
   _ = unsubmit("final")
+  _ = agree("final", "2028-10-31")
+  _ = take_back_date("final")
   Customer { people: [staff()] }
 }
 

@@ -121,6 +121,14 @@ pub fn submit(report: Str) -> Reply { staff().put("/awards/reef/reports/{report}
 
 pub fn unsubmit(report: Str) -> Reply { staff().delete("/awards/reef/reports/{report}/submitted") }
 
+pub fn agree(report: Str, date: Str) -> Reply {
+  staff().put("/awards/reef/reports/{report}/agreed", json.object().put("date", date).finish())
+}
+
+pub fn take_back_date(report: Str) -> Reply {
+  staff().delete("/awards/reef/reports/{report}/agreed")
+}
+
 // Sets the clock, and gives the service a few seconds to notice.
 pub fn go_to(moment: Str) {
   target = time.parse(moment) else panic("{moment} isn't a time")

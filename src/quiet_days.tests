@@ -2,8 +2,9 @@
 import tasks
 import server/scenarios { becomes_true, checkpoint, kill, power_loss, set_peer, start, wait }
 import ./office {
-  days_mailed, escalated_award, extend, go_to, last_mail, leads_listed, listed_reminders,
-  pass_days_to, save_reef, set_holidays, staff, submit, unsubmit, with_reef, with_server,
+  agree, take_back_date, days_mailed, escalated_award, extend, go_to, last_mail, leads_listed,
+  listed_reminders, pass_days_to, save_reef, set_holidays, staff, submit, unsubmit, with_reef,
+  with_server,
 }
 
 with scenarios
@@ -69,6 +70,10 @@ table Request    | status: Int | holds: Bool {
   extend         | 201         | true
   withdraw       | 200         | true
   take_back      | 200         | true
+  set_date       | 200         | true
+  set_same_date  | 200         | true
+  drop_date      | 200         | true
+  drop_no_date   | 200         | false
   mark           | 200         | false
   take_back_none | 200         | false
   save_another   | 201         | false
@@ -77,6 +82,8 @@ table Request    | status: Int | holds: Bool {
   bad_extension  | 400         | false
   bad_withdrawal | 404         | false
   bad_take_back  | 404         | false
+  early_date     | 400         | false
+  marked_date    | 409         | false
 }
 
 // Besides its final report, it has two that aren't due for years.
@@ -95,6 +102,10 @@ fn Request.make(self) -> Int {
     :extend => extend("2027-06-01", "2027-12-31")
     :withdraw => staff().delete("/awards/reef/extensions/2027-09-30")
     :take_back => unsubmit("marked")
+    :set_date => agree("open", "2030-06-04")
+    :set_same_date => agree("open", "2030-06-03")
+    :drop_date => take_back_date("open")
+    :drop_no_date => take_back_date("final")
     :mark => submit("open")
     :take_back_none => unsubmit("open")
     :save_another => staff().put("/awards/kelp", escalated_award)
@@ -103,6 +114,8 @@ fn Request.make(self) -> Int {
     :bad_extension => extend("2072-06-01", "2027-12-31")
     :bad_withdrawal => staff().delete("/awards/reef/extensions/2027-12-31")
     :bad_take_back => unsubmit("unknown")
+    :early_date => agree("open", "2026-03-31")
+    :marked_date => agree("marked", "2030-06-03")
   }
 
   reply.status()
@@ -113,6 +126,7 @@ fn with_notice_behind_holiday(scene: fn()) {
   with_reef(three_reports, _ => {
     set_holidays(["2027-04-01"])
     expect extend("2027-06-01", "2027-09-30").status() == 201 and submit("marked").status() == 200
+    expect agree("open", "2030-06-03").status() == 200
     go_to("2027-04-02T09:00:00Z")
     scene()
   })

@@ -74,6 +74,14 @@ pub fn Terms.period_end_of(self, report: Str) -> EnteredDate? {
   @period_ends.get((number.to_int() else panic("a term's own id has no dot")) - 1)
 }
 
+// Returns whether a report of the `earlier` terms is still asked for, with the same last day to its
+// budget period if it has one.
+pub fn Terms.keeps_report(self, report: Str, earlier: Terms) -> Bool {
+  (term_id, number) = report.cut('.')
+  @reports.any(term => term.id == term_id and (term.after is :each_period) == (number is not none))
+    and @period_end_of(report) == earlier.period_end_of(report)
+}
+
 pub fn Terms.kind_of(self, report: Str) -> Kind? {
   @reports.first_where(term => term.id == report.cut('.').0)?.kind
 }

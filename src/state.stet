@@ -6,7 +6,7 @@ import server/store
 import ./business_days { Calendar }
 import ./fields { Email, EnteredDate, Id, Name }
 import ./lead_times { ChaseDay, Lead, LeadDays }
-import ./schedule { Agreements, Deadline, Extension, Terms }
+import ./schedule { Agreement, Agreements, Deadline, Extension, Terms }
 
 pub data Sponsor { name: Name, calendar: Calendar }
 
@@ -78,6 +78,16 @@ pub fn Award.has_investigator(self, mailbox: Str) -> Bool {
 
 // The award's last day, with its extensions.
 pub fn Award.current_end(self) -> EnteredDate { @extensions.last()?.new_end else @terms.end }
+
+// Gives the report this date, which none of the extensions recorded so far will move.
+pub fn Award.agree(edit self, report: Str, date: EnteredDate) {
+  @agreed[report] = Agreement { date, extensions_before: @extensions.size }
+}
+
+// Returns the agreed dates that the award keeps if it's saved with these terms.
+pub fn Award.agreed_under(self, terms: Terms) -> Agreements {
+  @agreed.filter((report, _) => terms.keeps_report(report, @terms))
+}
 
 // Who marked a report as submitted, and when.
 pub data Submission { marked_by: Text, marked_at: Moment }
@@ -312,6 +322,24 @@ pub State is saved_state.Stored {
       keeps_periods,
       message: "That would change the budget period of a submitted report. Take its mark back first.",
     )
+
+    keeps_agreed = awards.all_changes(before.awards, (id, was, now) => {
+      after.submitted_reports(id)
+        .all(report => now?.agreed.get(report)?.date == was?.agreed.get(report)?.date)
+    })
+
+    tx.guard_rule("a submitted report's agreed date doesn't change", keeps_agreed)
+
+    // Like a mark, an agreed date is kept under its period's number.
+    stays_with_report = awards.all_changes(before.awards, (id, was, now) => {
+      award = now else return true
+      if award.agreed.is_empty() { return true }
+      award.agreed.all((report, _) => {
+        award.terms.period_end_of(report) == was?.terms.period_end_of(report)
+      }) and after.has_reports(id, award.agreed.keys())
+    })
+
+    tx.guard_rule("an agreed date stays with its report and budget period", stays_with_report)
 
     tx.guard_rule(
       "there are at most 1,000 sponsors",

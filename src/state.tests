@@ -108,6 +108,39 @@ test "an extension takes its sponsor's holidays, and keeps them" {
   expect not is_allowed(before, state => extend_under(edit state, open))
 }
 
+fn agree_final(edit state: State, date: Str) {
+  var award = reef()
+  award.agree("final", on(date))
+  state.awards.put("reef", award)
+}
+
+test "a submitted report's agreed date can't be set, changed or taken back" {
+  var before = with_reef()
+  before.submissions.put(("reef", "final"), Submission {
+    marked_by: "ann",
+    marked_at: Moment.epoch(),
+  })
+
+  expect not is_allowed(before, state => agree_final(edit state, "2028-05-01"))
+  agree_final(edit before, "2028-05-01")
+  expect not is_allowed(before, state => agree_final(edit state, "2028-05-02"))
+  expect not is_allowed(before, state => state.awards.put("reef", reef()))
+}
+
+test "an agreed date can't outlast its report, or pass to another budget period's" {
+  var before = with_reef(), award = reef()
+  award.terms.reports[0].after = :each_period
+  award.agree("final.1", on("2028-05-01"))
+  before.awards.put("reef", award)
+  expect is_allowed(before, state => state.awards.put("reef", Award { ..award, title: "Kelp" }))
+
+  terms = each(
+    Terms { ..award.terms, reports: [] },
+    Terms { ..award.terms, period_ends: [on("2027-06-30"), on("2027-12-31")] },
+  )
+  expect not is_allowed(before, state => state.awards.put("reef", Award { ..award, terms }))
+}
+
 test "there are at most 1,000 sponsors and 2,000 awards" {
   var full = with_reef()
   for number in 1..1_000 { full.sponsors.put("{number}", nsf()) }

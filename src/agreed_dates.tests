@@ -1,0 +1,262 @@
+// Sets one report's date as the sponsor agreed, and takes it back.
+import json
+import tasks
+import server/scenarios {
+  Checkpoint, Reply, anonymous, becomes_true, power_loss, set_peer, start, wait,
+}
+import ./office {
+  agree, reef_award, days_mailed, go_to, last_mail, listed_reminders, one_year_award, outstanding,
+  pass_days_to, save_reef, set_holidays, staff, submit, take_back_date, unsubmit, with_reef,
+}
+
+with scenarios
+
+const interim_term = `{"kind": "interim", "due": {"months": 6}, "after": "start"}`
+
+// Its interim report is due on 2026-10-01, and its final one on 2027-04-01.
+const two_reports = one_year_award
+  .replace("[7, 1]", `[7], "chase_days": [1]`)
+  .replace(`"reports": [`, `"reports": [` + "{interim_term}, ")
+
+// Runs the scene with reef saved as that, and its interim report submitted.
+fn with_final_open(scene: fn(Checkpoint)) {
+  with_reef(two_reports, since => {
+    expect submit("interim").status() == 200
+    scene(since)
+  })
+}
+
+fn page() -> Reply { staff().get("/awards/reef") }
+
+// Returns a report's due date in a reply that shows an award, followed by any agreed date.
+fn dates_of(award: Reply, report: Str) -> Text {
+  expect award.status() == 200
+  for deadline in json.parse(award.body).at("deadlines").items() {
+    if deadline.at("report").text() != report { continue }
+    due = deadline.at("due").text()
+    agreed = deadline.at("agreed").opt_text() else return due
+    return "{due}, agreed {agreed}"
+  }
+
+  panic("the award has no report {report}")
+}
+
+fn final_rows(query: Str = "") -> List<Text> {
+  staff()
+    .get("/calendar.csv?{query}").body
+    .lines()
+    .filter(line => line.contains(",final,"))
+    .map(line => copy line)
+}
+
+test "an agreed date is on the page and in the calendar, and mail follows it" {
+  with_final_open(since => {
+    interim = page().json_at("deadlines.0")
+    expect dates_of(agree("final", "2027-05-14"), "final") == "2027-05-14, agreed 2027-05-14"
+    power_loss()
+    start([])
+    expect dates_of(page(), "final") == "2027-05-14, agreed 2027-05-14"
+    expect page().json_at("deadlines.0") == interim and not interim.contains("agreed")
+    expect final_rows() == ["2027-05-14,reef,Coral reefs,nsf,final,final,2027-05-14,no"]
+    expect final_rows("to=2027-04-30").is_empty()
+
+    pass_days_to("05-20")
+    expect days_mailed(since, "ada") == ["05-07", "05-15"]
+    expect listed_reminders()
+      == ["final 2027-05-14 -1 ada@uni.example", "final 2027-05-14 7 ada@uni.example"]
+  })
+}
+
+test "an overdue report that's given a later date is no longer outstanding, or chased" {
+  with_final_open(since => {
+    pass_days_to("04-05")
+    expect days_mailed(since, "ada") == ["03-25", "04-02"]
+    _ = agree("final", "2027-05-14")
+    expect outstanding().is_empty() and outstanding("within=39") == ["reef final 39"]
+    listed = staff().get("/outstanding?within=39")
+    expect not listed.contains("last_sent") and not listed.contains("agreed")
+
+    pass_days_to("05-07")
+    expect days_mailed(since, "ada") == ["03-25", "04-02", "05-07"]
+  })
+}
+
+test "a report whose date is taken back is due by its term, and is chased from the next day" {
+  with_final_open(since => {
+    original = page().body
+    _ = agree("final", "2027-05-14")
+    pass_days_to("04-05")
+    taken_back = take_back_date("final")
+    expect dates_of(taken_back, "final") == "2027-04-01" and taken_back.body == original
+
+    pass_days_to("04-06")
+    expect days_mailed(since, "ada") == ["04-06"]
+    expect last_mail(since, "ada").contains("5 days late")
+    expect listed_reminders() == ["final 2027-04-01 -1 ada@uni.example"]
+    again = take_back_date("final")
+    expect again.status() == 200 and again.body == original
+  })
+}
+
+test "an earlier date is reminded of at once, and so is one that replaces it" {
+  with_final_open(since => {
+    pass_days_to("03-10")
+    _ = agree("final", "2027-03-15")
+    wait(5s)
+    pass_days_to("03-11")
+    expect dates_of(agree("final", "2027-03-16"), "final") == "2027-03-16, agreed 2027-03-16"
+    wait(5s)
+    expect last_mail(since, "ada").header("subject").ends_with("is due 2027-03-16")
+
+    pass_days_to("04-05")
+    expect days_mailed(since, "ada") == ["03-10", "03-11", "03-17"]
+    expect last_mail(since, "ada").header("subject").ends_with("overdue (due 2027-03-16)")
+  })
+}
+
+test "a notice that's waiting for the relay is dropped once a later date is agreed" {
+  with_final_open(since => {
+    set_peer("relay", :down)
+    go_to("2027-04-02T09:00:00Z")
+    _ = agree("final", "2027-05-14")
+    set_peer("relay", :ok)
+    expect becomes_true(15m, () => listed_reminders("status=dropped").size == 1)
+    expect since.outgoing_calls("MAIL").is_empty()
+  })
+}
+
+test "an agreed date is rolled off a weekend, and off a holiday that's added later" {
+  with_final_open(_ => {
+    expect dates_of(agree("final", "2027-07-31"), "final") == "2027-08-02, agreed 2027-07-31"
+    set_holidays(["2027-08-02"])
+    expect dates_of(page(), "final") == "2027-08-03, agreed 2027-07-31"
+    expect final_rows() == ["2027-08-03,reef,Coral reefs,nsf,final,final,2027-07-31,no"]
+  })
+}
+
+test "a submitted report's date can't be set or taken back, and outlasts its mark" {
+  with_final_open(_ => {
+    _ = agree("final", "2027-05-14")
+    marked = submit("final").body
+    expect agree("final", "2027-05-03").status() == 409
+    expect take_back_date("final").status() == 409
+    expect take_back_date("interim").status() == 200 and page().body == marked
+    expect dates_of(unsubmit("final"), "final") == "2027-05-14, agreed 2027-05-14"
+  })
+}
+
+test "a bad date, an unknown report, a submitted one and an early date are refused in that order" {
+  good = `{"date": "2027-05-14"}`
+  early = `{"date": "2026-03-31"}`
+  cases: [(Str, Str, Int)] = [
+    ("reef/reports/final", `{}`, 400),
+    ("reef/reports/final", `{"date": null}`, 400),
+    ("reef/reports/final", `{"date": "2027-02-30"}`, 400),
+    ("reef/reports/final", `{"date": "3000-01-01"}`, 400),
+    ("reef/reports/final", early, 400),
+    ("reef/reports/annual.1", good, 404),
+    ("kelp/reports/final", good, 404),
+    ("reef/reports/interim", good, 409),
+    ("kelp/reports/final", `{}`, 400),
+    ("reef/reports/interim", `{"date": "1899-12-31"}`, 400),
+    ("reef/reports/final.x", early, 404),
+    ("reef/reports/interim", early, 409),
+  ]
+
+  with_final_open(_ => {
+    original = page().body
+    for (path, body, status) in cases {
+      reply = staff().put("/awards/{path}/agreed", body)
+      expect reply.status() == status
+      if status == 400 { expect reply.text_at("field") == "date" }
+    }
+
+    expect take_back_date("annual.1").status() == 404
+    expect staff().delete("/awards/kelp/reports/final/agreed").status() == 404
+    expect anonymous().put("/awards/reef/reports/final/agreed", good).status() == 401
+    expect page().body == original
+    expect dates_of(agree("final", "2026-04-01"), "final") == "2026-04-01, agreed 2026-04-01"
+  })
+}
+
+test "when two people set dates while a third marks a report, each accepted one is kept" {
+  with_reef(two_reports, _ => {
+    replies = simulate(only: [], () => tasks.map_index(3, at => match at {
+      0 => agree("interim", "2027-05-03")
+      1 => agree("final", "2027-05-14")
+      else => submit("final")
+    }))
+
+    expect replies[1].status() is 200 | 409
+    final = if replies[1].status() == 200 { "2027-05-14, agreed 2027-05-14" } else { "2027-04-01" }
+    expect dates_of(replies[2], "final") == final and dates_of(page(), "final") == final
+    expect dates_of(page(), "interim") == "2027-05-03, agreed 2027-05-03"
+  })
+}
+
+fn saved(body: Str) -> Reply { staff().put("/awards/reef", body) }
+
+test "saving an award keeps an agreed date, until the last day of its budget period changes" {
+  with_reef(reef_award, _ => {
+    agreed = "2027-05-03, agreed 2027-05-03"
+    set = agree("annual.1", "2027-05-03")
+    expect dates_of(set, "annual.1") == agreed and dates_of(set, "annual.2") == "2028-07-31"
+    expect dates_of(saved(reef_award.replace("Coral", "Oyster")), "annual.1") == agreed
+    expect dates_of(saved(reef_award.replace(`"days": 30`, `"days": 60`)), "annual.1") == agreed
+
+    uneven = reef_award.replace(`"roll"`, `"period_ends": ["2027-03-31", "2028-06-30"], "roll"`)
+    expect dates_of(saved(uneven), "annual.1") == "2027-04-30"
+    expect dates_of(saved(reef_award), "annual.1") == "2027-07-30"
+  })
+}
+
+test "an agreed date is gone for good once its period is renumbered or removed" {
+  with_reef(reef_award, _ => {
+    original = page().body
+    _ = agree("annual.2", "2028-09-01")
+    changed = saved(
+      each(
+        reef_award.replace("2026-07-01", "2025-07-01"),
+        reef_award.replace("2028-06-30", "2027-06-30"),
+        reef_award.replace("each_period", "end"),
+      )
+    )
+
+    expect changed.status() == 200 and not changed.contains("agreed")
+    expect saved(reef_award).body == original
+  })
+}
+
+test "an agreed date is gone for good once its report or its award is removed" {
+  with_reef(two_reports, _ => {
+    _ = agree("final", "2027-05-14")
+    final_term = `{"kind": "final", "due": {"days": 1}, "after": "end"}`
+    match each(0..3) {
+      0 => save_reef(two_reports.replace(", {final_term}", ""))
+      1 => save_reef(two_reports.replace(`"after": "end"`, `"after": "each_period"`))
+      else => expect staff().delete("/awards/reef").status() == 204
+    }
+
+    save_reef(two_reports)
+    expect dates_of(page(), "final") == "2027-04-01"
+  })
+}
+
+test "a report with no budget period keeps its date, even if the award then starts after it" {
+  with_reef(two_reports, _ => {
+    _ = agree("final", "2026-04-01")
+    later = two_reports.replace("2026-04-01", "2026-05-01").replace("2027-03-31", "2027-04-30")
+    expect dates_of(saved(later), "final") == "2026-04-01, agreed 2026-04-01"
+  })
+}
+
+test "a submitted report keeps its agreed date, whether its award's save is accepted or refused" {
+  with_reef(reef_award, _ => {
+    _ = agree("annual.1", "2027-05-03")
+    marked = submit("annual.1").body
+    expect saved(reef_award.replace("2026-07-01", "2026-07-15")).status() == 409
+    expect saved(reef_award.replace("each_period", "end")).status() == 409
+    expect staff().delete("/awards/reef").status() == 409
+    expect saved(reef_award).body == marked
+  })
+}
