@@ -5,8 +5,9 @@ import server/scenarios {
   Checkpoint, Reply, anonymous, becomes_true, power_loss, set_peer, start, wait,
 }
 import ./office {
-  agree, reef_award, days_mailed, go_to, last_mail, listed_reminders, one_year_award, outstanding,
-  pass_days_to, save_reef, set_holidays, staff, submit, take_back_date, unsubmit, with_reef,
+  agree, extend, reef_award, days_mailed, go_to, last_mail, listed_reminders, one_year_award,
+  outstanding, pass_days_to, save_reef, set_holidays, staff, submit, take_back_date, unsubmit,
+  with_reef,
 }
 
 with scenarios
@@ -258,5 +259,43 @@ test "a submitted report keeps its agreed date, whether its award's save is acce
     expect saved(reef_award.replace("each_period", "end")).status() == 409
     expect staff().delete("/awards/reef").status() == 409
     expect saved(reef_award).body == marked
+  })
+}
+
+// It adds 14 days to the award.
+fn extend_from(effective: Str) -> Reply {
+  expect extend(effective, "2027-04-14").status() == 201
+  page()
+}
+
+fn withdraw() -> Reply { staff().delete("/awards/reef/extensions/2027-04-14") }
+
+test "a later extension moves an agreed date that's due from its effective date on" {
+  with_final_open(_ => {
+    _ = agree("final", "2027-03-13")  // a Saturday
+    expect dates_of(extend_from("2027-03-16"), "final") == "2027-03-15, agreed 2027-03-13"
+    _ = withdraw()
+    expect dates_of(extend_from("2027-03-15"), "final") == "2027-03-29, agreed 2027-03-13"
+    expect dates_of(withdraw(), "final") == "2027-03-15, agreed 2027-03-13"
+  })
+}
+
+test "a date that's set after an extension stands, even if that's withdrawn, until the next one" {
+  with_final_open(_ => {
+    _ = extend_from("2027-03-01")
+    expect dates_of(agree("final", "2027-05-14"), "final") == "2027-05-14, agreed 2027-05-14"
+    expect dates_of(withdraw(), "final") == "2027-05-14, agreed 2027-05-14"
+    expect dates_of(extend_from("2027-03-01"), "final") == "2027-05-28, agreed 2027-05-14"
+    expect dates_of(agree("final", "2027-05-14"), "final") == "2027-05-14, agreed 2027-05-14"
+  })
+}
+
+test "once a date is taken back, extensions that were recorded meanwhile judge the term's" {
+  with_final_open(_ => {
+    (agreed, effective, due) =
+      each(("2027-03-15", "2027-04-01", "2027-04-15"), ("2027-05-14", "2027-04-02", "2027-04-01"))
+    _ = agree("final", agreed)
+    _ = extend_from(effective)
+    expect dates_of(take_back_date("final"), "final") == due
   })
 }

@@ -173,7 +173,7 @@ fn withdraw_extension(
       fail error.conflict("Only the latest extension can be withdrawn.", code: "not_latest")
     }
 
-    award.extensions.truncate(at)
+    award.withdraw_extension()
     state.put_edited(id, award, tx.now)
     http.json_of(200, view(state, id))
   })

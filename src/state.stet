@@ -84,6 +84,16 @@ pub fn Award.agree(edit self, report: Str, date: EnteredDate) {
   @agreed[report] = Agreement { date, extensions_before: @extensions.size }
 }
 
+// Removes the latest extension. The next one takes its position, but comes after every agreed date.
+pub fn Award.withdraw_extension(edit self) {
+  require not @extensions.is_empty()
+
+  @extensions.truncate(@extensions.size - 1)
+  for _, edit agreement in @agreed {
+    agreement.extensions_before = min(agreement.extensions_before, @extensions.size)
+  }
+}
+
 // Returns the agreed dates that the award keeps if it's saved with these terms.
 pub fn Award.agreed_under(self, terms: Terms) -> Agreements {
   @agreed.filter((report, _) => terms.keeps_report(report, @terms))
@@ -340,6 +350,13 @@ pub State is saved_state.Stored {
     })
 
     tx.guard_rule("an agreed date stays with its report and budget period", stays_with_report)
+
+    skips_no_later = awards.all_changes(before.awards, (_, _, now) => {
+      award = now else return true
+      award.agreed.all((_, agreement) => agreement.extensions_before <= award.extensions.size)
+    })
+
+    tx.guard_rule("the next extension applies to every agreed date", skips_no_later)
 
     tx.guard_rule(
       "there are at most 1,000 sponsors",

@@ -141,6 +141,18 @@ test "an agreed date can't outlast its report, or pass to another budget period'
   expect not is_allowed(before, state => state.awards.put("reef", Award { ..award, terms }))
 }
 
+test "an agreed date can't allow for an extension that its award doesn't have" {
+  var award = Award {
+    ..reef(),
+    extensions: [Extension(on("2027-06-01"), on("2028-06-30"), nsf().calendar)],
+  }
+
+  award.agree("final", on("2028-05-01"))
+  expect is_allowed(with_reef(), state => state.awards.put("reef", award))
+  award.extensions.clear()
+  expect not is_allowed(with_reef(), state => state.awards.put("reef", award))
+}
+
 test "there are at most 1,000 sponsors and 2,000 awards" {
   var full = with_reef()
   for number in 1..1_000 { full.sponsors.put("{number}", nsf()) }
