@@ -1,12 +1,13 @@
 // Runs generated actions on the service and on a plain model of one award. After each, the award's
 // page, the calendar, the outstanding list and the mail that has gone out all have to agree with
 // it.
+import json
 import time { Date }
 import server/scenarios { Checkpoint, checkpoint, last_as_reply, power_loss, start, wait }
 import ./dates { after, on }
 import ./office {
-  due_dates, extend, go_to, listed_reminders, outstanding_pages, set_holidays, staff, submit,
-  unsubmit, with_server,
+  agree, take_back_date, due_dates, extend, go_to, listed_reminders, outstanding_pages,
+  set_holidays, staff, submit, unsubmit, with_server,
 }
 
 with scenarios
@@ -57,6 +58,8 @@ type Action =
   | withdraw
   | submit(Report)
   | unsubmit(Report)
+  | agree(Report, DayOfMarch)
+  | take_back_date(Report)
   | add_holiday(DayOfMarch)
   | close_week(DayOfMarch)
   | drop_holidays
@@ -65,14 +68,17 @@ type Action =
 
 type Actions = List<Action> where it.size <= 12
 
-// `holidays` are the sponsor's when it was recorded.
-type Extension { effective: Date, days: Int, holidays: List<Date> }
+// `holidays` are the sponsor's when it was recorded. `step` counts the actions up to that one.
+type Extension { effective: Date, days: Int, holidays: List<Date>, step: Int }
+type Agreed { date: Date, step: Int }
 
 type Model {
   today: Date,
   edited_on: Date,
+  step: Int = 0,
   holidays: List<Date> = [],
   extensions: List<Extension> = [],
+  agreed: Map<Report, Agreed> = Map(),
   submitted: Set<Report> = Set(),
   mailed: Set<Text> = Set(),
 }
@@ -90,8 +96,9 @@ fn rolled(date: Date, holidays: [Date]) -> Date {
 }
 
 fn Model.due(self, report: Report) -> Date {
-  var unrolled = on(report.unrolled)
+  var unrolled = @agreed.get(report)?.date else on(report.unrolled)
   for extension in @extensions {
+    if @agreed.get(report) is some(agreed) and extension.step < agreed.step { continue }
     if rolled(unrolled, extension.holidays) >= extension.effective {
       unrolled = after(unrolled, extension.days)
     }
@@ -138,6 +145,7 @@ fn Model.change_holidays(edit self, take holidays: List<Date>) {
 
 // Takes the action in both the model and the service.
 fn Model.take_action(edit self, action: Action) {
+  @step += 1
   match action {
     :pass_days(days) => {
       @today = after(@today, days)
@@ -149,7 +157,13 @@ fn Model.take_action(edit self, action: Action) {
       expect extend("{march(effective)}", "{new_end}").status()
         == if is_in_time { 201 } else { 400 }
       if is_in_time {
-        @extensions.push(Extension { effective: march(effective), days, holidays: @holidays })
+        @extensions.push(Extension {
+          effective: march(effective),
+          days,
+          holidays: @holidays,
+          step: @step,
+        })
+
         @edited_on = @today
       }
     }
@@ -166,6 +180,19 @@ fn Model.take_action(edit self, action: Action) {
       if @submitted.has(report) { @edited_on = @today }
       @submitted.swap_remove(report)
       expect unsubmit(report.id).status() == 200
+    }
+    :agree(report, day) => {
+      is_open = not @submitted.has(report)
+      expect agree(report.id, "{march(day)}").status() == if is_open { 200 } else { 409 }
+      if is_open {
+        @agreed[report] = Agreed { date: march(day), step: @step }
+        @edited_on = @today
+      }
+    }
+    :take_back_date(report) => {
+      is_refused = @agreed.has(report) and @submitted.has(report)
+      expect take_back_date(report.id).status() == if is_refused { 409 } else { 200 }
+      if not is_refused and @agreed.swap_remove(report) is not none { @edited_on = @today }
     }
     :add_holiday(day) => @change_holidays(@holidays + [march(day)])
     :close_week(day) => @change_holidays(@holidays + List.filled_by(7, at => after(march(day), at)))
@@ -186,8 +213,12 @@ fn Model.expect_agreement(edit self, since: Checkpoint) {
   @send_reminders()
   @send_notices()
   by_date = Report.all.sorted_by(report => @due(report))
-  expect due_dates(staff().get("/awards/reef"))
-    == by_date.map(report => "{report.id} {@due(report)}").join(", ")
+  award = staff().get("/awards/reef")
+  expect due_dates(award) == by_date.map(report => "{report.id} {@due(report)}").join(", ")
+  for at, report in by_date {
+    expect json.parse(award.json_at("deadlines.{at}")).at("agreed").opt_text()
+      == @agreed.get(report).map(agreed => "{agreed.date}")
+  }
 
   rows = staff().get("/calendar.csv").body.lines()[1..].map(line => {
     cells = line.split(',').list()
@@ -239,6 +270,13 @@ test "the service agrees with a plain model about overdue reports" (actions: Act
   set_time_limit(120s)
   late: List<Action> = [:submit(:interim), :pass_days(7), :pass_days(4)]
   play(late + actions)
+}
+
+// Few generated runs have agreed dates on both sides of an extension, so these begin with that.
+test "the service agrees with a plain model about agreed dates" (actions: Actions) {
+  set_time_limit(120s)
+  agreed: List<Action> = [:agree(:interim, 13), :extend(10, 3), :agree(:final, 20)]
+  play(agreed + actions)
 }
 
 // Generated runs are too short and busy to reach this.
