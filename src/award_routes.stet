@@ -230,7 +230,7 @@ fn take_back_agreed(caller: SignedIn<Text>, request: Request, id: Str, report: S
     var award = error.found(state.awards.get(id))
     if award.agreed.has(report) {
       check_unsubmitted(state, id, report)
-      award.agreed.swap_remove(report)
+      award.take_back_date(report)
       state.put_edited(id, award, tx.now)
     }
 

@@ -1,6 +1,6 @@
 // Works out an award's deadlines from its terms, its agreed dates and its extensions. They're never
 // stored, so they can't go stale.
-part proofs/extensions
+part proofs/agreed_dates, proofs/extensions
 
 import json { Json }
 import time { Date }
@@ -135,6 +135,17 @@ spec fn asked_by(lines: [Term], terms: Terms) -> [Report] {
 
 spec fn Terms.asks_for(self) -> [Report] { asked_by(@reports, self) }
 
+// The report that a deadline is for, if nothing has moved that yet.
+spec fn Deadline.as_report(self) -> Report {
+  Report {
+    id: @report,
+    kind: @kind,
+    wait: @wait,
+    counted_from: @counted_from,
+    extensions_before: 0,
+  }
+}
+
 spec fn Deadline.is_for(self, report: Report) -> Bool {
   @report == report.id and @kind == report.kind and @wait == report.wait
 }
@@ -142,7 +153,9 @@ spec fn Deadline.is_for(self, report: Report) -> Bool {
 // Whether `found` has one deadline for each of the reports, counted from that report's date.
 spec fn are_original(found: [Deadline], reports: [Report]) -> Bool {
   found.size == reports.size and every at, deadline in found {
-    deadline.is_for(reports[at]) and deadline.counted_from == reports[at].counted_from
+    deadline.is_for(reports[at])
+      and deadline.counted_from == reports[at].counted_from
+      and reports[at].extensions_before == 0
   }
 }
 
@@ -221,9 +234,10 @@ fn Term.deadline(self, report: Str, from: Date, roll: RollRule, calendar: Calend
   Deadline { report, kind: @kind, wait: @due, counted_from: from, unrolled, due }
 }
 
-// Returns a deadline for each report, in the order of the terms. The extensions are applied in the
-// order that they were recorded, each to the deadlines that the ones before it leave. `calendar`
-// only rolls the dates, since each extension has its own cutoff.
+// Returns a deadline for each report, in the order of the terms. An agreed date takes the place of
+// its report's term. The extensions are applied in the order that they were recorded, each to the
+// deadlines that the ones before it leave. `calendar` only rolls the dates, since each extension
+// has its own cutoff.
 pub fn deadlines(
   terms: Terms,
   extensions: [Extension],
@@ -234,7 +248,7 @@ pub fn deadlines(
   claim is_schedule(result, terms, extensions, agreed, calendar)
   claim result.size == terms.asks_for().size
   claim every at, report in terms.asks_for() {
-    result[at].is_for(report.under(agreed.get(result[at].report)))
+    report.extensions_before == 0 and result[at].is_for(report.under(agreed.get(result[at].report)))
   }
 
   claim if extensions.is_empty() and agreed.is_empty() { are_original(result, terms.asks_for()) }
@@ -243,19 +257,60 @@ pub fn deadlines(
     every deadline in result { same_month(deadline.due, deadline.unrolled) }
   }
 
-  var found = original_deadlines(terms, calendar)
-  for edit deadline in found {
-    agreement = agreed.get(deadline.report)
-    if agreement is some(latest) {
-      deadline = deadline.agreed_for(latest.date, terms.roll, calendar)
+  var found = List<Deadline>()
+  for done, original in original_deadlines(terms, calendar) {
+    invariant found.size == done and every at, deadline in found {
+      report = terms.asks_for()[at].under(agreed.get(deadline.report))
+      deadline.is_result_of(report, terms, extensions, calendar)
     }
 
-    deadline.extend_from(agreement?.extensions_before else 0, terms, extensions, calendar)
+    prove original.as_report() == terms.asks_for()[done]
+    found.push(original.adjusted(agreed.get(original.report), terms, extensions, calendar))
   }
 
   found
 }
 
+// Applies the report's agreed date, if it has one, and then the extensions that came after that.
+fn Deadline.adjusted(
+  self,
+  agreement: Agreement?,
+  terms: Terms,
+  extensions: [Extension],
+  calendar: Calendar,
+) -> Deadline {
+  proved require @is_derived(terms.roll, calendar)
+  claim result.is_result_of(@as_report().under(agreement), terms, extensions, calendar)
+
+  var deadline = self, end = terms.end, first = 0
+  if agreement is some(agreed) {
+    deadline = @agreed_for(agreed.date, terms.roll, calendar)
+    first = agreed.extensions_before
+  }
+
+  for done, extension in extensions {
+    invariant end == terms.end_after(extensions[..done])
+    invariant deadline.is_result_of(
+      @as_report().under(agreement),
+      terms,
+      extensions[..done],
+      calendar,
+    )
+
+    spec was = deadline
+    if done >= first {
+      deadline = deadline.extended(end, extension, terms.roll, calendar)
+    }
+
+    prove extensions[..done + 1][..done] == extensions[..done]
+    prove if done >= first { was.moves_to(deadline, end, extension, terms.roll) }
+    end = extension.new_end
+  }
+
+  deadline
+}
+
+// An agreed date is counted from itself, so an extension moves it by the same rule as any other.
 fn Deadline.agreed_for(self, date: Date, roll: RollRule, calendar: Calendar) -> Deadline {
   Deadline {
     ..self,
@@ -263,20 +318,6 @@ fn Deadline.agreed_for(self, date: Date, roll: RollRule, calendar: Calendar) -> 
     counted_from: date,
     unrolled: date,
     due: calendar.roll(date, roll),
-  }
-}
-
-// Applies each of the extensions in turn, from the one at `first` on.
-fn Deadline.extend_from(
-  edit self,
-  first: Size,
-  terms: Terms,
-  extensions: [Extension],
-  calendar: Calendar,
-) {
-  for at in first..extensions.size {
-    end = extensions[..at].last()?.new_end else terms.end
-    self = @extended(end, extensions[at], terms.roll, calendar)
   }
 }
 

@@ -81,7 +81,24 @@ pub fn Award.current_end(self) -> EnteredDate { @extensions.last()?.new_end else
 
 // Gives the report this date, which none of the extensions recorded so far will move.
 pub fn Award.agree(edit self, report: Str, date: EnteredDate) {
+  claim @agreed.get(report) is some(set)
+    and set.date == date
+    and set.extensions_before == @extensions.size
+  claim @differs_only_in_date_of(old self, report)
+
   @agreed[report] = Agreement { date, extensions_before: @extensions.size }
+}
+
+pub fn Award.take_back_date(edit self, report: Str) {
+  claim not @agreed.has(report) and @differs_only_in_date_of(old self, report)
+
+  @agreed.swap_remove(report)
+}
+
+spec fn Award.differs_only_in_date_of(self, was: Award, report: Str) -> Bool {
+  identical(self, Award { ..was, agreed: @agreed }) and every other: Text {
+    other == report or @agreed.get(other) == was.agreed.get(other)
+  }
 }
 
 // Removes the latest extension. The next one takes its position, but comes after every agreed date.

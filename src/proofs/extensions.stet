@@ -3,7 +3,8 @@ part of schedule
 
 // An extension keeps every deadline that's due before its effective date by the holidays of `then`,
 // when it was recorded, whatever they are `today`. It moves the date that each other one is counted
-// from as far as the award's end, and makes none earlier.
+// from as far as the award's end, and makes none earlier. That includes the agreed ones, which
+// `State.rules` checks were all set before it.
 pub proof fn recording_an_extension(
   terms: Terms,
   extensions: [Extension],
@@ -30,11 +31,24 @@ pub proof fn recording_an_extension(
       }
     }
   }
+
+  if deadlines(terms, earlier, agreed, then) returns judged
+      and deadlines(terms, earlier, agreed, today) returns before
+      and deadlines(terms, extensions, agreed, today) returns after {
+    prove every at, was in before {
+      judged[at].report == was.report and after[at].report == was.report
+    }
+
+    prove every at, was in before {
+      judged[at].unrolled == was.unrolled and was.moves_to(after[at], end, latest, terms.roll)
+    }
+  }
 }
 
 // However many extensions there are, and in whatever order they take effect, nobody has less time
 // for a report, and the date that it's counted from never moves further than the award's end has.
 // A deadline that none of them reaches is untouched, and one that all do keeps pace with the end.
+// For an agreed date, that's said of the extensions since it was set.
 pub proof fn all_extensions_together(
   terms: Terms,
   extensions: [Extension],
@@ -44,7 +58,36 @@ pub proof fn all_extensions_together(
   require terms.is_lengthened_by(extensions)
   claim if deadlines(terms, [], agreed, calendar) returns original {
     if deadlines(terms, extensions, agreed, calendar) returns extended {
-      every at, was in original { was.extends_to(extended[at], terms, extensions) }
+      every at, was in original {
+        was.extends_to(
+          extended[at],
+          terms,
+          extensions,
+          agreed.get(was.report)?.extensions_before else 0,
+        )
+      }
+    }
+  }
+
+  if deadlines(terms, [], agreed, calendar) returns original
+      and deadlines(terms, extensions, agreed, calendar) returns extended {
+    prove every at, was in original { extended[at].report == was.report }
+    prove every at, was in original {
+      was.extends_to(
+        extended[at],
+        terms,
+        extensions,
+        terms.asks_for()[at].under(agreed.get(was.report)).extensions_before,
+      )
+    } by {
+      one_deadline_extends(
+        was,
+        extended[at],
+        terms.asks_for()[at].under(agreed.get(was.report)),
+        terms,
+        extensions,
+        calendar,
+      )
     }
   }
 }
@@ -72,11 +115,25 @@ spec fn Terms.is_lengthened_by(self, extensions: [Extension]) -> Bool {
   every at, extension in extensions { @end_after(extensions[..at]) < extension.new_end }
 }
 
-spec fn Deadline.extends_to(self, now: Deadline, terms: Terms, extensions: [Extension]) -> Bool {
+// Only the extensions from the one at `first` on count.
+spec fn Deadline.extends_to(
+  self,
+  now: Deadline,
+  terms: Terms,
+  extensions: [Extension],
+  first: Int,
+) -> Bool {
   moved = days_apart(@counted_from, now.counted_from)
-  gained = days_apart(terms.end, terms.end_after(extensions))
-  is_before_all = every extension in extensions { extension.leaves(self, terms.roll) }
-  is_after_all = every extension in extensions { not extension.leaves(self, terms.roll) }
+  first_end = terms.end_after(extensions[..min(max(first, 0), extensions.size)])
+  gained = days_apart(first_end, terms.end_after(extensions))
+  is_before_all = every at, extension in extensions {
+    at < first or extension.leaves(self, terms.roll)
+  }
+
+  is_after_all = every at, extension in extensions {
+    at < first or not extension.leaves(self, terms.roll)
+  }
+
   @due <= now.due
     and 0 <= moved <= gained
     and (if is_before_all { now == self })
@@ -91,21 +148,26 @@ proof fn one_deadline_extends(
   extensions: [Extension],
   calendar: Calendar,
 ) {
-  about original.extends_to(now, terms, extensions),
+  about original.extends_to(now, terms, extensions, report.extensions_before),
     now.is_result_of(report, terms, extensions, calendar)
 
   require terms.is_lengthened_by(extensions)
   require original.is_result_of(report, terms, [], calendar)
   require now.is_result_of(report, terms, extensions, calendar)
 
-  claim original.extends_to(now, terms, extensions)
+  claim original.extends_to(now, terms, extensions, report.extensions_before)
 
-  latest = extensions.last() else return one_result(original, now, report, terms, [], calendar)
+  if extensions.size <= max(report.extensions_before, 0) {
+    one_result(original, now, report, terms, [], calendar)
+    return
+  }
+
+  latest = extensions[extensions.size - 1]
   earlier = extensions[..extensions.size - 1]
   prove every was: Deadline {
     if was.is_result_of(report, terms, earlier, calendar)
         and was.moves_to(now, terms.end_after(earlier), latest, terms.roll) {
-      original.extends_to(now, terms, extensions)
+      original.extends_to(now, terms, extensions, report.extensions_before)
     }
   } by {
     one_deadline_extends(original, was, report, terms, earlier, calendar)
