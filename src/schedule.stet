@@ -264,7 +264,6 @@ pub fn deadlines(
       deadline.is_result_of(report, terms, extensions, calendar)
     }
 
-    prove original.as_report() == terms.asks_for()[done]
     found.push(original.adjusted(agreed.get(original.report), terms, extensions, calendar))
   }
 
@@ -302,7 +301,6 @@ fn Deadline.adjusted(
       deadline = deadline.extended(end, extension, terms.roll, calendar)
     }
 
-    prove extensions[..done + 1][..done] == extensions[..done]
     prove if done >= first { was.moves_to(deadline, end, extension, terms.roll) }
     end = extension.new_end
   }

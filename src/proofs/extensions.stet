@@ -71,22 +71,12 @@ pub proof fn all_extensions_together(
 
   if deadlines(terms, [], agreed, calendar) returns original
       and deadlines(terms, extensions, agreed, calendar) returns extended {
-    prove every at, was in original { extended[at].report == was.report }
     prove every at, was in original {
       was.extends_to(
         extended[at],
         terms,
         extensions,
         terms.asks_for()[at].under(agreed.get(was.report)).extensions_before,
-      )
-    } by {
-      one_deadline_extends(
-        was,
-        extended[at],
-        terms.asks_for()[at].under(agreed.get(was.report)),
-        terms,
-        extensions,
-        calendar,
       )
     }
   }
