@@ -63,7 +63,25 @@ with running():
     timed("PUT", f"/sponsors/{sponsor_id}", sponsor | {"name": "renamed"})
     timed("PUT", f"{first}/reports/{reports[0]['id']}/submitted")
 
+    # The second has an agreed date for each report, which the most extensions then move.
+    second = f"/awards/{award_id(1)}"
+    agreed = [f"{second}/reports/{report['id']}/agreed" for report in award["reports"]]
+    for path in agreed:
+        call("PUT", path, {"date": day(DEADLINES)})
+    for number in range(1, EXTENSIONS + 1):
+        extension = {"effective": day(0), "new_end": day(DEADLINES + number)}
+        call("POST", f"{second}/extensions", extension, 201)
+    timed("PUT", second, award)
+    timed("DELETE", agreed[0])
+    timed("PUT", agreed[0], {"date": day(DEADLINES)})
+    timed("DELETE", f"{second}/extensions/{day(DEADLINES + EXTENSIONS)}")
+
 with running():
+    deadlines = json.loads(timed("GET", second))["deadlines"]
+    assert [row["agreed"] for row in deadlines] == [day(DEADLINES)] * DEADLINES
+    assert [row["unrolled"] for row in deadlines] == (
+        [day(DEADLINES)] + [day(DEADLINES + EXTENSIONS - 1)] * (DEADLINES - 1)
+    )
     assert len(json.loads(timed("GET", first))["deadlines"]) == DEADLINES
     assert len(json.loads(timed("GET", "/awards"))["awards"]) == AWARDS
     assert timed("GET", "/calendar.csv").count(b"\n") == 1 + AWARDS * DEADLINES
