@@ -257,55 +257,51 @@ pub fn deadlines(
     every deadline in result { same_month(deadline.due, deadline.unrolled) }
   }
 
-  var found = List<Deadline>()
-  for done, original in original_deadlines(terms, calendar) {
-    invariant found.size == done and every at, deadline in found {
-      report = terms.asks_for()[at].under(agreed.get(deadline.report))
-      deadline.is_result_of(report, terms, extensions, calendar)
+  var found = original_deadlines(terms, calendar)
+  spec original = found
+  for done in 0..found.size {
+    invariant found.size == original.size
+    invariant every at in done..found.size { found[at] == original[at] }
+    invariant every at in 0..done {
+      report = terms.asks_for()[at].under(agreed.get(found[at].report))
+      found[at].is_result_of(report, terms, extensions, calendar)
     }
 
-    found.push(original.adjusted(agreed.get(original.report), terms, extensions, calendar))
+    agreement = agreed.get(found[done].report)
+    found[done].adjust(agreement, terms, extensions, calendar)
   }
 
   found
 }
 
 // Applies the report's agreed date, if it has one, and then the extensions that came after that.
-fn Deadline.adjusted(
-  self,
+fn Deadline.adjust(
+  edit self,
   agreement: Agreement?,
   terms: Terms,
   extensions: [Extension],
   calendar: Calendar,
-) -> Deadline {
+) {
   proved require @is_derived(terms.roll, calendar)
-  claim result.is_result_of(@as_report().under(agreement), terms, extensions, calendar)
+  spec report = (old self).as_report().under(agreement)
+  claim @is_result_of(report, terms, extensions, calendar)
 
-  var deadline = self, end = terms.end, first = 0
+  var end = terms.end, first = 0
   if agreement is some(agreed) {
-    deadline = @agreed_for(agreed.date, terms.roll, calendar)
+    self = @agreed_for(agreed.date, terms.roll, calendar)
     first = agreed.extensions_before
   }
 
   for done, extension in extensions {
     invariant end == terms.end_after(extensions[..done])
-    invariant deadline.is_result_of(
-      @as_report().under(agreement),
-      terms,
-      extensions[..done],
-      calendar,
-    )
+    invariant @is_result_of(report, terms, extensions[..done], calendar)
 
-    spec was = deadline
-    if done >= first {
-      deadline = deadline.extended(end, extension, terms.roll, calendar)
-    }
-
-    prove if done >= first { was.moves_to(deadline, end, extension, terms.roll) }
+    spec was = self
+    if done >= first { self = @extended(end, extension, terms.roll, calendar) }
+    prove extensions[..done + 1][..done] == extensions[..done]
+    prove if done >= first { was.moves_to(self, end, extension, terms.roll) }
     end = extension.new_end
   }
-
-  deadline
 }
 
 // An agreed date is counted from itself, so an extension moves it by the same rule as any other.
