@@ -1,7 +1,7 @@
 import server/scenarios { checkpoint, kill, power_loss, start, write_file }
 import ./office {
-  days_mailed, due_dates, escalated_award, go_to, listed_reminders, one_year_award, outstanding,
-  pass_days_to, save_reef, set_holidays, staff, with_server,
+  agree, take_back_date, days_mailed, due_dates, escalated_award, go_to, listed_reminders,
+  one_year_award, outstanding, pass_days_to, save_reef, set_holidays, staff, with_server,
 }
 
 with scenarios
@@ -80,5 +80,29 @@ test "a stored award's overdue report is listed, and isn't chased until staff as
     save_reef(escalated_award)
     pass_days_to("04-11")
     expect days_mailed(since, "ada") == ["04-11"] and days_mailed(since, "head") == ["04-11"]
+  })
+}
+
+// The last release without agreed dates wrote this, and gave these replies for it. Its award reef
+// has an extension, a submitted report, and a reminder and a notice that are sent and still
+// current.
+const unagreed_data = embed "../test/data_before_agreed/"
+const unagreed_page: [u8] = embed "../test/replies_before_agreed/page.json"
+const unagreed_calendar: [u8] = embed "../test/replies_before_agreed/calendar.csv"
+
+test "an award that was stored before agreed dates reads as it did, and repeats no mail" {
+  with_server(() => {
+    kill()
+    for (name, bytes) in unagreed_data { write_file("old/{name}", bytes) }
+    since = checkpoint()
+    start(["DATA=old"])
+    expect staff().get("/awards/reef").bytes() == unagreed_page
+    expect staff().get("/calendar.csv").bytes() == unagreed_calendar
+    pass_days_to("03-03")
+
+    expect agree("final", "2027-12-01").text_at("deadlines.3.due") == "2027-12-01"
+    expect take_back_date("final").bytes() == unagreed_page
+    pass_days_to("03-05")
+    expect since.outgoing_calls("MAIL").is_empty() and listed_reminders("status=sent").size == 2
   })
 }

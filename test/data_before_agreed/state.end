@@ -1,0 +1,3 @@
+
+1982236428 4742 8 3 3801
+
