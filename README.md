@@ -1,9 +1,9 @@
 # Grant Report Deadline Calendar
 
 An HTTP service for a research office. Staff enter each sponsor's holidays and each award's terms,
-and it works out when every report is due, applies no-cost extensions, mails reminders to the
-investigators, chases overdue reports, lists what's outstanding, and exports the calendar as CSV.
-NOTES.md has the finer rules.
+and it works out when every report is due, applies no-cost extensions and agreed dates, mails
+reminders to the investigators, chases overdue reports, lists what's outstanding, and exports the
+calendar as CSV. NOTES.md has the finer rules.
 
 ## Running it
 
@@ -57,6 +57,7 @@ release can't open the data afterward, so take a backup first.
 | `POST /awards/:id/extensions` | Records an extension |
 | `DELETE /awards/:id/extensions/:new_end` | Withdraws the latest extension |
 | `PUT`, `DELETE /awards/:id/reports/:report/submitted` | Marks a report submitted, or takes that back |
+| `PUT`, `DELETE /awards/:id/reports/:report/agreed` | Sets one report's date as the sponsor agreed, or takes that back |
 | `GET /calendar.csv` | Downloads the deadlines by due date, optionally `from` and `to` a date |
 | `GET /outstanding` | Lists the unsubmitted reports that are overdue or due soon |
 | `GET /reminders` | Lists reminders and notices, optionally by `award` and `status`. Pass its `next` as `from` for more |
@@ -68,6 +69,23 @@ passed. An unconfirmed one may or may not have arrived, and is never sent again.
 
 Staff should follow up on missed reminders, which `GET /reminders?status=missed` lists, on refused
 and unconfirmed ones, and on any that stay queued.
+
+## Setting one report's date
+
+When a sponsor agrees a new date for a single report, set it. The award's other reports stay as they
+are. The second call takes it back, so that the report is due by its term again.
+
+    api PUT /awards/reef/reports/annual.2/agreed --json '{"date": "2029-03-15"}'
+    api DELETE /awards/reef/reports/annual.2/agreed
+
+- The date may be earlier or later, or already past, but not before the award's start. Setting
+  another replaces it. The CSV, the outstanding list, reminders and notices all follow it.
+- On the award's page, `agreed` is the date that you entered, and `due` is the deadline. **They can
+  differ.** A weekend or a holiday is rolled by the award's rule, and an extension that you record
+  afterward moves it like any other deadline. If the sponsor meant the date to stand, set it again.
+- To set or take back a submitted report's date, take its mark back first.
+- Saving the award keeps the date, unless that removes the report or changes the last day of its
+  budget period. Then the date is gone for good.
 
 ## Chasing overdue reports
 
@@ -92,8 +110,9 @@ send the whole of it, with these added:
 - `escalate` is optional. Its 1 to 5 contacts also get each notice whose chase day is `from_day` or
   later, which can't be past the largest chase day. They get no reminders.
 - **Mark an award's old reports submitted on the day that you save it.** After you save an award,
-  record or withdraw one of its extensions, or take back one of its marks, none of its notices is
-  queued until the next day begins. Reminders, and notices that are already queued, still go out.
+  record or withdraw one of its extensions, set an agreed date, or take back a mark or a date, none
+  of its notices is queued until the next day begins. Reminders, and notices that are already
+  queued, still go out.
 - `GET /reminders` lists a notice with a negative `lead_days`, so -7 is the seventh day late. It has
   the same statuses as a reminder, and is `missed` if a later chase day overtook it.
 
@@ -119,18 +138,25 @@ and they trust the libraries that store rows, route requests and send mail.
 - An award that's made from what staff entered has those terms. If they gave no budget periods, each
   ends the day before an anniversary of the start, and the last ends with the award.
 - An award has one deadline for each report that its terms ask for, and no others. Before any
-  extension, each is its term's days or months after the start, the end or its own budget period.
-- Each of an award's extensions is applied in turn to all of its deadlines. It leaves alone those
-  that were due before its effective date, by the holidays that it was recorded under. For every
-  other, the date that it's counted from moves by the days between the previous end and the new one,
-  and its term and rolling rule still hold.
+  extension, each is its agreed date if it has one, and otherwise its term's days or months after
+  the start, the end or its own budget period.
+- Each of an award's extensions is applied in turn to all of its deadlines, apart from dates that
+  were agreed after it. It leaves alone those that were due before its effective date, by the
+  holidays that it was recorded under. For every other, the date that it's counted from moves by the
+  days between the previous end and the new one, and its term and rolling rule still hold. An agreed
+  date is counted from itself.
+- Once a date is set, its report is due on it, or on the business day that the award's rule gives
+  for it, whatever extensions the award had by then.
+- Setting or taking back one report's date changes no other report's dates. A report with no agreed
+  date is due just as it would be if its award had none at all.
 - No change of holidays alters a deadline's unrolled date, whatever extensions its award has.
 - So long as each extension ends later than the last, none makes a deadline earlier, even if it's
   backdated. Together they never move the date that one is counted from further than the end.
 
-These stop at the list of deadlines that's worked out for a stored award. Which awards and
-extensions are accepted, that the routes save what they're sent, and what the replies and the CSV
-show are only tested.
+These stop at the list of deadlines that's worked out for a stored award. Which awards, extensions
+and agreed dates are accepted, that the routes save what they're sent, and what the replies and the
+CSV show are only tested. So is what saving an award or withdrawing an extension does to its agreed
+dates.
 
 ### Proved about reminders and notices
 - On any day, an award's current reminders are one to each investigator, for each report that isn't
@@ -174,8 +200,9 @@ shows, including `last_sent`, are only tested.
 
 ### Checked on every change
 An award keeps its sponsor, its submitted reports and their budget periods. Each extension moves its
-end later, takes the sponsor's holidays of that moment, and keeps them. The numbers of sponsors and
-awards stay within their limits.
+end later, takes the sponsor's holidays of that moment, and keeps them. An agreed date stays with
+its report and budget period, doesn't change while that's submitted, and allows for no extension
+that's yet to be recorded. The numbers of sponsors and awards stay within their limits.
 
 ### Only tested
 - That an award is looked at when its time comes in the office's zone, even after a wrong clock or a
@@ -189,9 +216,10 @@ awards stay within their limits.
 - That a relay gets the mail even if it's as slow as SMTP allows.
 - That editing an award's budget periods never changes which periods' reports are submitted.
 - That upgrading an earlier release's data changes no date, even if the upgrade is cut short.
-- That the last release's awards aren't chased until they're given chase days.
+- That awards from before notices aren't chased until they're given chase days.
+- That data from before agreed dates gives the same page and CSV, and repeats no mail.
 - That no reply tells a stranger whether an award exists.
 - That an award's page, the CSV, the outstanding list and the mail agree with a plain model, through
-  generated extensions, holidays, submitted marks, edits, restarts and passing days.
+  generated extensions, agreed dates, holidays, submitted marks, edits, restarts and passing days.
 
 The scripts in test/ need `python3` and `openssl`.
