@@ -298,7 +298,6 @@ fn Deadline.adjust(
 
     spec was = self
     if done >= first { self = @extended(end, extension, terms.roll, calendar) }
-    prove extensions[..done + 1][..done] == extensions[..done]
     prove if done >= first { was.moves_to(self, end, extension, terms.roll) }
     end = extension.new_end
   }
