@@ -129,29 +129,34 @@ relay last took a reminder or a notice for that due date, if it ever has. A page
 ## What's proved, and what's tested
 
 The proofs hold for every input. They're about calls that return, so they don't rule out a panic,
-and they trust the libraries that store rows, route requests and send mail.
+and they trust the libraries that store rows, route requests and send mail. They take today's date
+as given. That it's the date in the office's time zone is only tested.
 
 ### Proved about deadlines
+A deadline's *unrolled* date is the one that it has before it's moved off a weekend or a holiday.
+
 - No due date is a weekend or a listed holiday, and each is the business day that the award's rule
   gives. Under modified following it stays in the month of its unrolled date.
-- Holidays are only found to close a month if they cover every one of its weekdays.
-- An award that's made from what staff entered has those terms. If they gave no budget periods, each
-  ends the day before an anniversary of the start, and the last ends with the award.
+- Holidays are only refused for closing a month if they cover every one of its weekdays.
+- An award has the terms that staff entered. If they gave no budget periods, each ends the day
+  before an anniversary of the start, and the last ends with the award.
 - An award has one deadline for each report that its terms ask for, and no others. Before any
-  extension, each is its agreed date if it has one, and otherwise its term's days or months after
-  the start, the end or its own budget period.
-- Each of an award's extensions is applied in turn to all of its deadlines, apart from dates that
-  were agreed after it. It leaves alone those that were due before its effective date, by the
-  holidays that it was recorded under. For every other, the date that it's counted from moves by the
-  days between the previous end and the new one, and its term and rolling rule still hold. An agreed
-  date is counted from itself.
-- Once a date is set, its report is due on it, or on the business day that the award's rule gives
-  for it, whatever extensions the award had by then.
+  extension, its unrolled date is the agreed date if there is one. Otherwise it's the term's days or
+  months after the start, the end or the report's budget period.
+- Extensions apply one after another. Each leaves alone the deadlines that were due before its
+  effective date, by the holidays that it was recorded under, and the dates that were agreed after
+  it was recorded.
+- An extension moves all of the other deadlines. The date that each is counted from, or its agreed
+  date, moves by as many days as the award's end does. Its term and rolling rule then apply as
+  before.
+- From when a date is agreed until another extension is recorded, its report is due on that date,
+  rolled by the award's rule.
 - Setting or taking back one report's date changes no other report's dates. A report with no agreed
   date is due just as it would be if its award had none at all.
 - No change of holidays alters a deadline's unrolled date, whatever extensions its award has.
 - So long as each extension ends later than the last, none makes a deadline earlier, even if it's
-  backdated. Together they never move the date that one is counted from further than the end.
+  backdated. Together they never move the date that a deadline is counted from by more days than
+  they add to the award.
 
 These stop at the list of deadlines that's worked out for a stored award. Which awards, extensions
 and agreed dates are accepted, that the routes save what they're sent, and what the replies and the
@@ -159,53 +164,63 @@ CSV show are only tested. So is what saving an award or withdrawing an extension
 dates.
 
 ### Proved about reminders and notices
+A reminder or a notice is *current* on the days when it's the one to send. The service reviews each
+award from time to time, and queues those. One is recorded as *handed over* just before the relay
+gets the last line of its mail.
+
 - On any day, an award's current reminders are one to each investigator, for each report that isn't
   submitted or overdue, at the latest lead time that has come. There are no others.
 - Its current notices are for each unsubmitted report, at the latest chase day that has come: one
-  to each investigator's address, and from `from_day` on, one to each contact's. There are no
-  others, and no contact hears of a report before it's overdue.
-- A notice is only marked as handed over while its report is unsubmitted, and at least its chase day
-  past the due date as it then stands.
+  to each investigator, and from `from_day` on, one to each contact. There are no others, and no
+  contact hears of a report before it's overdue.
+- A notice is only recorded as handed over while its report is unsubmitted, and at least its chase
+  day past the due date as it then stands.
 
 The rest of these hold for notices too, with a chase day in place of a lead time.
 
-- Looking at an award queues each of its current reminders that's new, dropped or missed, with a job
-  to send it, and touches no other. The exception is that it queues no notice on the day of the
-  award's last edit. It's then set to be looked at again by the start of the day of its next one, or
-  of the day after that edit if a notice is waiting. Which requests count as edits is only tested.
-- An award is due another look right away if it, its sponsor or its submitted marks are found to
-  have changed. Finding which rows changed is only tested.
-- No route or job can queue a reminder again once it's recorded as handed over, or record one as
-  handed over while its report is marked submitted.
-- When a queued reminder's job ends with nothing to send, it's recorded as missed exactly if its
-  award still has that open report, due date, address and lead time, and otherwise as dropped. No
-  route or job can record one as missed unless it was queued, so none was ever handed over.
-- A mail has one recipient, whose address is the reminder's. The mail library is only told to
-  complete it once the reminder has been marked as handed over and a change has been saved. It's
-  marked exactly when it's queued and still current. That the mark is in that change is only tested.
+- A review queues each of the award's current reminders that's new, dropped or missed, and touches
+  no other. But it queues no notice on the day of the award's last edit. Which requests count as
+  edits is only tested.
+- The next review is set for no later than the start of the day when there's more to queue. It's set
+  for right away when the award, its sponsor or its submitted marks are found to have changed.
+  Finding those changes is only tested.
+- A reminder is recorded as handed over only while it's queued and current, so never while its
+  report is marked submitted. After that, no route or job can queue it again.
+- A mail goes only to its reminder's address, and isn't completed until the reminder is recorded as
+  handed over. That this record is on the disk by then is only tested.
+- When a queued reminder ends unsent because it's no longer current, it's recorded as missed if its
+  award still has that open report, due date, address and lead time, and otherwise as dropped. A
+  missed one was never handed over.
 
-These take the time and the office's zone as given, and don't say that any job runs.
+These don't say that any review takes place, or that any mail is sent. They also rely on the stored
+record, so **restoring a backup can repeat mail that was sent since it was taken.**
 
 ### Proved about the outstanding list
-- For the same data, day and filters, each unsubmitted report that's overdue or due within the days
-  asked for is either on a page or left for the pages after it, and never both. A page has no other
-  report, is in order with no repeats, and is full unless it's the last.
-- A page's cursor reads back as the report that it was made from.
+- While the data, the day and the filters stay the same, each unsubmitted report that's overdue or
+  due within the days asked for is on exactly one page. A page has no other report, is in order, and
+  is full unless it's the last.
+- A page's `next`, when it's read back, names the report that the page ended on.
 
-These stop at which reports are on a page. That the route passes the cursor on, and what a row
-shows, including `last_sent`, are only tested.
+These stop at which reports are on a page. That the route passes `next` and `from` on, and what a
+row shows, including `last_sent`, are only tested.
 
 ### Proved about access
 - Every route but `/healthz` needs a token. Which tokens are accepted is only tested.
 
 ### Checked on every change
-An award keeps its sponsor, its submitted reports and their budget periods. Each extension moves its
-end later, takes the sponsor's holidays of that moment, and keeps them. An agreed date stays with
-its report and budget period, doesn't change while that's submitted, and allows for no extension
-that's yet to be recorded. The numbers of sponsors and awards stay within their limits.
+A change is refused if it would break one of these.
+
+- Every award's sponsor exists. An award may be saved with another one.
+- A submitted report isn't removed, and keeps its budget period and any date that was agreed for it.
+  Its due date can still move, as by an extension.
+- Each extension moves the award's end later, and keeps the holidays that the sponsor had when it
+  was recorded.
+- An agreed date stays with its report and budget period, and is never exempt from an extension
+  that's yet to be recorded.
+- There are at most 1,000 sponsors and 2,000 awards.
 
 ### Only tested
-- That an award is looked at when its time comes in the office's zone, even after a wrong clock or a
+- That an award is reviewed when its time comes in the office's zone, even after a wrong clock or a
   change of zone. That a queued reminder is then mailed, or ends once its time has passed, and what
   the mail says.
 - That a hand-over is on the disk before the relay has the whole mail. The tests count what the
