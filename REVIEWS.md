@@ -59,3 +59,64 @@ report due 1 day after the end.
 9. **An agreed date survives a change that leaves it before the award's start.** Agree 2027-03-15,
    and save the award as running from 2027-04-01 to 2028-03-31. The final report is still due
    2027-03-15. The ticket asks for that, but it would surprise anyone who reuses an id for a renewal.
+
+## 2027-01-07, second review, at 0c79507
+**One small bug was found, in a setting.** No due date was wrong, and no mail was repeated.
+
+### Bug: a wrong `SSL_CERT_FILE` doesn't stop the service
+- **Input.** Start with `SSL_CERT_FILE=nope.pem`, which doesn't exist, and a relay whose certificate
+  is from a campus authority. A file with no certificate in it, such as a key, does the same.
+- **Right answer.** It should exit with an error and leave its data alone. README.md lists this
+  setting, and NOTES.md says that "a wrong setting stops the service before it opens its data".
+- **What it did.** It started with no warning about the file, and `/healthz` said `ok`. It upgraded
+  data from d692b34, which that release then refused to open. A reminder stayed `queued`. The log
+  only said so once there was mail to send, and blamed the relay ("the peer's certificate isn't
+  trusted"). It named neither the setting nor the file. The reminder went once the path was mended.
+
+### What was tried
+This looked where the first review didn't. All but the last item ran on the built program.
+- TLS: port 465, TLS 1.2, RSA keys, an intermediate authority, AUTH LOGIN and an odd password all
+  worked. Expired, self-signed, forged and wrong-host certificates, a refused STARTTLS and a reply
+  slipped in before the handshake got neither the password nor the mail.
+- Upgrades from builds of 793ee14, d692b34, b90c151 and 6dd0c78. Each had 400 random awards with
+  extensions, marks and queued mail, and the new build was killed 15 times as it started. The pages
+  and the CSV were the same, every award could be saved again, and no mail was repeated.
+- Writes that fail midway through a batch, a relay that allows one connection, one that stalls on one
+  address, and SIGTERM while the relay takes 40 s to confirm.
+- 2,020 awards from eight callers, of which 2,000 were taken. A holiday was then added and removed
+  50 times while their 6,000 reminders went out. Each went once.
+- Wrong settings, misspelled and repeated fields, the years 1900 and 2999, a reused
+  `Idempotency-Key`, and award numbers that a spreadsheet would change.
+- In simulation: daylight saving, even at midnight, a full disk as the day begins, and a clock
+  that's years fast or slow while mail is waiting.
+
+### For the owner to decide
+As before, each was seen and breaks no rule, the worst is first, and the award is the same. Points
+3, 5 and 6 were seen in simulation.
+
+1. **A submitted mark passes to a renewal's final report.** Mark the final report submitted, and save
+   the award as running from 2027-04-01 to 2027-12-31. Its new final report, due 2028-01-03, shows as
+   submitted and isn't on the outstanding list, so nobody would be reminded. Should that edit be
+   refused, as it is for a budget period's report?
+2. **A trial with `SMTP=log` uses up real reminders.** That's the setting in README.md's command. The
+   reminder is listed as `sent`, with a `last_sent`, though it was only printed. Started again with
+   the real relay, the service never mails it. Should printed mail count as sent?
+3. **Two minutes of a fast clock accuse people, and use up the last notice.** Give the award
+   `chase_days` [1, 7, 14] and a contact from day 7, and set the clock a year fast on 03-01. The
+   contact is told that the report is 335 days late. The real day-14 notice never goes, and
+   `last_sent` stays in 2028. Should mail be held after such a jump?
+4. **An extension that's effective just after the final report was due leaves it behind for good.**
+   Extend to 2027-09-30, effective 04-02, and then to 2028-03-31. The final report stays due
+   2027-04-01, a year before the award ends, with no warning. That's the spec's rule. Should staff be
+   told to set an agreed date?
+5. **A late holiday can make a report overdue at once.** Roll by preceding, with a chase day of 1. On
+   04-01, the due date, add that day as a holiday, as for a snow closure. Within a minute Ada is told
+   that she's 1 day late, having been reminded of 04-01 the day before. Should a holiday roll a date
+   into the past?
+6. **Reminders that are lost to an outage aren't listed.** With `lead_days` [7, 1], stop the service
+   before 03-25 and start it on 04-02. Nothing is sent, and nothing is `missed`. The only sign is an
+   overdue row with no `last_sent`. Should they be listed as missed?
+7. **Splitting an earlier budget period erases a later one's agreed date.** An award from 2026-07-01
+   to 2028-06-30 has an annual report due 30 days after each period. Agree 2028-07-10 for `annual.2`,
+   and add a period end of 2026-12-31. That same period's report is now `annual.3`, due 2028-07-31,
+   with no warning. Should the date follow its period?
