@@ -1,9 +1,13 @@
 // Saves an award with other dates or terms after some of its reports have been submitted.
+import json
+import time { Date }
 import server/scenarios { Reply }
+import ./dates { after, on }
 import ./office {
-  days_mailed, due_dates, extend, go_to, one_year_award, outstanding, pass_days_to, staff, submit,
-  unsubmit, with_reef,
+  agree, days_mailed, due_dates, extend, go_to, one_year_award, outstanding, pass_days_to, staff,
+  submit, unsubmit, with_reef,
 }
+import ./schedule { Anchor }
 
 with scenarios
 
@@ -57,5 +61,74 @@ test "a submitted interim report holds the award's start, but not its end" {
     expect_refused(award.replace("2026-04-01", "2026-05-01"))
     edited = saved(award.replace("2027-03-31", "2027-06-30"))
     expect edited.status() == 200 and due_dates(edited) == "interim 2026-10-01, final 2027-07-01"
+  })
+}
+
+// There are few days to choose from, so that two drafts often count from the same one.
+type Day = Int where 1 <= it <= 3
+
+// An award with a final report, and an annual one that's due after each budget period. Its start,
+// its periods' last days and its end are the earliest of `days`, the later ones and the latest.
+type Draft { days: [Day; 3], final_after: Anchor, wait: Day }
+
+fn Draft.dates(self) -> List<Date> { @days.sorted().map(day => after(on("2027-06-01"), day)) }
+
+fn Draft.period_ends(self) -> List<Date> { Set.of(@dates()[1..]).keys() }
+
+fn Draft.body(self) -> Text {
+  """
+    \{
+      "sponsor": "nsf",
+      "title": "Coral reefs",
+      "investigators": [\{"name": "Ada", "email": "ada@uni.example"}],
+      "start": "{@dates()[0]}",
+      "end": "{@dates()[2]}",
+      "period_ends": {json.encode(@period_ends())},
+      "roll": "following",
+      "reports": [
+        \{"kind": "annual", "due": \{"days": {@wait}}, "after": "each_period"},
+        \{"kind": "final", "due": \{"months": {@wait}}, "after": "{@final_after.name}"}
+      ]
+    }
+    """
+}
+
+// Returns the day that each report counts from.
+fn Draft.reports(self) -> Map<Text, Date> {
+  var reports = Map<Text, Date>()
+  for at, period_end in @period_ends() {
+    reports["annual.{at + 1}"] = period_end
+    if @final_after is :each_period { reports["final.{at + 1}"] = period_end }
+  }
+
+  if @final_after is :start { reports["final"] = @dates()[0] }
+  if @final_after is :end { reports["final"] = @dates()[2] }
+  reports
+}
+
+test "a save is accepted just if each submitted report still counts from the same day" (
+  first: Draft,
+  marks: [Bool; 4],
+  is_agreed: Bool,
+  is_extended: Bool,
+  edits: [Draft; 4],
+) {
+  set_time_limit(120s)
+  with_reef(first.body(), _ => {
+    if is_extended { expect extend("2027-06-04", "2027-12-31").status() == 201 }
+    var submitted = Map<Text, Date>()
+    for at, report in first.reports().keys() {
+      if is_agreed { expect agree(report, "2027-08-02").status() == 200 }
+      if marks[at] {
+        expect submit(report).status() == 200
+        submitted[report] = first.reports()[report]
+      }
+    }
+
+    for draft in edits {
+      is_same_work = submitted.all((report, day) => draft.reports().get(report) == day)
+      expect saved(draft.body()).status() == if is_same_work { 200 } else { 409 }
+      expect staff().get("/awards/reef").body.count("marked_by") == submitted.size
+    }
   })
 }
