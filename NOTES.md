@@ -15,7 +15,8 @@ None.
 8. Every report that an award's terms ask for has one deadline.
 9. Each investigator has a reminder queued for each open report, as its lead times come.
 10. Mail and the relay's password only leave this machine over TLS, to the relay that was named.
-11. A submitted mark never passes to another budget period's report.
+11. A submitted mark never passes to another budget period's report, or to one whose term counts
+    from another day.
 12. Changing a sponsor's holidays never changes a deadline's unrolled date.
 13. A queued reminder that ends unsent only because its time passed is listed as `missed`, and a
     missed one was never handed to the relay.
@@ -63,7 +64,8 @@ None.
   extension, and correcting it changes how far the first one moves deadlines. A mark belongs to a
   report's id.
 - An edit or a removal that would lose a submitted report is refused. So is an edit that would
-  renumber its budget period or change that period's last day, until the mark is taken back.
+  renumber its budget period or change the day that its term counts from before any extension, until
+  the mark is taken back. That holds even if the report has an agreed date.
 - Sponsors are never removed.
 - Holidays that leave a month with no business day are refused.
 - A reminder is one report, due date, lead time and address, so investigators hear about a changed

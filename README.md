@@ -70,6 +70,19 @@ passed. An unconfirmed one may or may not have arrived, and is never sent again.
 Staff should follow up on missed reminders, which `GET /reminders?status=missed` lists, on refused
 and unconfirmed ones, and on any that stay queued.
 
+## Entering a renewal
+
+Enter a renewal as a new award, under an id of its own, such as `reef-2`. The old award then keeps
+its record of what was submitted.
+
+A renewal that's saved under the old id looks just like a correction. So a save gets 409 if it would
+change the day that a submitted report's term counts from: the award's start, its end before any
+extension, or the last day of the report's budget period. Changing its days or months is allowed.
+
+- To correct such a day, take the report's mark back, save the award, and mark the report again.
+- To reuse the id for a renewal, take back every mark, `DELETE` the award and enter the renewal.
+  Saving over the old award would keep its extensions and agreed dates.
+
 ## Setting one report's date
 
 When a sponsor agrees a new date for a single report, set it. The award's other reports stay as they
@@ -211,8 +224,8 @@ row shows, including `last_sent`, are only tested.
 A change is refused if it would break one of these.
 
 - Every award's sponsor exists. An award may be saved with another one.
-- A submitted report isn't removed, and keeps its budget period and any date that was agreed for it.
-  Its due date can still move, as by an extension.
+- A submitted report isn't removed. It keeps its budget period, the day that its term counts from
+  and any date that was agreed for it. Its due date can still move, as by an extension.
 - Each extension moves the award's end later, and keeps the holidays that the sponsor had when it
   was recorded.
 - An agreed date stays with its report and budget period, and is never exempt from an extension
@@ -229,7 +242,8 @@ A change is refused if it would break one of these.
   that's untrusted or for another host, gets neither the password nor the mail. That's tried with
   STARTTLS on a real socket. Port 465, which uses TLS from the start, isn't tested.
 - That a relay gets the mail even if it's as slow as SMTP allows.
-- That editing an award's budget periods never changes which periods' reports are submitted.
+- That editing an award's budget periods never changes which periods' reports are submitted, and
+  that a save is accepted if each submitted report still counts from the same day.
 - That upgrading an earlier release's data changes no date, even if the upgrade is cut short.
 - That awards from before notices aren't chased until they're given chase days.
 - That data from before agreed dates gives the same page and CSV, and repeats no mail.

@@ -82,8 +82,19 @@ pub fn Terms.keeps_report(self, report: Str, earlier: Terms) -> Bool {
     and @period_end_of(report) == earlier.period_end_of(report)
 }
 
-pub fn Terms.kind_of(self, report: Str) -> Kind? {
-  @reports.first_where(term => term.id == report.cut('.').0)?.kind
+fn Terms.term_of(self, report: Str) -> read Term? {
+  @reports.first_where(term => term.id == report.cut('.').0)
+}
+
+pub fn Terms.kind_of(self, report: Str) -> Kind? { @term_of(report)?.kind }
+
+// Returns the day that a report's term counts from, whatever extensions or agreed date it has.
+pub fn Terms.anchor_date_of(self, report: Str) -> EnteredDate? {
+  match try @term_of(report)?.after {
+    :start => @start
+    :end => @end
+    :each_period => @period_end_of(report)
+  }
 }
 
 // Whether `later` is `wait` after `date`. A month that's too short gives its last day.

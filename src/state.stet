@@ -350,6 +350,20 @@ pub State is saved_state.Stored {
       message: "That would change the budget period of a submitted report. Take its mark back first.",
     )
 
+    // A renewal looks just like a correction, and its reports haven't been submitted.
+    keeps_days = awards.all_changes(before.awards, (id, was, now) => {
+      (some(old_award), some(award)) = (was, now) else return true
+      after.submitted_reports(id).all(report => {
+        award.terms.anchor_date_of(report) == old_award.terms.anchor_date_of(report)
+      })
+    })
+
+    tx.guard_rule(
+      "a submitted report's term counts from the same day",
+      keeps_days,
+      message: "That would change the day that a submitted report counts from. Take its mark back first.",
+    )
+
     keeps_agreed = awards.all_changes(before.awards, (id, was, now) => {
       after.submitted_reports(id)
         .all(report => now?.agreed.get(report)?.date == was?.agreed.get(report)?.date)
