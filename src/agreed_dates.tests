@@ -7,7 +7,7 @@ import server/scenarios {
 import ./office {
   agree, extend, reef_award, days_mailed, go_to, last_mail, listed_reminders, one_year_award,
   outstanding, pass_days_to, save_reef, set_holidays, staff, submit, take_back_date, unsubmit,
-  with_reef,
+  with_one_year_award, with_reef,
 }
 
 with scenarios
@@ -297,5 +297,47 @@ test "once a date is taken back, extensions that were recorded meanwhile judge t
     _ = agree("final", agreed)
     _ = extend_from(effective)
     expect dates_of(take_back_date("final"), "final") == due
+  })
+}
+
+fn withdraw_to(new_end: Str) -> Reply { staff().delete("/awards/reef/extensions/{new_end}") }
+
+fn expect_withdrawal_refused(new_end: Str, code: Str) {
+  original = page().body
+  reply = withdraw_to(new_end)
+  expect reply.status() == 409 and reply.text_at("error") == code and page().body == original
+}
+
+test "an extension can only be corrected once the dates that were agreed under it are taken back" {
+  with_one_year_award(() => {
+    expect extend("2027-03-01", "2027-09-30").status() == 201
+    _ = agree("final", "2027-10-15")
+    expect_withdrawal_refused("2027-09-30", "agreed")
+    start([])
+    expect_withdrawal_refused("2027-09-30", "agreed")
+    expect withdraw_to("2027-09-30").contains("back first")
+
+    _ = take_back_date("final")
+    expect withdraw_to("2027-09-30").status() == 200
+    expect extend("2027-03-02", "2027-09-30").status() == 201
+    expect dates_of(page(), "final") == "2027-10-01"
+    expect dates_of(agree("final", "2027-10-15"), "final") == "2027-10-15, agreed 2027-10-15"
+  })
+}
+
+test "an agreed date only holds the extensions that were recorded before it was last set" {
+  with_one_year_award(() => {
+    _ = agree("final", "2027-05-14")
+    _ = extend("2027-03-01", "2027-09-30")
+    expect dates_of(page(), "final") == "2027-11-15, agreed 2027-05-14"
+    expect dates_of(withdraw_to("2027-09-30"), "final") == "2027-05-14, agreed 2027-05-14"
+
+    _ = extend("2027-03-01", "2027-09-30")
+    _ = agree("final", "2027-10-15")
+    _ = extend("2027-09-01", "2027-10-14")
+    expect dates_of(page(), "final") == "2027-10-29, agreed 2027-10-15"
+    expect_withdrawal_refused("2027-09-30", "not_latest")
+    expect dates_of(withdraw_to("2027-10-14"), "final") == "2027-10-15, agreed 2027-10-15"
+    expect_withdrawal_refused("2027-09-30", "agreed")
   })
 }
