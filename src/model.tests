@@ -169,8 +169,19 @@ fn Model.take_action(edit self, action: Action) {
     }
     :withdraw => {
       status = staff().delete("/awards/reef/extensions/{@end()}").status()
-      expect status == if @extensions.pop() is none { 404 } else { 200 }
-      if status == 200 { @edited_on = @today }
+      expect status == match @extensions.last() {
+        none => 404
+        some(latest) => if @agreed.any((_, agreed) => agreed.step > latest.step) {
+          409
+        } else {
+          200
+        }
+      }
+
+      if status == 200 {
+        @extensions.pop()
+        @edited_on = @today
+      }
     }
     :submit(report) => {
       @submitted.add(report)

@@ -382,6 +382,18 @@ pub State is saved_state.Stored {
 
     tx.guard_rule("an agreed date stays with its report and budget period", stays_with_report)
 
+    // One that was withdrawn and recorded again would count as a later one, and move the date.
+    keeps_extensions = awards.all_changes(before.awards, (_, was, now) => {
+      (some(old_award), some(award)) = (was, now) else return true
+      old_award.agreed.all((report, agreement) => {
+        count = agreement.extensions_before
+        not award.agreed.has(report)
+          or award.extensions.first_items(count) == old_award.extensions.first_items(count)
+      })
+    })
+
+    tx.guard_rule("an agreed date keeps the extensions that it was set under", keeps_extensions)
+
     skips_no_later = awards.all_changes(before.awards, (_, _, now) => {
       award = now else return true
       award.agreed.all((_, agreement) => agreement.extensions_before <= award.extensions.size)

@@ -153,6 +153,18 @@ test "an agreed date can't allow for an extension that its award doesn't have" {
   expect not is_allowed(with_reef(), state => state.awards.put("reef", award))
 }
 
+test "an extension can't be withdrawn or replaced while a date that was agreed under it stays" {
+  var before = with_reef(), award = reef()
+  award.extensions.push(Extension(on("2027-06-01"), on("2028-06-30"), nsf().calendar))
+  award.agree("final", on("2028-05-01"))
+  before.awards.put("reef", award)
+  expect is_allowed(before, state => state.awards.put("reef", reef()))
+  expect not is_allowed(before, state => agree_final(edit state, "2028-05-01"))
+
+  award.extensions[0].new_end = on("2028-09-30")
+  expect not is_allowed(before, state => state.awards.put("reef", award))
+}
+
 test "there are at most 1,000 sponsors and 2,000 awards" {
   var full = with_reef()
   for number in 1..1_000 { full.sponsors.put("{number}", nsf()) }
