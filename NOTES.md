@@ -31,6 +31,7 @@ None.
 19. Once an agreed date is taken back, the report is due when it would have been had none been set.
 20. A submitted report's agreed date can't be set or taken back.
 21. An agreed date never outlasts its report, or passes to another budget period's.
+22. Correcting an extension never moves a date that was agreed under it.
 
 ## Other rules
 - A month later keeps the day of the month, or is the last day of a month that's too short. So a
@@ -56,7 +57,7 @@ None.
   judges it by its rolled date, and moves it by as many days as the award's end. `agreed` still
   shows what was entered.
 - An agreed date already allows for the extensions that were recorded before it was set. They don't
-  move it, and nor does withdrawing them. One that's withdrawn and recorded again is a later one.
+  move it, and can't be withdrawn until it's taken back.
 - Setting the same date again counts as setting it anew, so it undoes any extension's move of it.
 - Only a report that's due after each period has a budget period. Any other keeps its agreed date
   through a change to the award's start or end, or to its own term.

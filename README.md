@@ -100,6 +100,18 @@ are. The second call takes it back, so that the report is due by its term again.
 - Saving the award keeps the date, unless that removes the report or changes the last day of its
   budget period. Then the date is gone for good.
 
+## Correcting an extension
+
+To correct an extension, withdraw it and record it again. Only the latest can be withdrawn, so any
+later ones have to go first. Withdrawing gets 409 with the error `agreed` while the award has a date
+that was last set after the extension was recorded. In that case:
+
+1. Note those dates from the award's page, and take them back. If a report is submitted, take its
+   mark back first.
+2. Withdraw the extension, and record the right one.
+3. Set the dates again, and put back any marks. Do that before you record a later extension that
+   should move them.
+
 ## Chasing overdue reports
 
 No award is chased until you give it `chase_days`. Saving an award replaces all of its settings, so
@@ -173,8 +185,7 @@ A deadline's *unrolled* date is the one that it has before it's moved off a week
 
 These stop at the list of deadlines that's worked out for a stored award. Which awards, extensions
 and agreed dates are accepted, that the routes save what they're sent, and what the replies and the
-CSV show are only tested. So is what saving an award or withdrawing an extension does to its agreed
-dates.
+CSV show are only tested. So is what saving an award does to its agreed dates.
 
 ### Proved about reminders and notices
 A reminder or a notice is *current* on the days when it's the one to send. The service reviews each
@@ -229,7 +240,7 @@ A change is refused if it would break one of these.
 - Each extension moves the award's end later, and keeps the holidays that the sponsor had when it
   was recorded.
 - An agreed date stays with its report and budget period, and is never exempt from an extension
-  that's yet to be recorded.
+  that's yet to be recorded. While it stays, so do the extensions that it was set under.
 - There are at most 1,000 sponsors and 2,000 awards.
 
 ### Only tested

@@ -268,7 +268,9 @@ fn extend_from(effective: Str) -> Reply {
   page()
 }
 
-fn withdraw() -> Reply { staff().delete("/awards/reef/extensions/2027-04-14") }
+fn withdraw(new_end: Str = "2027-04-14") -> Reply {
+  staff().delete("/awards/reef/extensions/{new_end}")
+}
 
 test "a later extension moves an agreed date that's due from its effective date on" {
   with_final_open(_ => {
@@ -280,12 +282,12 @@ test "a later extension moves an agreed date that's due from its effective date 
   })
 }
 
-test "a date that's set after an extension stands, even if that's withdrawn, until the next one" {
+test "a date that's set after an extension stands until the next one" {
   with_final_open(_ => {
     _ = extend_from("2027-03-01")
     expect dates_of(agree("final", "2027-05-14"), "final") == "2027-05-14, agreed 2027-05-14"
-    expect dates_of(withdraw(), "final") == "2027-05-14, agreed 2027-05-14"
-    expect dates_of(extend_from("2027-03-01"), "final") == "2027-05-28, agreed 2027-05-14"
+    expect extend("2027-03-01", "2027-04-28").status() == 201
+    expect dates_of(page(), "final") == "2027-05-28, agreed 2027-05-14"
     expect dates_of(agree("final", "2027-05-14"), "final") == "2027-05-14, agreed 2027-05-14"
   })
 }
@@ -300,11 +302,9 @@ test "once a date is taken back, extensions that were recorded meanwhile judge t
   })
 }
 
-fn withdraw_to(new_end: Str) -> Reply { staff().delete("/awards/reef/extensions/{new_end}") }
-
 fn expect_withdrawal_refused(new_end: Str, code: Str) {
   original = page().body
-  reply = withdraw_to(new_end)
+  reply = withdraw(new_end)
   expect reply.status() == 409 and reply.text_at("error") == code and page().body == original
 }
 
@@ -315,10 +315,10 @@ test "an extension can only be corrected once the dates that were agreed under i
     expect_withdrawal_refused("2027-09-30", "agreed")
     start([])
     expect_withdrawal_refused("2027-09-30", "agreed")
-    expect withdraw_to("2027-09-30").contains("back first")
+    expect withdraw("2027-09-30").contains("back first")
 
     _ = take_back_date("final")
-    expect withdraw_to("2027-09-30").status() == 200
+    expect withdraw("2027-09-30").status() == 200
     expect extend("2027-03-02", "2027-09-30").status() == 201
     expect dates_of(page(), "final") == "2027-10-01"
     expect dates_of(agree("final", "2027-10-15"), "final") == "2027-10-15, agreed 2027-10-15"
@@ -330,14 +330,27 @@ test "an agreed date only holds the extensions that were recorded before it was 
     _ = agree("final", "2027-05-14")
     _ = extend("2027-03-01", "2027-09-30")
     expect dates_of(page(), "final") == "2027-11-15, agreed 2027-05-14"
-    expect dates_of(withdraw_to("2027-09-30"), "final") == "2027-05-14, agreed 2027-05-14"
+    expect dates_of(withdraw("2027-09-30"), "final") == "2027-05-14, agreed 2027-05-14"
 
     _ = extend("2027-03-01", "2027-09-30")
     _ = agree("final", "2027-10-15")
     _ = extend("2027-09-01", "2027-10-14")
     expect dates_of(page(), "final") == "2027-10-29, agreed 2027-10-15"
     expect_withdrawal_refused("2027-09-30", "not_latest")
-    expect dates_of(withdraw_to("2027-10-14"), "final") == "2027-10-15, agreed 2027-10-15"
+    expect dates_of(withdraw("2027-10-14"), "final") == "2027-10-15, agreed 2027-10-15"
     expect_withdrawal_refused("2027-09-30", "agreed")
+  })
+}
+
+test "when one person sets a date while another withdraws an extension, the date stands" {
+  with_final_open(_ => {
+    _ = extend_from("2027-03-01")
+    replies = simulate(only: [], () => tasks.map_index(2, at => {
+      if at == 0 { agree("final", "2027-05-14") } else { withdraw() }
+    }))
+
+    was_agreed_under = replies[0].int_at("extensions.size") == 1
+    expect replies[1].status() == if was_agreed_under { 409 } else { 200 }
+    expect dates_of(page(), "final") == "2027-05-14, agreed 2027-05-14"
   })
 }

@@ -173,7 +173,14 @@ fn withdraw_extension(
       fail error.conflict("Only the latest extension can be withdrawn.", code: "not_latest")
     }
 
-    award.withdraw_extension()
+    if award.has_date_agreed_under(at) {
+      fail error.conflict(
+        "Some dates were agreed after that extension was recorded. Take those dates back first.",
+        code: "agreed",
+      )
+    }
+
+    award.extensions.truncate(at)
     state.put_edited(id, award, tx.now)
     http.json_of(200, view(state, id))
   })

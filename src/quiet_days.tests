@@ -125,8 +125,8 @@ fn Request.make(self) -> Int {
 fn with_notice_behind_holiday(scene: fn()) {
   with_reef(three_reports, _ => {
     set_holidays(["2027-04-01"])
-    expect extend("2027-06-01", "2027-09-30").status() == 201 and submit("marked").status() == 200
     expect agree("open", "2030-06-03").status() == 200
+    expect extend("2027-06-01", "2027-09-30").status() == 201 and submit("marked").status() == 200
     go_to("2027-04-02T09:00:00Z")
     scene()
   })

@@ -101,14 +101,9 @@ spec fn Award.differs_only_in_date_of(self, was: Award, report: Str) -> Bool {
   }
 }
 
-// Removes the latest extension. The next one takes its position, but comes after every agreed date.
-pub fn Award.withdraw_extension(edit self) {
-  require not @extensions.is_empty()
-
-  @extensions.truncate(@extensions.size - 1)
-  for _, edit agreement in @agreed {
-    agreement.extensions_before = min(agreement.extensions_before, @extensions.size)
-  }
+// Returns whether a date was last set after the extension at this position was recorded.
+pub fn Award.has_date_agreed_under(self, at: Int) -> Bool {
+  @agreed.any((_, agreement) => agreement.extensions_before > at)
 }
 
 // Returns the agreed dates that the award keeps if it's saved with these terms.

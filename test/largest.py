@@ -73,8 +73,9 @@ with running():
         call("POST", f"{second}/extensions", extension, 201)
     timed("PUT", second, award)
     timed("DELETE", agreed[0])
-    timed("PUT", agreed[0], {"date": day(DEADLINES)})
     timed("DELETE", f"{second}/extensions/{day(DEADLINES + EXTENSIONS)}")
+    timed("PUT", agreed[0], {"date": day(DEADLINES)})
+    timed("DELETE", f"{second}/extensions/{day(DEADLINES + EXTENSIONS - 1)}", status=409)
 
 with running():
     deadlines = json.loads(timed("GET", second))["deadlines"]
