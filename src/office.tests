@@ -84,6 +84,9 @@ pub fn with_one_year_award(scene: fn()) {
 // Returns `one_year_award`, with a reminder on the day before it's due, and these settings.
 pub fn award_with(settings: Str) -> Text { one_year_award.replace("[7, 1]", "[1], {settings}") }
 
+// It has reminders on 03-25 and 03-31, and a notice on 04-02.
+pub const chased_award = one_year_award.replace("[7, 1]", `[7, 1], "chase_days": [1]`)
+
 // It has a reminder on 03-31 and notices on 04-02, 04-08 and 04-15. The head gets the last two.
 pub const escalated_award = award_with("""
   "chase_days": [14, 1, 7],
