@@ -3,7 +3,9 @@
 // it.
 import json
 import time { Date }
-import server/scenarios { Checkpoint, checkpoint, last_as_reply, power_loss, start, wait }
+import server/scenarios {
+  Checkpoint, checkpoint, last_as_reply, mail_relay_address, power_loss, start, wait,
+}
 import ./dates { after, on }
 import ./office {
   agree, take_back_date, due_dates, extend, go_to, listed_reminders, outstanding_pages,
@@ -65,6 +67,7 @@ type Action =
   | drop_holidays
   | save_again
   | lose_power
+  | switch_relay
 
 type Actions = List<Action> where it.size <= 12
 
@@ -80,6 +83,8 @@ type Model {
   extensions: List<Extension> = [],
   agreed: Map<Report, Agreed> = Map(),
   submitted: Set<Report> = Set(),
+  is_trial: Bool = false,  // whether SMTP is log
+  printed: Set<Text> = Set(),
   mailed: Set<Text> = Set(),
 }
 
@@ -107,13 +112,18 @@ fn Model.due(self, report: Report) -> Date {
   rolled(unrolled, @holidays)
 }
 
+fn Model.send(edit self, reminder: Str) {
+  if @mailed.has(reminder) { return }
+  if @is_trial { @printed.add(reminder) } else { @mailed.add(reminder) }
+}
+
 fn Model.send_reminders(edit self) {
   for report in Report.all {
     days_left = time.days_between(@today, @due(report))
     if days_left < 0 or @submitted.has(report) { continue }
     lead = [0, 3, 10].first_where(days => days >= days_left) else continue
     for name in ["ada", "bo"] {
-      @mailed.add("{report.id} {@due(report)} {lead} {name}@uni.example")
+      @send("{report.id} {@due(report)} {lead} {name}@uni.example")
     }
   }
 }
@@ -125,7 +135,7 @@ fn Model.send_notices(edit self) {
     day = [9, 4, 1].first_where(days => after(@due(report), days) <= @today) else continue
     for name in ["ada", "bo", "head"] {
       if name == "head" and day < 3 { continue }
-      @mailed.add("{report.id} {@due(report)} -{day} {name}@uni.example")
+      @send("{report.id} {@due(report)} -{day} {name}@uni.example")
     }
   }
 }
@@ -216,6 +226,10 @@ fn Model.take_action(edit self, action: Action) {
       power_loss()
       start([])
     }
+    :switch_relay => {
+      @is_trial = not @is_trial
+      start([if @is_trial { "SMTP=log" } else { "SMTP={mail_relay_address("relay")}" }])
+    }
   }
 }
 
@@ -243,7 +257,9 @@ fn Model.expect_agreement(edit self, since: Checkpoint) {
   expect outstanding_pages("within=12&limit=2").flat_map(page => copy page) == @outstanding(12)
 
   expect listed_reminders("status=sent").sorted() == @mailed.keys().sorted()
-  expect listed_reminders().size == @mailed.size
+  expect listed_reminders("status=printed").sorted() == @printed.difference(@mailed).keys().sorted()
+  expect listed_reminders().size == @mailed.union(@printed).size
+  expect since.log_lines().join("\n").count("Award reef: report") == @printed.size
   for address in ["Ada@uni.example", "bo@uni.example", "head@uni.example"] {
     subjects =
       since.outgoing_calls("MAIL {address}").map(call => last_as_reply([call]).header("subject"))
@@ -288,6 +304,13 @@ test "the service agrees with a plain model about agreed dates" (actions: Action
   set_time_limit(120s)
   agreed: List<Action> = [:agree(:interim, 13), :extend(10, 3), :agree(:final, 20)]
   play(agreed + actions)
+}
+
+// Few generated runs print anything, so these begin with a trial that has reminders and notices.
+test "the service agrees with a plain model about printed mail" (actions: Actions) {
+  set_time_limit(120s)
+  trial: List<Action> = [:switch_relay, :pass_days(7)]
+  play(trial + actions)
 }
 
 // Generated runs are too short and busy to reach this.

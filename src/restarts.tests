@@ -2,7 +2,8 @@
 // gets.
 import sim
 import server/scenarios {
-  Checkpoint, becomes_true, checkpoint, kill, power_loss, send_sigterm, set_peer, start, wait,
+  Checkpoint, becomes_true, checkpoint, kill, mail_relay_address, power_loss, send_sigterm,
+  set_peer, start, wait,
 }
 import ./office {
   escalated_award, go_to, listed_reminders, reef_award, save_reef, set_holidays, staff, with_server,
@@ -109,6 +110,27 @@ test "whatever fails as a quiet day ends, no notice is repeated, or lost without
     expect listed_reminders().is_empty()
     simulate(() => wait(8s))
     expect_at_most_once(since, 2)
+  })
+}
+
+test "whatever fails in a trial, no reminder is printed twice, and a real relay then gets each" {
+  set_time_limit(5m)
+  with_server(() => {
+    start(["SMTP=log"])
+    set_holidays([])
+    since = checkpoint()
+    simulate(() => {
+      add_urgent("reef")
+      wait(3s)
+    })
+
+    start(["SMTP={mail_relay_address("relay")}"])
+    add_urgent("reef")  // The first request may have been cut off.
+    expect_at_most_once(since, 2)
+    expect since.outgoing_calls("MAIL").size == 2
+    for name in ["Ada", "Bo"] {
+      expect since.log_lines().join("\n").count("Dear {name}") <= 1
+    }
   })
 }
 
