@@ -32,6 +32,7 @@ None.
 20. A submitted report's agreed date can't be set or taken back.
 21. An agreed date never outlasts its report, or passes to another budget period's.
 22. Correcting an extension never moves a date that was agreed under it.
+23. Mail that was only printed can still go while it's current.
 
 ## Other rules
 - A month later keeps the day of the month, or is the last day of a month that's too short. So a
@@ -87,6 +88,8 @@ None.
   stops it up to that moment.
 - A reminder whose address the relay doesn't know is `refused`, and can't be sent again. At most
   other refusals, such as "relay access denied", it's retried for as long as it's current.
+- A `printed` reminder that's queued anew is like any other queued one. So it may end `missed` or
+  `dropped`, and a trial that starts before the relay has taken it prints it again.
 - A queued reminder that's no longer current ends at its next try. It's `missed` if its award then
   still has that report, unsubmitted and with that due date, and that address and lead time. Any
   other is `dropped`. It stays that way, even if the report is submitted, unless it becomes current

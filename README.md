@@ -13,7 +13,7 @@ calendar as CSV. NOTES.md has the finer rules.
 | Setting | Meaning |
 |-|-|
 | `STAFF_TOKENS` | Comma-separated `name:token` pairs. Each is a member of staff, who may do everything |
-| `SMTP` | The campus relay's `host:port`, reached over TLS. `log` prints each mail instead |
+| `SMTP` | The campus relay's `host:port`, reached over TLS. `log` prints each mail instead, for a trial |
 | `MAIL_FROM` | The address that reminders and notices come from |
 | `SMTP_LOGIN` | Optional: `user:password@host`, if the relay wants a login. It needs TLS |
 | `SMTP_TLS` | Optional: `false` for a relay on this machine that has no TLS and no login |
@@ -63,9 +63,12 @@ release can't open the data afterward, so take a backup first.
 | `GET /reminders` | Lists reminders and notices, optionally by `award` and `status`. Pass its `next` as `from` for more |
 | `GET /healthz` | Says that it's up, to anyone |
 
-A reminder is `queued`, `sent`, `dropped` (no longer wanted), `missed`, `refused` by the relay, or
-`unconfirmed`. A missed one never got to the relay before a later lead time came or the due date
-passed. An unconfirmed one may or may not have arrived, and is never sent again.
+A reminder is `queued`, `sent`, `dropped` (no longer wanted), `missed`, `refused` by the relay,
+`unconfirmed` or `printed`. A missed one never got to the relay before a later lead time came or the
+due date passed. An unconfirmed one may or may not have arrived, and is never sent again.
+
+A printed one was only printed, under `SMTP=log`. It isn't printed again, and doesn't count as sent.
+Once the service runs with a real relay, it's queued anew if it's still the one to send.
 
 Staff should follow up on missed reminders, which `GET /reminders?status=missed` lists, on refused
 and unconfirmed ones, and on any that stay queued.
@@ -202,16 +205,16 @@ gets the last line of its mail.
 
 The rest of these hold for notices too, with a chase day in place of a lead time.
 
-- A review queues each of the award's current reminders that's new, dropped or missed, and touches
-  no other. But it queues no notice on the day of the award's last edit. Which requests count as
-  edits is only tested.
+- A review queues each of the award's current reminders that's new, dropped or missed, and outside a
+  trial, each that was printed. It touches no other, and queues no notice on the day of the award's
+  last edit. Which requests count as edits, and that `SMTP=log` makes a trial, are only tested.
 - The next review is set for no later than the start of the day when there's more to queue. It's set
   for right away when the award, its sponsor or its submitted marks are found to have changed.
   Finding those changes is only tested.
 - A reminder is recorded as handed over only while it's queued and current, so never while its
   report is marked submitted. After that, no route or job can queue it again.
 - A mail goes only to its reminder's address, and isn't completed until the reminder is recorded as
-  handed over. That this record is on the disk by then is only tested.
+  handed over, or in a trial, as printed. That this record is on the disk by then is only tested.
 - When a queued reminder ends unsent because it's no longer current, it's recorded as missed if its
   award still has that open report, due date, address and lead time, and otherwise as dropped. A
   missed one was never handed over.
@@ -260,6 +263,7 @@ A change is refused if it would break one of these.
 - That data from before agreed dates gives the same page and CSV, and repeats no mail.
 - That no reply tells a stranger whether an award exists.
 - That an award's page, the CSV, the outstanding list and the mail agree with a plain model, through
-  generated extensions, agreed dates, holidays, submitted marks, edits, restarts and passing days.
+  generated extensions, agreed dates, holidays, submitted marks, edits, restarts, trials and passing
+  days.
 
 The scripts in test/ need `python3` and `openssl`.

@@ -21,6 +21,9 @@ pub fn sender_from_settings() -> smtp.Mailbox {
   smtp.Mailbox { name: "Research Office", address }
 }
 
+// Returns whether this run is a trial, whose relay prints each mail instead of sending it.
+pub fn is_trial_from_settings() -> Bool { settings.text("SMTP") is some(relay) and relay == "log" }
+
 pub fn relay_from_settings() -> mail.Relay {
   // A login is never ignored. Either none is set, or the relay is given it.
   claim if succeeds {
@@ -45,27 +48,30 @@ const longest_try = 1h
 
 // Runs until the service stops. A job needs no limit on its tries, because it ends by itself once
 // its reminder is no longer current.
-pub fn run(relay: mail.Relay, sender: smtp.Mailbox) {
-  Outbox {}.run(database, :one_peer, job => send(relay, sender, job.value), record, jobs.Options {
-    give_up: :not_ever,
-    try_timeout: longest_try,
-  })
+pub fn run(relay: mail.Relay, sender: smtp.Mailbox, is_trial: Bool) {
+  Outbox {}.run(
+    database,
+    :one_peer,
+    job => send(relay, sender, is_trial, job.value),
+    record,
+    jobs.Options { give_up: :not_ever, try_timeout: longest_try },
+  )
 }
 
 type Outcome = sent | refused | not_wanted
 
-fn send(relay: mail.Relay, sender: smtp.Mailbox, reminder: Reminder) -> Outcome {
+fn send(relay: mail.Relay, sender: smtp.Mailbox, is_trial: Bool, reminder: Reminder) -> Outcome {
   claim before mail.try_send_smtp_if(_, _, offered, _, _, _) { is_only_for(offered, reminder.to) }
   claim mail.try_send_smtp_if.calls.size <= 1
 
   email =
     compose(database.state(), sender, reminder, office_date(Clock.now())) else return :not_wanted
   verdict = mail.try_send_smtp_if(relay, "", email, relay_limits, confirm: () => {
-    claim if succeeds and result { hand_over(_, reminder, _, _) returned true }
+    claim if succeeds and result { hand_over(_, reminder, is_trial, _, _) returned true }
     claim if succeeds and result { saved_state.Database.change returned _ }
 
     database.change(rules.no_caller(), (state, tx) => {
-      hand_over(edit state, reminder, office_date(tx.now), tx.now)
+      hand_over(edit state, reminder, is_trial, office_date(tx.now), tx.now)
     })
   })
 
@@ -96,11 +102,18 @@ fn is_wanted(state: State, reminder: Reminder, today: Date) -> Bool {
     and reminders.current(state, reminder.award, today).has(reminder)
 }
 
-// Returns whether the mail may be completed. If so, it never may again.
-fn hand_over(edit state: State, reminder: Reminder, today: Date, now: Moment) -> Bool {
+// Returns whether the mail may be completed. If so, it never may again, unless this is a trial.
+fn hand_over(
+  edit state: State,
+  reminder: Reminder,
+  is_trial: Bool,
+  today: Date,
+  now: Moment,
+) -> Bool {
   claim result == is_ready(old state, reminder, today)
   claim if result { (old state).status_of(reminder) == some(Status.queued) }
-  claim if result { state.status_of(reminder) == some(Status.unconfirmed) }
+  claim if result and not is_trial { state.status_of(reminder) == some(Status.unconfirmed) }
+  claim if result and is_trial { state.status_of(reminder) == some(Status.printing) }
   claim if result { not state.submissions.has((reminder.award, reminder.report)) }
 
   // Nobody is told that a report is later than it is, by its due date as it now stands.
@@ -114,7 +127,8 @@ fn hand_over(edit state: State, reminder: Reminder, today: Date, now: Moment) ->
   }
 
   if not is_wanted(state, reminder, today) { return false }
-  state.deliveries.put(reminder.key(), Delivery { status: :unconfirmed, at: now })
+  status: Status = if is_trial { :printing } else { :unconfirmed }
+  state.deliveries.put(reminder.key(), Delivery { status, at: now })
   true
 }
 
@@ -139,6 +153,7 @@ fn record(edit state: State, edit tx: Tx, reminder: Reminder, outcome: Outcome) 
   was = state.status_of(reminder) else panic("a job's reminder is never removed")
   status: Status = match (was, outcome) {
     (:unconfirmed, :sent) => :sent
+    (:printing, _) => :printed
     (:queued | :unconfirmed, :refused) => :refused
     (:queued, :not_wanted) => if reminders.still_applies(state, reminder) {
       :missed
@@ -152,7 +167,7 @@ fn record(edit state: State, edit tx: Tx, reminder: Reminder, outcome: Outcome) 
   state.deliveries.put(reminder.key(), Delivery { status, at: tx.now })
 
   // It may have become wanted again while the job was ending.
-  if status is :dropped | :missed { state.checks.put(reminder.award, tx.now) }
+  if outcome is :not_wanted { state.checks.put(reminder.award, tx.now) }
 }
 
 // Returns none if the reminder shouldn't be sent.

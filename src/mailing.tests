@@ -240,14 +240,14 @@ test "it won't start with settings that would send mail or a password to the wro
   })
 }
 
-test "with SMTP=log, each reminder is printed once and listed as sent" {
+test "with SMTP=log, each reminder is printed once and listed as printed" {
   with_award(() => {
     kill()
     start(["SMTP=log"])
     since = checkpoint()
     go_to("2027-03-02T09:00:00Z")
     wait(1m)
-    expect listed_reminders("status=sent").size == 2
+    expect listed_reminders("status=printed").size == 2
     expect since.log_lines().join("\n").count("report interim is due 2027-04-01") == 2
     expect since.outgoing_calls("MAIL").is_empty()
   })

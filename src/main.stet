@@ -28,15 +28,20 @@ claim before http.Router.adds(_, route, _) {
   route.entry is :credential or route.text == "GET /healthz"
 }
 
-fn add_routes(edit router: http.Router<Text>, relay: mail.Relay, sender: smtp.Mailbox) {
+fn add_routes(
+  edit router: http.Router<Text>,
+  relay: mail.Relay,
+  sender: smtp.Mailbox,
+  is_trial: Bool,
+) {
   from relay
 
   sponsor_routes.add_routes(edit router)
   award_routes.add_routes(edit router)
   calendar_routes.add_routes(edit router)
-  reminders.add_routes(edit router)
+  reminders.add_routes(edit router, is_trial)
   outstanding.add_routes(edit router)
-  router.background(() => mailing.run(relay, sender))
+  router.background(() => mailing.run(relay, sender, is_trial))
   router.health("/healthz", () => true)
 }
 
@@ -48,6 +53,7 @@ fn main() {
   office_zone =
     settings.parsed("TIME_ZONE", tzdata.load, "a zone such as America/Chicago") else Zone.new_utc()
   sender = mailing.sender_from_settings()
+  is_trial = mailing.is_trial_from_settings()
   http_config = http.Config { max_body: 65_536, logged_params: ["id"] }
 
   // Check the settings first, since opening the data may upgrade it, and that can't be undone.
@@ -63,7 +69,7 @@ fn main() {
         http_config,
         request => auth.by_token(request.bearer(), staff),
         http.coded_errors,
-        router => add_routes(edit router, relay, sender),
+        router => add_routes(edit router, relay, sender, is_trial),
         store: database.upkeep(),
       )
     })

@@ -13,11 +13,9 @@ import ./lead_times
 import ./schedule { Deadline, days_apart }
 import ./state { database, Award, Delivery, Reminder, ReminderKey, State, Status }
 
-pub fn add_routes(edit router: http.Router<Text>) {
+pub fn add_routes(edit router: http.Router<Text>, is_trial: Bool) {
   router.read("GET /reminders", list)
-  router.background(
-    () => jobs.when_due(database, state => state.checks.times(it => it.at), check_in_office_zone)
-  )
+  router.background(() => check_when_due(is_trial))
   router.background(() => check_all_on_each_date())
 }
 
@@ -193,8 +191,14 @@ fn check_all_on_each_date() {
   }
 }
 
-fn check_in_office_zone(edit state: State, edit tx: Tx, id: Str) {
-  check_award(edit state, edit tx, id, settings.Given<Zone>.get())
+fn check_when_due(is_trial: Bool) {
+  jobs.when_due(
+    database,
+    state => state.checks.times(it => it.at),
+    (state, tx, id) => {
+      check_award(edit state, edit tx, id, settings.Given<Zone>.get(), is_trial)
+    },
+  )
 }
 
 pub spec fn key_of(reminder: Reminder) -> ReminderKey {
@@ -213,15 +217,30 @@ spec fn is_released(state: State, reminder: Reminder, office: Zone, day: Date) -
   is_owed(state, reminder, day) and not is_held(state, reminder, office, day)
 }
 
+// Whether a reminder with this row has yet to reach its person, and isn't on its way. A trial has
+// nothing more to do for one that it has printed.
+spec fn is_missing(row: Delivery?, is_trial: Bool) -> Bool {
+  row?.status is none | some(:dropped | :missed) or (row?.status is some(:printed) and not is_trial)
+}
+
+fn needs_queuing(status: Status?, is_trial: Bool) -> Bool {
+  match status {
+    none | some(:dropped | :missed) => true
+    some(:printed) => not is_trial
+    some(:queued | :unconfirmed | :sent | :refused | :printing) => false
+  }
+}
+
 // Queues the award's current reminders, and sets when to look at it again.
-fn check_award(edit state: State, edit tx: Tx, id: Str, office: Zone) {
+fn check_award(edit state: State, edit tx: Tx, id: Str, office: Zone, is_trial: Bool) {
   spec first_day = office.to_local((old tx).now).date
 
   // Each reminder that's owed is queued, unless it's held or has been already. No other is touched.
   claim every reminder: Reminder {
     was_row = (old state).deliveries.row(key_of(reminder))
-    is_missing = was_row?.status is none | some(:dropped | :missed)
-    if reminder.award == id and is_released(old state, reminder, office, first_day) and is_missing {
+    if reminder.award == id
+        and is_released(old state, reminder, office, first_day)
+        and is_missing(was_row, is_trial) {
       state.deliveries.row(key_of(reminder))?.status is some(:queued)
     } else {
       state.deliveries.row(key_of(reminder)) == was_row
@@ -230,9 +249,10 @@ fn check_award(edit state: State, edit tx: Tx, id: Str, office: Zone) {
 
   // One that's only listed as queued would never be sent, so each also gets its job.
   claim every reminder: Reminder {
-    is_missing =
-      (old state).deliveries.row(key_of(reminder))?.status is none | some(:dropped | :missed)
-    if reminder.award == id and is_released(old state, reminder, office, first_day) and is_missing {
+    was_row = (old state).deliveries.row(key_of(reminder))
+    if reminder.award == id
+        and is_released(old state, reminder, office, first_day)
+        and is_missing(was_row, is_trial) {
       add_job(reminder: reminder) called
     }
   }
@@ -264,8 +284,7 @@ fn check_award(edit state: State, edit tx: Tx, id: Str, office: Zone) {
   owed = current(state, id, today).filter(reminder => not (is_quiet and reminder.is_notice()))
   for done, reminder in owed {
     invariant every other: Reminder {
-      if owed[..done].has(other)
-          and was.row(key_of(other))?.status is none | some(:dropped | :missed) {
+      if owed[..done].has(other) and is_missing(was.row(key_of(other)), is_trial) {
         state.deliveries.row(key_of(other))?.status is some(:queued)
       } else {
         state.deliveries.row(key_of(other)) == was.row(key_of(other))
@@ -273,20 +292,19 @@ fn check_award(edit state: State, edit tx: Tx, id: Str, office: Zone) {
     }
 
     invariant every other: Reminder {
-      if owed[..done].has(other)
-          and was.row(key_of(other))?.status is none | some(:dropped | :missed) {
+      if owed[..done].has(other) and is_missing(was.row(key_of(other)), is_trial) {
         add_job(reminder: other) called
       }
     }
 
-    // Only a reminder that's new, dropped or missed is changed, and then only to be queued.
+    // Only a reminder that's missing is changed, and then only to be queued.
     invariant every key: ReminderKey {
       state.deliveries.row(key) == was.row(key)
         or (state.deliveries.row(key)?.status is some(:queued)
-          and was.row(key)?.status is none | some(:dropped | :missed))
+          and is_missing(was.row(key), is_trial))
     }
 
-    if state.status_of(reminder) is some(status) and status is not (:dropped | :missed) { continue }
+    if not needs_queuing(state.status_of(reminder), is_trial) { continue }
     state.deliveries.put(reminder.key(), Delivery { status: :queued, at: tx.now })
     add_job(edit tx, reminder)
   }
@@ -321,8 +339,27 @@ fn next_reminder_date(state: State, award: Award, today: Date) -> Date? {
   today.plus_days(days) else panic("it's within 366 days of a due date")
 }
 
+// A status as staff see it.
+type ListedStatus = queued | dropped | unconfirmed | sent | refused | missed | printed
+
+table listed_as(status: Status) -> ListedStatus {
+  :queued               => :queued
+  :dropped              => :dropped
+  :unconfirmed          => :unconfirmed
+  :sent                 => :sent
+  :refused              => :refused
+  :missed               => :missed
+  :printing or :printed => :printed
+}
+
 pub type PageSize = Int where 1 <= it <= 1_000
-data Wanted is http.Query { award: Text?, status: Status?, from: Text = "", limit: PageSize = 200 }
+
+data Wanted is http.Query {
+  award: Text?,
+  status: ListedStatus?,
+  from: Text = "",
+  limit: PageSize = 200,
+}
 
 data ReminderView is Json {
   award: Text,
@@ -330,7 +367,7 @@ data ReminderView is Json {
   due: Date,
   lead_days: Int,
   to: Text,
-  status: Status,
+  status: ListedStatus,
   at: Moment,
 }
 
@@ -344,8 +381,9 @@ fn list(_: SignedIn<Text>, request: Request, wanted: Wanted) -> ReminderList {
     }
 
     page = rows.page(wanted.from, wanted.limit, ((award, report, due, lead_days, to), delivery) => {
-      if wanted.status is some(status) and status != delivery.status { return none }
-      ReminderView { award, report, due, lead_days, to, status: delivery.status, at: delivery.at }
+      status = listed_as(delivery.status)
+      if wanted.status is some(only) and only != status { return none }
+      ReminderView { award, report, due, lead_days, to, status, at: delivery.at }
     })
 
     ReminderList { reminders: page.items, next: page.next }

@@ -131,7 +131,9 @@ pub fn Reminder.key(self) -> ReminderKey { (@award, @report, @due, @lead_days, @
 // - sent: the relay took it.
 // - refused: the relay rejected the address or the mail for good.
 // - missed: its time passed before it was handed over. It's queued again if it becomes current.
-pub type Status = queued | dropped | unconfirmed | sent | refused | missed
+// - printing: SMTP=log is printing it, and its job hasn't ended.
+// - printed: it was only printed. It's queued again if it's current when there's a real relay.
+pub type Status = queued | dropped | unconfirmed | sent | refused | missed | printing | printed
 
 // What has become of a reminder, and since when.
 pub data Delivery { status: Status, at: Moment }
@@ -289,7 +291,7 @@ pub State is saved_state.Stored {
 
     stays_handed_over = deliveries.all_changes(before.deliveries, (_, was, now) => {
       match was?.status {
-        none | some(:queued | :dropped | :missed) => true
+        none | some(:queued | :dropped | :missed | :printing | :printed) => true
         some(:unconfirmed) => now?.status is some(:sent | :refused)
         some(:sent | :refused) => false
       }
@@ -311,9 +313,9 @@ pub State is saved_state.Stored {
       before.deliveries,
       ((award, report, _, _, _), was, now) => {
         match now?.status {
-          some(:unconfirmed) => not submissions.has((award, report))
+          some(:unconfirmed | :printing) => not submissions.has((award, report))
           some(:sent) => was?.status is some(:unconfirmed)  // It can't skip the check above.
-          none | some(:queued | :dropped | :missed | :refused) => true
+          none | some(:queued | :dropped | :missed | :refused | :printed) => true
         }
       },
     )

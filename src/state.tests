@@ -42,7 +42,7 @@ test "a reminder that may have reached the relay can't start over" {
   set_status(edit before, each(Status.unconfirmed, Status.sent, Status.refused))
   expect not is_allowed(
     before,
-    state => set_status(edit state, each(Status.queued, Status.dropped, Status.missed)),
+    state => set_status(edit state, each(Status.queued, :dropped, :missed, :printing, :printed)),
   )
   expect not is_allowed(before, state => state.deliveries.clear())
 }
@@ -67,6 +67,7 @@ test "a submitted report's reminder can't be handed over" {
   })
 
   expect not is_allowed(before, state => set_status(edit state, :unconfirmed))
+  expect not is_allowed(before, state => set_status(edit state, :printing))
   expect not is_allowed(before, state => set_status(edit state, :sent))
 }
 
