@@ -1,0 +1,91 @@
+// Which of the mail that the relay refuses is tried again, and when.
+import server/scenarios { listen_at, start, write }
+import ./office { chased_award, go_to, leads_listed, save_reef, staff, submit, with_reef }
+
+with scenarios
+
+// How the relay answers: it takes this many of the sender, the address, DATA and the last line, and
+// then gives its reply.
+table Relay     | takes: Int | reply: Str                 | status: Str {
+  good          | 3          | "250 taken"                | "sent"
+  bad_sender    | 0          | "550 Sender verify failed" | "refused"
+  not_permitted | 1          | "550 relay not permitted"  | "refused"
+  no_such_user  | 1          | "550 5.1.1 no such user"   | "refused"
+  no_data       | 2          | "552 5.3.4 too large"      | "refused"
+  too_large     | 3          | "552 5.3.4 too large"      | "refused"
+  greylisting   | 3          | "451 4.7.1 Greylisted"     | "unconfirmed"
+}
+
+// Answers each call until none has come for this long, and returns how many there were.
+fn Relay.count_offers(self, patience: Duration = 2m) -> Int {
+  var offers = 0
+  loop {
+    if write("smtp", "220 ready\r\n", patience)[0].end is :refused { return offers }
+    for reply in ["250 hello", "250 ok", "250 ok", "354 go on"][..=@takes] {
+      _ = write("smtp", "{reply}\r\n", 5s)
+    }
+
+    _ = write("smtp", "{@reply}\r\n", 5s)
+    listen_at("smtp", 2525)
+    offers += 1
+  }
+}
+
+// Runs the scene once this relay has answered the mail of this day of 2027.
+fn with_answered(day: Str, relay: Relay, scene: fn()) {
+  with_reef(chased_award, _ => {
+    start(["SMTP=127.0.0.1:2525", "SMTP_TLS=false"])
+    listen_at("smtp", 2525)
+    go_to("2027-{day}T09:00:00Z")
+    expect 1 <= relay.count_offers() <= 2
+    expect leads_listed("ada", relay.status).size == 1
+    scene()
+  })
+}
+
+test "mail that the relay's setup refused goes once, after a restart or as the next day begins" {
+  (day, next_day, lead) = each(("03-25", "03-26", "7"), ("04-02", "04-03", "-1"))
+  with_answered(day, :not_permitted, () => {
+    if each(true, false) { start([]) } else { go_to("2027-{next_day}T00:00:00Z") }
+    expect Relay.good.count_offers(patience: 1s) == 1
+    expect leads_listed("ada", "sent") == [lead] and leads_listed("ada", "refused").is_empty()
+
+    start([])
+    expect Relay.good.count_offers() == 0
+  })
+}
+
+test "an unknown address is tried once or twice a day, until its report is submitted" {
+  with_answered("03-25", :no_such_user, () => {
+    for day in ["03-26", "03-27"] {
+      go_to("2027-{day}T00:00:00Z")
+      expect 1 <= Relay.no_such_user.count_offers(patience: 15m) <= 2
+    }
+
+    _ = submit("final")
+    go_to("2027-03-28T00:00:00Z")
+    start([])
+    expect Relay.good.count_offers() == 0 and leads_listed("ada", "refused") == ["7"]
+  })
+}
+
+test "a refused notice waits out a quiet day" {
+  with_answered("04-02", :not_permitted, () => {
+    save_reef(chased_award)
+    start([])
+    expect Relay.good.count_offers() == 0 and leads_listed("ada", "refused") == ["-1"]
+    go_to("2027-04-03T00:00:00Z")
+    expect Relay.good.count_offers() == 1
+  })
+}
+
+test "mail that's turned down after its last line is never offered again" {
+  relay = each(Relay.too_large, Relay.greylisting)
+  with_answered("03-25", relay, () => {
+    start([])
+    save_reef(chased_award)
+    go_to("2027-03-26T00:00:00Z")
+    expect Relay.good.count_offers(patience: 15m) == 0
+    expect leads_listed("ada", relay.status) == ["7"]
+  })
+}
