@@ -1,5 +1,6 @@
 // Which of the mail that the relay refuses is tried again, and when.
-import server/scenarios { listen_at, start, write }
+import server/scenarios { listen_at, power_loss, start, wait, write }
+import ./dates { after, on }
 import ./office { chased_award, go_to, leads_listed, save_reef, staff, submit, with_reef }
 
 with scenarios
@@ -15,6 +16,8 @@ table Relay     | takes: Int | reply: Str                 | status: Str {
   too_large     | 3          | "552 5.3.4 too large"      | "refused"
   greylisting   | 3          | "451 4.7.1 Greylisted"     | "unconfirmed"
 }
+
+fn Relay.gets_all(self) -> Bool { @takes == 3 }
 
 // Answers each call until none has come for this long, and returns how many there were.
 fn Relay.count_offers(self, patience: Duration = 2m) -> Int {
@@ -87,5 +90,43 @@ test "mail that's turned down after its last line is never offered again" {
     go_to("2027-03-26T00:00:00Z")
     expect Relay.good.count_offers(patience: 15m) == 0
     expect leads_listed("ada", relay.status) == ["7"]
+  })
+}
+
+type Event = next_day | restart | lose_power | trial
+
+// The 7-day reminder is current from 03-25 through 03-30, and the notice from 04-02 on.
+test "mail is offered at each start and on each day until the relay has had it all, and never after" (
+  is_notice: Bool,
+  first: Relay,
+  steps: [(Event, Relay); 4],
+) {
+  set_time_limit(120s)
+  var today = on(if is_notice { "2027-04-02" } else { "2027-03-25" }), last = first
+  with_answered("{today}"[5..], first, () => {
+    for (event, relay) in steps {
+      if event is :lose_power { power_loss() }
+      if event is :trial {
+        start(["SMTP=log"])
+        wait(5s)
+      }
+
+      if event is :next_day {
+        today = after(today, 1)
+        go_to("{today}T00:00:00Z")
+      } else {
+        start(["SMTP=127.0.0.1:2525"])
+      }
+
+      offers = relay.count_offers()
+      if last.gets_all() {
+        expect offers == 0
+      } else {
+        expect offers == 1 or (offers == 2 and not relay.gets_all())
+        last = relay
+      }
+
+      expect leads_listed("ada", last.status).size == 1
+    }
   })
 }

@@ -301,7 +301,15 @@ pub State is saved_state.Stored {
       tx.keeps_rule("a reminder that was handed over is never queued again", stays_handed_over)
     proved require kept_once
 
-    // With the rule above, this means that the relay never had a missed reminder.
+    ends_after_hand_over = deliveries.all_changes(before.deliveries, (_, was, now) => {
+      now?.status is not some(:sent | :refused) or was?.status is some(:unconfirmed)
+    })
+
+    kept_open =
+      tx.keeps_rule("only a reminder that was handed over ends for good", ends_after_hand_over)
+    proved require kept_open
+
+    // With the first of those rules, this means that the relay never had a missed reminder.
     was_queued = deliveries.all_changes(before.deliveries, (_, was, now) => {
       now?.status is not some(:missed) or was?.status is some(:queued)
     })

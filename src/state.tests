@@ -47,6 +47,13 @@ test "a reminder that may have reached the relay can't start over" {
   expect not is_allowed(before, state => state.deliveries.clear())
 }
 
+test "only a reminder that was handed over can end for good" {
+  var before = with_reef()
+  (was, now) = (each(Status.queued, :printing, :unconfirmed), each(Status.sent, :refused))
+  set_status(edit before, was)
+  expect is_allowed(before, state => set_status(edit state, now)) == (was is :unconfirmed)
+}
+
 test "only a queued reminder can be missed" {
   var before = with_reef()
   expect not is_allowed(before, state => set_status(edit state, :missed))
