@@ -32,7 +32,7 @@ None.
 20. A submitted report's agreed date can't be set or taken back.
 21. An agreed date never outlasts its report, or passes to another budget period's.
 22. Correcting an extension never moves a date that was agreed under it.
-23. Mail that was only printed can still go while it's current.
+23. Mail that was only printed, or was refused before its last line, can still go while it's current.
 
 ## Other rules
 - A month later keeps the day of the month, or is the last day of a month that's too short. So a
@@ -86,10 +86,12 @@ None.
   the next day at the latest. One that a fast clock sent early isn't sent again.
 - A reminder counts as handed over just before its last line is sent. Marking the report submitted
   stops it up to that moment.
-- A reminder whose address the relay doesn't know is `refused`, and can't be sent again. At most
-  other refusals, such as "relay access denied", it's retried for as long as it's current.
-- A `printed` reminder that's queued anew is like any other queued one. So it may end `missed` or
-  `dropped`, and a trial that starts before the relay has taken it prints it again.
+- A reminder is `refused` if the relay's reply may be about its address or its text. At most other
+  refusals, such as "relay access denied", it stays `queued` and is retried within minutes.
+- One that's `refused` before its last line may be offered twice as a day begins. A change to its
+  award, its award's marks or its sponsor also queues it anew.
+- A `printed` or `refused` reminder that's queued anew is like any other queued one. So it may end
+  `missed` or `dropped`, and a trial that starts before the relay has taken it prints it.
 - A queued reminder that's no longer current ends at its next try. It's `missed` if its award then
   still has that report, unsubmitted and with that due date, and that address and lead time. Any
   other is `dropped`. It stays that way, even if the report is submitted, unless it becomes current
@@ -114,8 +116,8 @@ None.
   refused request.
 - A quiet day lasts while the office's date is the one that the edit's time falls on. So an edit
   under a fast clock doesn't hold notices until that time comes.
-- Notices that are already queued go on through a quiet day. One that was dropped or missed isn't
-  queued again until it's over.
+- Notices that are already queued go on through a quiet day. One that was dropped, missed, printed
+  or refused isn't queued again until it's over.
 - On the outstanding list, `last_sent` counts mail to anyone, contacts included, and only what's
   `sent`. `investigator` never matches a contact. A `from` that can't be read gives the first page.
 - Limits: 1,000 sponsors with 2,000 holidays each, and 2,000 awards. An award may have 200 budget

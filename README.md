@@ -70,6 +70,13 @@ due date passed. An unconfirmed one may or may not have arrived, and is never se
 A printed one was only printed, under `SMTP=log`. It isn't printed again, and doesn't count as sent.
 Once the service runs with a real relay, it's queued anew if it's still the one to send.
 
+Whether a refused one is tried again depends on when the relay refused it.
+- **Before its last line was sent,** as for "550 relay not permitted" or "550 no such user": while
+  it's still the one to send, it's queued anew whenever the service starts and as each day begins.
+  So after mending the relay, restart the service, or wait for the next day.
+- **After its last line,** as for "552 too large": it's never offered again, since the relay has had
+  it. Nor is any that a release from before this rule listed as refused.
+
 Staff should follow up on missed reminders, which `GET /reminders?status=missed` lists, on refused
 and unconfirmed ones, and on any that stay queued.
 
@@ -205,14 +212,17 @@ gets the last line of its mail.
 
 The rest of these hold for notices too, with a chase day in place of a lead time.
 
-- A review queues each of the award's current reminders that's new, dropped or missed, and outside a
-  trial, each that was printed. It touches no other, and queues no notice on the day of the award's
-  last edit. Which requests count as edits, and that `SMTP=log` makes a trial, are only tested.
-- The next review is set for no later than the start of the day when there's more to queue. It's set
-  for right away when the award, its sponsor or its submitted marks are found to have changed.
-  Finding those changes is only tested.
+- A review queues each of the award's current reminders that's new, dropped, missed or was refused
+  before it was handed over, and outside a trial, each that was printed. It touches no other, and
+  queues no notice on the day of the award's last edit. Which requests count as edits, and that
+  `SMTP=log` makes a trial, are only tested.
+- The next review is set for no later than the start of the day when another reminder becomes
+  current, or a quiet day ends. It's set for right away when the award, its sponsor or its submitted
+  marks are found to have changed. Finding those changes is only tested, and so is the review at
+  each start and on the day after a refusal.
 - A reminder is recorded as handed over only while it's queued and current, so never while its
   report is marked submitted. After that, no route or job can queue it again.
+- No route or job can record a reminder as sent, or as refused for good, unless it was handed over.
 - A mail goes only to its reminder's address, and isn't completed until the reminder is recorded as
   handed over, or in a trial, as printed. That this record is on the disk by then is only tested.
 - When a queued reminder ends unsent because it's no longer current, it's recorded as missed if its

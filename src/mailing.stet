@@ -2,7 +2,7 @@
 //
 // A relay only takes a mail when it gets the line that completes it. Just before that line, one
 // change checks that the reminder is still wanted, and saves that it's been handed over. A failure
-// before that change is retried, and nothing after it is.
+// or a refusal before that change is retried, and nothing after it is.
 import settings
 import smtp
 import time { Date }
@@ -154,7 +154,8 @@ fn record(edit state: State, edit tx: Tx, reminder: Reminder, outcome: Outcome) 
   status: Status = match (was, outcome) {
     (:unconfirmed, :sent) => :sent
     (:printing, _) => :printed
-    (:queued | :unconfirmed, :refused) => :refused
+    (:queued, :refused) => :refused_early
+    (:unconfirmed, :refused) => :refused
     (:queued, :not_wanted) => if reminders.still_applies(state, reminder) {
       :missed
     } else {
@@ -168,6 +169,9 @@ fn record(edit state: State, edit tx: Tx, reminder: Reminder, outcome: Outcome) 
 
   // It may have become wanted again while the job was ending.
   if outcome is :not_wanted { state.checks.put(reminder.award, tx.now) }
+  if status is :refused_early {
+    reminders.check_by_tomorrow(edit state, reminder.award, tx.now)
+  }
 }
 
 // Returns none if the reminder shouldn't be sent.

@@ -189,6 +189,16 @@ test "an address that the relay rejects is listed as refused" {
   })
 }
 
+test "a reminder stays queued if the relay rejects its sender before it hears the address" {
+  with_award(() => {
+    greet()
+    _ = relay_says("550 Sender verify failed")
+    close("smtp")
+    wait(5s)
+    expect listed_reminders("status=queued").size == 1
+  })
+}
+
 test "a mail that the relay has had in full isn't offered again, even if it says to try later" {
   with_award(() => {
     begin_conversation()

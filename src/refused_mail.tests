@@ -9,7 +9,8 @@ with scenarios
 // then gives its reply.
 table Relay     | takes: Int | reply: Str                 | status: Str {
   good          | 3          | "250 taken"                | "sent"
-  bad_sender    | 0          | "550 Sender verify failed" | "refused"
+  size_limit    | 0          | "552 5.3.4 too large"      | "refused"
+  bad_sender    | 1          | "550 Sender verify failed" | "refused"
   not_permitted | 1          | "550 relay not permitted"  | "refused"
   no_such_user  | 1          | "550 5.1.1 no such user"   | "refused"
   no_data       | 2          | "552 5.3.4 too large"      | "refused"

@@ -191,6 +191,20 @@ fn check_all_on_each_date() {
   }
 }
 
+// Has the award looked at again as the next day begins, unless it's to be looked at sooner.
+pub fn check_by_tomorrow(edit state: State, id: Str, now: Moment) {
+  claim identical(state, State { ..old state, checks: state.checks })
+  claim state.checks.differs_only_at((old state).checks, id)
+  claim if (old state).checks.row(id) is some(was) {
+    state.checks.row(id) is some(next) and next <= was
+  }
+
+  tomorrow = office_date(now).plus_days(1) else return
+  begins = settings.Given<Zone>.get().start_of_day(tomorrow)
+  if state.checks.get(id) is some(next) and next <= begins { return }
+  state.checks.put(id, begins)
+}
+
 fn check_when_due(is_trial: Bool) {
   jobs.when_due(
     database,
@@ -220,12 +234,13 @@ spec fn is_released(state: State, reminder: Reminder, office: Zone, day: Date) -
 // Whether a reminder with this row has yet to reach its person, and isn't on its way. A trial has
 // nothing more to do for one that it has printed.
 spec fn is_missing(row: Delivery?, is_trial: Bool) -> Bool {
-  row?.status is none | some(:dropped | :missed) or (row?.status is some(:printed) and not is_trial)
+  row?.status is none | some(:dropped | :missed | :refused_early)
+    or (row?.status is some(:printed) and not is_trial)
 }
 
 fn needs_queuing(status: Status?, is_trial: Bool) -> Bool {
   match status {
-    none | some(:dropped | :missed) => true
+    none | some(:dropped | :missed | :refused_early) => true
     some(:printed) => not is_trial
     some(:queued | :unconfirmed | :sent | :refused | :printing) => false
   }
@@ -343,13 +358,13 @@ fn next_reminder_date(state: State, award: Award, today: Date) -> Date? {
 type ListedStatus = queued | dropped | unconfirmed | sent | refused | missed | printed
 
 table listed_as(status: Status) -> ListedStatus {
-  :queued               => :queued
-  :dropped              => :dropped
-  :unconfirmed          => :unconfirmed
-  :sent                 => :sent
-  :refused              => :refused
-  :missed               => :missed
-  :printing or :printed => :printed
+  :queued                    => :queued
+  :dropped                   => :dropped
+  :unconfirmed               => :unconfirmed
+  :sent                      => :sent
+  :refused or :refused_early => :refused
+  :missed                    => :missed
+  :printing or :printed      => :printed
 }
 
 pub type PageSize = Int where 1 <= it <= 1_000

@@ -129,11 +129,22 @@ pub fn Reminder.key(self) -> ReminderKey { (@award, @report, @due, @lead_days, @
 // - dropped: it stopped being wanted before it was sent. It's queued again if that changes.
 // - unconfirmed: it was handed to the relay, which hasn't said that it took it.
 // - sent: the relay took it.
-// - refused: the relay rejected the address or the mail for good.
+// - refused: the relay rejected it after its last line. In old data, it may have been before.
 // - missed: its time passed before it was handed over. It's queued again if it becomes current.
 // - printing: SMTP=log is printing it, and its job hasn't ended.
 // - printed: it was only printed. It's queued again if it's current when there's a real relay.
-pub type Status = queued | dropped | unconfirmed | sent | refused | missed | printing | printed
+// - refused_early: the relay rejected it before its last line. It's queued again while it's
+//   current.
+pub type Status =
+  | queued
+  | dropped
+  | unconfirmed
+  | sent
+  | refused
+  | missed
+  | printing
+  | printed
+  | refused_early
 
 // What has become of a reminder, and since when.
 pub data Delivery { status: Status, at: Moment }
@@ -291,7 +302,7 @@ pub State is saved_state.Stored {
 
     stays_handed_over = deliveries.all_changes(before.deliveries, (_, was, now) => {
       match was?.status {
-        none | some(:queued | :dropped | :missed | :printing | :printed) => true
+        none | some(:queued | :dropped | :missed | :printing | :printed | :refused_early) => true
         some(:unconfirmed) => now?.status is some(:sent | :refused)
         some(:sent | :refused) => false
       }
@@ -323,7 +334,7 @@ pub State is saved_state.Stored {
         match now?.status {
           some(:unconfirmed | :printing) => not submissions.has((award, report))
           some(:sent) => was?.status is some(:unconfirmed)  // It can't skip the check above.
-          none | some(:queued | :dropped | :missed | :refused | :printed) => true
+          none | some(:queued | :dropped | :missed | :refused | :printed | :refused_early) => true
         }
       },
     )

@@ -42,7 +42,10 @@ test "a reminder that may have reached the relay can't start over" {
   set_status(edit before, each(Status.unconfirmed, Status.sent, Status.refused))
   expect not is_allowed(
     before,
-    state => set_status(edit state, each(Status.queued, :dropped, :missed, :printing, :printed)),
+    state => set_status(
+      edit state,
+      each(Status.queued, :dropped, :missed, :printing, :printed, :refused_early),
+    ),
   )
   expect not is_allowed(before, state => state.deliveries.clear())
 }
