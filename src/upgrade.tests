@@ -106,3 +106,28 @@ test "an award that was stored before agreed dates reads as it did, and repeats 
     expect since.outgoing_calls("MAIL").is_empty() and listed_reminders("status=sent").size == 2
   })
 }
+
+// The last release that never retried a refusal wrote this, and gave these replies for it. Its
+// award reef has a submitted report, and a date that was agreed under an extension. It has four
+// current reminders: sent, unconfirmed, refused at the address and refused after the last line.
+const unretried_data = embed "../test/data_before_retries/"
+const unretried_page: [u8] = embed "../test/replies_before_retries/page.json"
+const unretried_calendar: [u8] = embed "../test/replies_before_retries/calendar.csv"
+const unretried_reminders: [u8] = embed "../test/replies_before_retries/reminders.json"
+
+test "data from before refusals were retried reads as it did, and none of its mail is offered again" {
+  with_server(() => {
+    kill()
+    for (name, bytes) in unretried_data { write_file("old/{name}", bytes) }
+    since = checkpoint()
+    start(["DATA=old"])
+    expect staff().delete("/awards/reef/extensions/2027-09-30").text_at("error") == "agreed"
+    expect agree("final", "2027-04-01").status() == 200
+    pass_days_to("03-03")
+
+    expect staff().get("/awards/reef").bytes() == unretried_page
+    expect staff().get("/calendar.csv").bytes() == unretried_calendar
+    expect staff().get("/reminders").bytes() == unretried_reminders
+    expect since.outgoing_calls("MAIL").is_empty()
+  })
+}

@@ -1,0 +1,2 @@
+
+838217175 8106 20 2 3402
