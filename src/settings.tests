@@ -35,6 +35,7 @@ test "no setting that's missing or wrong lets the service open its data" {
       "MAIL_FROM=research",
       "SMTP_LOGIN=office:secret",
       "SMTP_TLS=flase",
+      "SSL_CERT_FILE=nope.pem",
       "TIME_ZONE=Chicago",
       "HOST=no/host",
       "PORT=80800",

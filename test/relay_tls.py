@@ -3,12 +3,15 @@
 import base64
 import datetime
 import os
+import pathlib
 import socketserver
 import ssl
 import subprocess
 import threading
 
-from support.service import RELAY_PORT, TOKEN, call, count_reminders, running, wait_until
+from support.service import (
+    RELAY_PORT, TOKEN, call, count_reminders, environment_with, running, wait_until
+)
 
 USER, PASSWORD = "office", "p@ss:w0rd-for-the-relay"
 LOGIN = f"{USER}:{PASSWORD}@localhost"
@@ -109,6 +112,16 @@ def try_reminder(folder, status, certificate="campus", password=PASSWORD, **sett
     return [command for command in relay.heard if not command.startswith("QUIT")]
 
 
+def files_in(folder):
+    return {path: path.read_bytes() for path in pathlib.Path(folder).iterdir()}
+
+
+def expect_wrong_roots(**settings):
+    program, environment = os.environ["PROGRAM"], environment_with(**settings)
+    ended = subprocess.run([program], env=environment, capture_output=True, text=True, timeout=20)
+    assert ended.returncode == 2 and "SSL_CERT_FILE" in ended.stderr, (settings, ended)
+
+
 make_certificate("authority", "keyUsage=keyCertSign")
 make_certificate("stranger", "keyUsage=keyCertSign")
 make_certificate("campus", "subjectAltName=DNS:localhost", "authority")
@@ -137,6 +150,21 @@ for folder, impostor, commands in [
 assert try_reminder("wrong", "queued", password="a-newer-one") == SECURING + ["AUTH in TLS"]
 assert try_reminder("missing", "queued", SMTP_LOGIN=None) == SECURING + ["MAIL in TLS"]
 assert try_reminder("tls-off", "queued", SMTP_TLS="false", SMTP_LOGIN=None) == ["EHLO", "MAIL"]
+
+# Roots that can't be used stop the service before it opens its data, even if it needs no TLS.
+os.mkdir("folder")
+open("empty.pem", "w").close()
+stored = files_in("login")
+for roots in ["nope.pem", "folder", "empty.pem", "authority.key"]:
+    for relay in [{"SMTP_TLS": None}, {"SMTP_TLS": "false"}, {"SMTP": "log", "SMTP_TLS": None}]:
+        for folder in ["new", "login"]:
+            expect_wrong_roots(**relay, SSL_CERT_FILE=roots, DATA=folder)
+assert not os.path.exists("new") and files_in("login") == stored
+
+os.symlink(os.path.abspath("authority.pem"), "linked.pem")
+for roots in [None, "", "linked.pem"]:
+    with running(SSL_CERT_FILE=roots, DATA="login"):
+        assert count_reminders("status=sent") == 1
 
 with open("service.log") as log:
     logged = log.read()

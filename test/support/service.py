@@ -11,16 +11,22 @@ RELAY_PORT = PORT + 1
 TOKEN = "a-token-for-the-scripts"
 
 
-@contextlib.contextmanager
-def running(**changes):
-    """Runs the service with these changes to its settings. None leaves one unset."""
+def environment_with(**changes):
+    """Returns the service's environment, with these changes. None leaves a setting unset."""
     settings = {
         "STAFF_TOKENS": f"ann:{TOKEN}",
         "SMTP": f"127.0.0.1:{RELAY_PORT}",
         "SMTP_TLS": "false",
         "MAIL_FROM": "research@uni.example",
     } | changes
-    environment = {name: value for name, value in (dict(os.environ) | settings).items() if value}
+    environment = dict(os.environ) | settings
+    return {name: value for name, value in environment.items() if value is not None}
+
+
+@contextlib.contextmanager
+def running(**changes):
+    """Runs the service with these changes to its settings."""
+    environment = environment_with(**changes)
     with open("service.log", "a") as log:
         service = subprocess.Popen(
             [os.environ["PROGRAM"]], env=environment, stdout=subprocess.PIPE, stderr=log
