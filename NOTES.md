@@ -81,7 +81,8 @@ None.
 - The relay may take five minutes over each reply, and ten to confirm a mail, as SMTP allows.
 - A relay that can't be trusted, or that rejects the login, is retried like one that's down.
 - A wrong setting stops the service before it opens its data. `SMTP_LOGIN` with `SMTP_TLS=false` is
-  one, whatever `SMTP` is. Its message names both, and doesn't show the password.
+  one, whatever `SMTP` is. Its message names both, and doesn't show the password. So is an
+  `SSL_CERT_FILE` with no certificate that can be read, even if the relay needs no TLS.
 - A changed time zone holds from the next start. If the clock has been wrong, reminders resume by
   the next day at the latest. One that a fast clock sent early isn't sent again.
 - A reminder counts as handed over just before its last line is sent. Marking the report submitted

@@ -17,7 +17,7 @@ calendar as CSV. NOTES.md has the finer rules.
 | `MAIL_FROM` | The address that reminders and notices come from |
 | `SMTP_LOGIN` | Optional: `user:password@host`, if the relay wants a login. It needs TLS |
 | `SMTP_TLS` | Optional: `false` for a relay on this machine that has no TLS and no login |
-| `SSL_CERT_FILE` | Optional: the roots to trust, if the relay's certificate is from a campus authority |
+| `SSL_CERT_FILE` | Optional: a PEM file of the roots to trust, if the relay's certificate is from a campus authority. The service won't start unless it can read a certificate there |
 | `TIME_ZONE` | The office's zone, such as `America/Chicago`. The default is UTC |
 | `HOST`, `PORT`, `DATA` | Where it listens and keeps its data: `127.0.0.1`, `8080` and `data` by default |
 | `HOSTS` | The names that it's called by, once it's deployed |
@@ -265,12 +265,16 @@ A change is refused if it would break one of these.
 - That the relay is reached over TLS and logged in to. A relay with no TLS, or with a certificate
   that's untrusted or for another host, gets neither the password nor the mail. That's tried with
   STARTTLS on a real socket. Port 465, which uses TLS from the start, isn't tested.
+- That a wrong setting stops the service before it opens its data.
 - That a relay gets the mail even if it's as slow as SMTP allows.
 - That editing an award's budget periods never changes which periods' reports are submitted, and
   that a save is accepted if each submitted report still counts from the same day.
 - That upgrading an earlier release's data changes no date, even if the upgrade is cut short.
 - That awards from before notices aren't chased until they're given chase days.
-- That data from before agreed dates gives the same page and CSV, and repeats no mail.
+- That data from before agreed dates, or before refusals were retried, gives the same page and CSV,
+  and repeats no mail.
+- That printed mail isn't printed twice, and that it and mail refused before its last line do reach
+  a working relay, once.
 - That no reply tells a stranger whether an award exists.
 - That an award's page, the CSV, the outstanding list and the mail agree with a plain model, through
   generated extensions, agreed dates, holidays, submitted marks, edits, restarts, trials and passing

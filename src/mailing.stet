@@ -7,6 +7,7 @@ import settings
 import smtp
 import time { Date }
 import zone
+import server/config
 import server/jobs { Queue }
 import server/mail
 import server/rules
@@ -19,6 +20,12 @@ pub fn sender_from_settings() -> smtp.Mailbox {
   address = settings.parsed("MAIL_FROM", smtp.Address.parse, "an email address")
     else fail settings.invalid("MAIL_FROM", "it isn't set")
   smtp.Mailbox { name: "Research Office", address }
+}
+
+// TLS reads SSL_CERT_FILE by itself, but not until there's mail to send, and then blames the relay.
+pub fn check_trusted_roots() {
+  roots = settings.path("SSL_CERT_FILE") else return
+  _ = config.load_trust(roots) catch e { fail settings.invalid("SSL_CERT_FILE", "{e}") }
 }
 
 // Returns whether this run is a trial, whose relay prints each mail instead of sending it.

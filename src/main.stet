@@ -58,6 +58,7 @@ fn main() {
 
   // Check the settings first, since opening the data may upgrade it, and that can't be undone.
   http_config.validate(host)
+  mailing.check_trusted_roots()
   _ = mailing.relay_from_settings()
   with settings.Given = settings.give(office_zone), saved_state.Store = database.open() {
     upgrade.add_cutoffs()
