@@ -77,6 +77,13 @@ with running():
     timed("PUT", agreed[0], {"date": day(DEADLINES)})
     timed("DELETE", f"{second}/extensions/{day(DEADLINES + EXTENSIONS - 1)}", status=409)
 
+    # Every report of the third is submitted, so each is checked when the award is saved.
+    third = f"/awards/{award_id(2)}"
+    for report in award["reports"]:
+        call("PUT", f"{third}/reports/{report['id']}/submitted")
+    timed("PUT", third, award | {"title": "renamed"})
+    timed("PUT", third, award | {"end": day(DEADLINES + 1)}, 409)
+
 with running():
     deadlines = json.loads(timed("GET", second))["deadlines"]
     assert [row["agreed"] for row in deadlines] == [day(DEADLINES)] * DEADLINES
