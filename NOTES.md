@@ -91,6 +91,7 @@ None.
   refusals, such as "relay access denied", it stays `queued` and is retried within minutes.
 - One that's `refused` before its last line may be offered twice as a day begins. A change to its
   award, its award's marks or its sponsor also queues it anew.
+- A trial that's killed may list a reminder as `printed` that it was just about to print.
 - A `printed` or `refused` reminder that's queued anew is like any other queued one. So it may end
   `missed` or `dropped`, and a trial that starts before the relay has taken it prints it.
 - A queued reminder that's no longer current ends at its next try. It's `missed` if its award then

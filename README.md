@@ -90,8 +90,8 @@ change the day that a submitted report's term counts from: the award's start, it
 extension, or the last day of the report's budget period. Changing its days or months is allowed.
 
 - To correct such a day, take the report's mark back, save the award, and mark the report again.
-- To reuse the id for a renewal, take back every mark, `DELETE` the award and enter the renewal.
-  Saving over the old award would keep its extensions and agreed dates.
+- To reuse the id for a renewal, take back every mark, and then save it. That keeps the old award's
+  extensions and agreed dates, so if it has any, `DELETE` it before you save.
 
 ## Setting one report's date
 
@@ -200,7 +200,8 @@ CSV show are only tested. So is what saving an award does to its agreed dates.
 ### Proved about reminders and notices
 A reminder or a notice is *current* on the days when it's the one to send. The service reviews each
 award from time to time, and queues those. One is recorded as *handed over* just before the relay
-gets the last line of its mail.
+gets the last line of its mail. A *trial* is a run that only prints mail. That a run is one just if
+`SMTP` is `log` is only tested.
 
 - On any day, an award's current reminders are one to each investigator, for each report that isn't
   submitted or overdue, at the latest lead time that has come. There are no others.
@@ -214,8 +215,7 @@ The rest of these hold for notices too, with a chase day in place of a lead time
 
 - A review queues each of the award's current reminders that's new, dropped, missed or was refused
   before it was handed over, and outside a trial, each that was printed. It touches no other, and
-  queues no notice on the day of the award's last edit. Which requests count as edits, and that
-  `SMTP=log` makes a trial, are only tested.
+  queues no notice on the day of the award's last edit. Which requests count as edits is only tested.
 - The next review is set for no later than the start of the day when another reminder becomes
   current, or a quiet day ends. It's set for right away when the award, its sponsor or its submitted
   marks are found to have changed. Finding those changes is only tested, and so is the review at

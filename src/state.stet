@@ -320,7 +320,7 @@ pub State is saved_state.Stored {
       tx.keeps_rule("only a reminder that was handed over ends for good", ends_after_hand_over)
     proved require kept_open
 
-    // With the first of those rules, this means that the relay never had a missed reminder.
+    // Nothing that was handed over is queued again, so the relay never had a missed reminder.
     was_queued = deliveries.all_changes(before.deliveries, (_, was, now) => {
       now?.status is not some(:missed) or was?.status is some(:queued)
     })
