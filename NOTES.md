@@ -32,7 +32,8 @@ None.
 20. A submitted report's agreed date can't be set or taken back.
 21. An agreed date never outlasts its report, or passes to another budget period's.
 22. Correcting an extension never moves a date that was agreed under it.
-23. Mail that was only printed, or was refused before its last line, can still go while it's current.
+23. Mail that was only printed, or was refused before its last line, can still go while it's
+    current.
 
 ## Other rules
 - A month later keeps the day of the month, or is the last day of a month that's too short. So a

@@ -215,7 +215,8 @@ The rest of these hold for notices too, with a chase day in place of a lead time
 
 - A review queues each of the award's current reminders that's new, dropped, missed or was refused
   before it was handed over, and outside a trial, each that was printed. It touches no other, and
-  queues no notice on the day of the award's last edit. Which requests count as edits is only tested.
+  queues no notice on the day of the award's last edit. Which requests count as edits is only
+  tested.
 - The next review is set for no later than the start of the day when another reminder becomes
   current, or a quiet day ends. It's set for right away when the award, its sponsor or its submitted
   marks are found to have changed. Finding those changes is only tested, and so is the review at

@@ -306,6 +306,7 @@ fn check_award(edit state: State, edit tx: Tx, id: Str, office: Zone, is_trial: 
       }
     }
 
+    // Each one that's been queued so far has its job.
     invariant every other: Reminder {
       if owed[..done].has(other) and is_missing(was.row(key_of(other)), is_trial) {
         add_job(reminder: other) called
