@@ -5,9 +5,9 @@ import server/scenarios {
   Checkpoint, Reply, anonymous, becomes_true, power_loss, set_peer, start, wait,
 }
 import ./office {
-  agree, extend, reef_award, days_mailed, go_to, last_mail, listed_reminders, one_year_award,
-  outstanding, pass_days_to, save_reef, set_holidays, staff, submit, take_back_date, unsubmit,
-  with_one_year_award, with_reef,
+  agree, days_mailed, extend, go_to, last_mail, listed_reminders, one_year_award, outstanding,
+  pass_days_to, reef_award, save_reef, set_holidays, staff, submit, take_back_date, unsubmit,
+  with_reef,
 }
 
 with scenarios
@@ -309,7 +309,7 @@ fn expect_withdrawal_refused(new_end: Str, code: Str) {
 }
 
 test "an extension can only be corrected once the dates that were agreed under it are taken back" {
-  with_one_year_award(() => {
+  with_reef(one_year_award, _ => {
     expect extend("2027-03-01", "2027-09-30").status() == 201
     _ = agree("final", "2027-10-15")
     expect_withdrawal_refused("2027-09-30", "agreed")
@@ -326,7 +326,7 @@ test "an extension can only be corrected once the dates that were agreed under i
 }
 
 test "an agreed date only holds the extensions that were recorded before it was last set" {
-  with_one_year_award(() => {
+  with_reef(one_year_award, _ => {
     _ = agree("final", "2027-05-14")
     _ = extend("2027-03-01", "2027-09-30")
     expect dates_of(page(), "final") == "2027-11-15, agreed 2027-05-14"

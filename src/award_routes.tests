@@ -1,6 +1,6 @@
 import tasks
 import server/scenarios { Reply, power_loss, start, wait }
-import ./office { due_dates, extend, reef_award, set_holidays, staff, submit, unsubmit, with_award }
+import ./office { due_dates, extend, reef_award, set_holidays, staff, submit, unsubmit, with_reef }
 
 with scenarios
 
@@ -10,7 +10,7 @@ fn save_with(original: Str, replacement: Str) -> Reply {
 }
 
 test "an award's deadlines are listed by date, and outlast a power loss" {
-  with_award(() => {
+  with_reef(reef_award, _ => {
     power_loss()
     start([])
     award = staff().get("/awards/reef")
@@ -22,7 +22,7 @@ test "an award's deadlines are listed by date, and outlast a power loss" {
 }
 
 test "deadlines follow a change to the holidays or to the terms" {
-  with_award(() => {
+  with_reef(reef_award, _ => {
     set_holidays(["2027-07-30"])
     expect staff().get("/awards/reef").text_at("deadlines.1.due") == "2027-08-02"
 
@@ -32,7 +32,7 @@ test "deadlines follow a change to the holidays or to the terms" {
 }
 
 test "budget periods can be uneven" {
-  with_award(() => {
+  with_reef(reef_award, _ => {
     changed =
       save_with(`"roll"`, `"period_ends": ["2026-12-31", "2027-12-31", "2028-06-30"], "roll"`)
     expect due_dates(changed).starts_with(
@@ -60,7 +60,7 @@ test "terms that make no sense are refused, and change nothing" {
     (`"roll"`, `"period_ends": ["2029-06-30", "2028-06-30"], "roll"`, "period_ends"),
   ]
 
-  with_award(() => {
+  with_reef(reef_award, _ => {
     saved = staff().get("/awards/reef").body
     for (original, replacement, field) in cases {
       reply = save_with(original, replacement)
@@ -73,7 +73,7 @@ test "terms that make no sense are refused, and change nothing" {
 }
 
 test "an award can be removed" {
-  with_award(() => {
+  with_reef(reef_award, _ => {
     expect staff().delete("/awards/reef").status() == 204
     expect staff().delete("/awards/reef").status() == 404
     expect staff().get("/awards/reef").status() == 404
@@ -81,7 +81,7 @@ test "an award can be removed" {
 }
 
 test "an extension moves only the later deadlines, and stays when the award is edited" {
-  with_award(() => {
+  with_reef(reef_award, _ => {
     extended = extend("2028-06-01", "2028-12-31")
     expect extended.status() == 201 and extended.text_at("current_end") == "2028-12-31"
     expect due_dates(extended)
@@ -92,7 +92,7 @@ test "an extension moves only the later deadlines, and stays when the award is e
 }
 
 test "an extension has to end later than the award does, and there can be 20" {
-  with_award(() => {
+  with_reef(reef_award, _ => {
     expect extend("2028-06-01", "2028-06-30").status() == 409
     for year in 2029..2049 { expect extend("2028-06-01", "{year}-06-30").status() == 201 }
     expect extend("2028-06-01", "2049-06-30").text_at("error") == "too_many"
@@ -101,7 +101,7 @@ test "an extension has to end later than the award does, and there can be 20" {
 }
 
 test "when two people record the same extension at once, it counts once" {
-  with_award(() => {
+  with_reef(reef_award, _ => {
     statuses =
       simulate(only: [], () => tasks.map_index(2, _ => extend("2028-06-01", "2028-12-31").status()))
     expect statuses.has(201) and statuses.has(409)
@@ -110,7 +110,7 @@ test "when two people record the same extension at once, it counts once" {
 }
 
 test "extensions can be withdrawn, latest first" {
-  with_award(() => {
+  with_reef(reef_award, _ => {
     original = staff().get("/awards/reef").body
     for new_end in ["2028-12-31", "2029-06-30"] { _ = extend("2028-06-01", new_end) }
     expect staff().delete("/awards/reef/extensions/2028-12-31").status() == 409
@@ -121,7 +121,7 @@ test "extensions can be withdrawn, latest first" {
 }
 
 test "a report can be marked submitted, and the mark taken back" {
-  with_award(() => {
+  with_reef(reef_award, _ => {
     marked = submit("annual.1")
     expect marked.text_at("deadlines.1.submitted.marked_by") == "ann"
     expect marked.body.count("marked_by") == 1
@@ -134,7 +134,7 @@ test "a report can be marked submitted, and the mark taken back" {
 }
 
 test "a submitted report can't be removed by editing or removing its award" {
-  with_award(() => {
+  with_reef(reef_award, _ => {
     _ = submit("annual.2")
     expect save_with("2028-06-30", "2027-06-30").status() == 409
     expect staff().delete("/awards/reef").status() == 409

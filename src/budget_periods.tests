@@ -2,15 +2,12 @@
 import json
 import server/scenarios { Reply, checkpoint, last_as_reply, wait }
 import ./dates { on }
-import ./office {
-  go_to, reef_award, set_holidays, staff, submit, unsubmit, with_award, with_server,
-}
+import ./office { go_to, reef_award, set_holidays, staff, submit, unsubmit, with_reef, with_server }
 
 with scenarios
 
 test "adding an earlier budget period doesn't bring a reminder of a submitted report" {
-  with_award(() => {
-    since = checkpoint()
+  with_reef(reef_award, since => {
     _ = submit("annual.1")  // It's for the period that ends on 2027-06-30, and is due on July 30.
     _ = staff().put(
       "/awards/reef",
@@ -29,8 +26,7 @@ test "adding an earlier budget period doesn't bring a reminder of a submitted re
 }
 
 test "removing a budget period doesn't silence the next one's reminders" {
-  with_award(() => {
-    since = checkpoint()
+  with_reef(reef_award, since => {
     _ = submit("annual.1")
     _ = staff().put("/awards/reef", reef_award.replace("2026-07-01", "2027-07-01"))
     go_to("2028-07-20T09:00:00Z")
@@ -39,7 +35,7 @@ test "removing a budget period doesn't silence the next one's reminders" {
 }
 
 test "a submitted report's period can be corrected once its mark is taken back" {
-  with_award(() => {
+  with_reef(reef_award, _ => {
     corrected = reef_award.replace("2026-07-01", "2026-07-15")
     _ = submit("annual.1")
     refused = staff().put("/awards/reef", corrected)

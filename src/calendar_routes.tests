@@ -1,5 +1,5 @@
 import server/scenarios
-import ./office { extend, reef_award, staff, submit, with_award }
+import ./office { extend, reef_award, staff, submit, with_reef }
 
 with scenarios
 
@@ -25,7 +25,7 @@ fn summary(query: Str) -> List<Text> {
 }
 
 test "the calendar has every award's deadlines, by date" {
-  with_award(() => {
+  with_reef(reef_award, _ => {
     _ = staff().put("/awards/kelp", reef_award)
     _ = extend("2028-08-01", "2028-12-31")
     _ = submit("interim")
@@ -58,7 +58,7 @@ test "the calendar has every award's deadlines, by date" {
 }
 
 test "the calendar can be limited to a span of due dates" {
-  with_award(() => {
+  with_reef(reef_award, _ => {
     expect summary("?from=2027-07-30&to=2028-07-31")
       == ["2027-07-30 reef annual.1 no", "2028-07-31 reef annual.2 no"]
     expect summary("?to=2027-03-31").is_empty()
@@ -67,7 +67,7 @@ test "the calendar can be limited to a span of due dates" {
 }
 
 test "a title can't run as a formula or add a cell" {
-  with_award(() => {
+  with_reef(reef_award, _ => {
     _ = staff().put("/awards/reef", reef_award.replace("Coral reefs", `=SUM(1,2)\n\"x`))
     expect downloaded("")[0].title == "'=SUM(1,2)\n\"x"
   })

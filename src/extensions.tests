@@ -4,7 +4,7 @@ import server/scenarios { Reply, start }
 import ./business_days { RollRule }
 import ./dates { after, on }
 import ./fields { EnteredDate }
-import ./office { due_dates, extend, one_year_award, set_holidays, staff, with_one_year_award }
+import ./office { due_dates, extend, one_year_award, set_holidays, staff, with_reef }
 
 with scenarios
 
@@ -26,7 +26,7 @@ fn expect_dates(unrolled: Str, due: Str) {
 }
 
 test "dropping a holiday doesn't undo an extension's move, until that's recorded anew" {
-  with_one_year_award(() => {
+  with_reef(one_year_award, _ => {
     set_holidays(["2027-04-01"])
     record_extension()
     expect_dates(unrolled: "2027-10-01", due: "2027-10-01")
@@ -44,7 +44,7 @@ test "dropping a holiday doesn't undo an extension's move, until that's recorded
 }
 
 test "a new holiday rolls a deadline that an extension left, and only counts for the next one" {
-  with_one_year_award(() => {
+  with_reef(one_year_award, _ => {
     record_extension()
     expect_dates(unrolled: "2027-04-01", due: "2027-04-01")
 
@@ -59,7 +59,7 @@ test "a new holiday rolls a deadline that an extension left, and only counts for
 }
 
 test "under preceding, a new holiday doesn't undo an extension's move" {
-  with_one_year_award(() => {
+  with_reef(one_year_award, _ => {
     _ = save(one_year_award.replace("following", "preceding"))
     expect extend("2027-04-01", "2028-03-31").status() == 201
     expect_dates(unrolled: "2028-04-01", due: "2028-03-31")
@@ -70,7 +70,7 @@ test "under preceding, a new holiday doesn't undo an extension's move" {
 }
 
 test "new terms are judged by the holidays that the extension was recorded under" {
-  with_one_year_award(() => {
+  with_reef(one_year_award, _ => {
     set_holidays(["2027-04-01"])
     record_extension()
     set_holidays([])
@@ -84,7 +84,7 @@ test "new terms are judged by the holidays that the extension was recorded under
 }
 
 test "so are another sponsor and another rolling rule" {
-  with_one_year_award(() => {
+  with_reef(one_year_award, _ => {
     set_holidays(["2027-04-01"])
     record_extension()
     expect staff().put("/sponsors/nih", `{"name": "NIH", "holidays": ["2027-10-01"]}`).status()
@@ -139,7 +139,7 @@ test "an extension moves just what was due from its effective date on, whatever 
   effective: Day,
 ) {
   set_time_limit(120s)
-  with_one_year_award(() => {
+  with_reef(one_year_award, _ => {
     close_days(closed_then)
     due_then = RollRule.all.map(roll => by_report(save_daily_reports(roll), "due"))
     expect extend(date_of(effective), "2027-09-30").status() == 201
@@ -163,7 +163,7 @@ fn expect_refused(effective: Str, new_end: Str) {
 }
 
 test "an extension can't take effect before the award starts, or after its new end" {
-  with_one_year_award(() => {
+  with_reef(one_year_award, _ => {
     for effective in ["2072-03-01", "2001-03-01", "2027-10-01", "2026-03-31"] {
       expect_refused(effective, "2027-09-30")
     }
@@ -177,7 +177,7 @@ test "any extension that's recorded takes effect from the award's start through 
   tries: [(EnteredDate, EnteredDate); 12],
 ) {
   set_time_limit(120s)
-  with_one_year_award(() => {
+  with_reef(one_year_award, _ => {
     var end: Date = on("2027-03-31")
     for (effective, new_end) in tries {
       if new_end <= end {
@@ -193,7 +193,7 @@ test "any extension that's recorded takes effect from the award's start through 
 }
 
 test "an award's start can be corrected to after an extension's effective date" {
-  with_one_year_award(() => {
+  with_reef(one_year_award, _ => {
     expect extend("2026-04-01", "2027-09-30").status() == 201
     expect due_dates(save(one_year_award.replace("2026-04-01", "2026-05-01"))) == "final 2027-10-01"
   })

@@ -2,13 +2,12 @@ import server/scenarios {
   becomes_true, checkpoint, close, kill, last_as_reply, listen_at, mail_relay_address, move_clock,
   run_command, set_peer, start, wait, write,
 }
-import ./office { extend, go_to, listed_reminders, reef_award, staff, submit, unsubmit, with_award }
+import ./office { extend, go_to, listed_reminders, reef_award, staff, submit, unsubmit, with_reef }
 
 with scenarios
 
 test "each investigator is mailed once at each lead time" {
-  with_award(() => {
-    since = checkpoint()
+  with_reef(reef_award, since => {
     var lead_times_passed = 0
     for date in ["2027-03-02", "2027-03-18", "2027-03-25", "2027-03-31"] {
       go_to("{date}T00:00:00Z")
@@ -30,8 +29,7 @@ test "each investigator is mailed once at each lead time" {
 }
 
 test "editing or entering an award again doesn't repeat its reminders" {
-  with_award(() => {
-    since = checkpoint()
+  with_reef(reef_award, since => {
     go_to("2027-03-02T09:00:00Z")
     expect staff().put("/awards/reef", reef_award.replace("ada@", "Ada@")).status() == 200
     wait(5s)
@@ -43,8 +41,7 @@ test "editing or entering an award again doesn't repeat its reminders" {
 }
 
 test "reminders wait for a relay that's down" {
-  with_award(() => {
-    since = checkpoint()
+  with_reef(reef_award, since => {
     set_peer("relay", :down)
     go_to("2027-03-02T09:00:00Z")
     expect listed_reminders("status=queued").size == 2
@@ -56,8 +53,7 @@ test "reminders wait for a relay that's down" {
 }
 
 test "a waiting reminder is dropped if its report is submitted, moved or removed" {
-  with_award(() => {
-    since = checkpoint()
+  with_reef(reef_award, since => {
     set_peer("relay", :down)
     go_to("2027-03-02T09:00:00Z")
     reply = match each(0..3) {
@@ -74,8 +70,7 @@ test "a waiting reminder is dropped if its report is submitted, moved or removed
 }
 
 test "a dropped reminder is sent after all if the report wasn't really submitted" {
-  with_award(() => {
-    since = checkpoint()
+  with_reef(reef_award, since => {
     set_peer("relay", :down)
     go_to("2027-03-02T09:00:00Z")
     _ = submit("interim")
@@ -117,7 +112,7 @@ fn relay_says(line: Str) -> Text {
 }
 
 test "a mail isn't completed if its report is submitted while the relay is being slow" {
-  with_award(() => {
+  with_reef(reef_award, _ => {
     begin_conversation()
     expect relay_says("250 ok").starts_with("DATA")
     is_submitted = each(true, false)
@@ -137,7 +132,7 @@ fn expect_sent_despite(pauses: [Duration]) {
     ("250 taken", "QUIT"),
   ]
 
-  with_award(() => {
+  with_reef(reef_award, _ => {
     await_call()
     _ = write("smtp", "", 3s)  // This takes the call, so that a later try can't stand in for it.
     for at, (reply, next) in exchanges {
@@ -171,7 +166,7 @@ test "a relay that takes nearly five minutes over every reply gets the mail" {
 }
 
 test "a relay that stays silent is given up on, and the reminder is offered again" {
-  with_award(() => {
+  with_reef(reef_award, _ => {
     begin_conversation()
     wait(301s)
     listen_at("smtp", 2525)
@@ -181,7 +176,7 @@ test "a relay that stays silent is given up on, and the reminder is offered agai
 }
 
 test "an address that the relay rejects is listed as refused" {
-  with_award(() => {
+  with_reef(reef_award, _ => {
     begin_conversation()
     _ = relay_says("550 5.1.1 no such user")
     close("smtp")
@@ -190,7 +185,7 @@ test "an address that the relay rejects is listed as refused" {
 }
 
 test "a reminder stays queued if the relay rejects its sender before it hears the address" {
-  with_award(() => {
+  with_reef(reef_award, _ => {
     greet()
     _ = relay_says("550 Sender verify failed")
     close("smtp")
@@ -200,7 +195,7 @@ test "a reminder stays queued if the relay rejects its sender before it hears th
 }
 
 test "a mail that the relay has had in full isn't offered again, even if it says to try later" {
-  with_award(() => {
+  with_reef(reef_award, _ => {
     begin_conversation()
     _ = relay_says("250 ok")
     _ = relay_says("354 go on")
@@ -212,7 +207,7 @@ test "a mail that the relay has had in full isn't offered again, even if it says
 }
 
 test "a reminder waits for a relay that wants a login, and is sent once that's mended" {
-  with_award(() => {
+  with_reef(reef_award, _ => {
     greet()
     _ = relay_says("530 5.7.0 log in first")
     close("smtp")
@@ -240,7 +235,7 @@ test "it won't start with settings that would send mail or a password to the wro
     ("SMTP_LOGIN=office:hunter2", 1, "user:password@HOST"),
   ]
 
-  with_award(() => {
+  with_reef(reef_award, _ => {
     kill()
     for (setting, exit_code, reason) in cases {
       ended = run_command("SMTP=relay.uni.example:587 {setting}")
@@ -251,7 +246,7 @@ test "it won't start with settings that would send mail or a password to the wro
 }
 
 test "with SMTP=log, each reminder is printed once and listed as printed" {
-  with_award(() => {
+  with_reef(reef_award, _ => {
     kill()
     start(["SMTP=log"])
     since = checkpoint()

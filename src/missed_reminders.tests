@@ -2,9 +2,7 @@
 import server/scenarios {
   becomes_true, checkpoint, close, day, kill, move_clock, wait, listen_at, set_peer, start, write,
 }
-import ./office {
-  go_to, listed_reminders, one_year_award, set_holidays, staff, submit, with_one_year_award,
-}
+import ./office { go_to, listed_reminders, one_year_award, set_holidays, staff, submit, with_reef }
 
 with scenarios
 
@@ -31,7 +29,7 @@ fn take_mail() -> Text {
 }
 
 test "a reminder that the relay denies until its time has passed is missed, and stays so" {
-  with_one_year_award(() => {
+  with_reef(one_year_award, _ => {
     start(["SMTP=127.0.0.1:2525", "SMTP_TLS=false"])
     expect staff().put("/awards/kelp", one_year_award).status() == 201
     go_to("2027-03-25T09:00:00Z")
@@ -93,7 +91,7 @@ fn Edit.make(self) {
 
 // Runs the scene with the 7-day reminder queued, and the relay down.
 fn with_waiting_reminder(scene: fn()) {
-  with_one_year_award(() => {
+  with_reef(one_year_award, _ => {
     set_peer("relay", :down)
     go_to("2027-03-25T09:00:00Z")
     expect listed_reminders("status=queued") == [week_before]
@@ -139,7 +137,7 @@ test "a reminder is missed if the service is stopped until after the due date" {
 }
 
 test "a reminder whose time passes while the relay is being slow is missed, and isn't completed" {
-  with_one_year_award(() => {
+  with_reef(one_year_award, _ => {
     start(["SMTP=127.0.0.1:2525", "SMTP_TLS=false"])
     listen_at("smtp", 2525)
     go_to("2027-04-01T23:58:00Z")

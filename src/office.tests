@@ -49,15 +49,6 @@ pub const reef_award = """
   }
   """
 
-// Runs the scene with the sponsor nsf, which has no holidays, and its award reef.
-pub fn with_award(scene: fn()) {
-  with_server(() => {
-    set_holidays([])
-    expect staff().put("/awards/reef", reef_award).status() == 201
-    scene()
-  })
-}
-
 // Its one report's unrolled date is Thursday 2027-04-01.
 pub const one_year_award = """
   \{
@@ -71,15 +62,6 @@ pub const one_year_award = """
     "reports": [\{"kind": "final", "due": \{"days": 1}, "after": "end"}]
   }
   """
-
-// Like `with_award`, but reef is `one_year_award`.
-pub fn with_one_year_award(scene: fn()) {
-  with_server(() => {
-    set_holidays([])
-    expect staff().put("/awards/reef", one_year_award).status() == 201
-    scene()
-  })
-}
 
 // Returns `one_year_award`, with a reminder on the day before it's due, and these settings.
 pub fn award_with(settings: Str) -> Text { one_year_award.replace("[7, 1]", "[1], {settings}") }
@@ -97,11 +79,11 @@ pub fn save_reef(body: Str) {
   expect staff().put("/awards/reef", body).status() is 200 | 201
 }
 
-// Runs the scene with the sponsor nsf, and reef saved as `body` on the first day.
+// Runs the scene with the sponsor nsf, which has no holidays, and its award reef saved as `body`.
 pub fn with_reef(body: Str, scene: fn(Checkpoint)) {
   with_server(() => {
     set_holidays([])
-    save_reef(body)
+    expect staff().put("/awards/reef", body).status() == 201
     scene(checkpoint())
   })
 }

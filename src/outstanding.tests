@@ -1,8 +1,7 @@
 import server/scenarios { anonymous, becomes_true, set_peer, start, wait }
 import ./office {
   escalated_award, extend, go_to, leads_listed, one_year_award, outstanding, outstanding_pages,
-  outstanding_rows, pass_days_to, reef_award, set_holidays, staff, submit, with_award, with_reef,
-  with_server,
+  pass_days_to, reef_award, set_holidays, staff, submit, with_reef, with_server,
 }
 
 with scenarios
@@ -62,7 +61,7 @@ test "the list is narrowed by sponsor and by investigator, and never by a contac
 }
 
 test "the list is for staff, and refuses a number that's out of range" {
-  with_award(() => {
+  with_reef(reef_award, _ => {
     expect anonymous().get("/outstanding").status() == 401
     expect staff().get("/outstanding?within=366&limit=1000").status() == 200
     for query in ["within=367", "within=-1", "within=soon", "limit=0", "limit=1001"] {
@@ -73,7 +72,7 @@ test "the list is for staff, and refuses a number that's out of range" {
 }
 
 test "a report is due today for as long as it's that day at the office" {
-  with_award(() => {
+  with_reef(reef_award, _ => {
     start(["TIME_ZONE=America/Chicago"])
     go_to("2027-04-01T04:59:50Z")
     expect outstanding("within=0").is_empty()
@@ -116,7 +115,7 @@ fn add_tied(id: Str) {
 }
 
 test "pages of any size have each report once, by due date, award and report id as text" {
-  with_award(() => {
+  with_reef(reef_award, _ => {
     holidays = List.filled_by(10, at => "2027-03-{(at + 3).zero_pad(2)}")
     set_holidays(holidays.map(date => date[..]))
     for id in ["t_", "t", "t-1", "T"] { add_tied(id) }
@@ -137,7 +136,7 @@ test "pages of any size have each report once, by due date, award and report id 
 }
 
 test "the next page skips nothing if the last report shown has been submitted since" {
-  with_award(() => {
+  with_reef(reef_award, _ => {
     next = staff().get("/outstanding?within=366&limit=1").text_at("next")
     _ = submit("interim")
     expect outstanding("within=366&from={next}") == ["reef annual.1 151"]
@@ -145,7 +144,7 @@ test "the next page skips nothing if the last report shown has been submitted si
 }
 
 test "a cursor that can't be read gives the first page" {
-  with_award(() => {
+  with_reef(reef_award, _ => {
     for cursor in ["x", "..", "2027-04-01", "2027-04-01.reef", "2027-13-01.reef.interim"] {
       expect outstanding("within=31&from={cursor}") == ["reef interim 31"]
     }

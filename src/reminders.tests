@@ -1,12 +1,12 @@
 import server/scenarios { day, kill, move_clock, start, wait }
 import ./office {
-  extend, go_to, listed_reminders, reef_award, set_holidays, staff, submit, unsubmit, with_award,
+  extend, go_to, listed_reminders, reef_award, set_holidays, staff, submit, unsubmit, with_reef,
 }
 
 with scenarios
 
 test "each investigator's reminder is queued on its day" {
-  with_award(() => {
+  with_reef(reef_award, _ => {
     go_to("2027-03-01T23:59:00Z")
     expect listed_reminders().is_empty()
 
@@ -22,7 +22,7 @@ test "each investigator's reminder is queued on its day" {
 }
 
 test "a day begins in the office's time zone" {
-  with_award(() => {
+  with_reef(reef_award, _ => {
     kill()
     start(["TIME_ZONE=America/Chicago"])
     set_holidays(["2027-01-01"])
@@ -34,7 +34,7 @@ test "a day begins in the office's time zone" {
 }
 
 test "after an outage, only the latest reminder is queued, and none once the report is due" {
-  with_award(() => {
+  with_reef(reef_award, _ => {
     kill()
     move_clock(day * 26)
     start([])
@@ -48,7 +48,7 @@ test "after an outage, only the latest reminder is queued, and none once the rep
 }
 
 test "a submitted report has no reminders until the mark is taken back" {
-  with_award(() => {
+  with_reef(reef_award, _ => {
     _ = submit("interim")
     go_to("2027-03-03T09:00:00Z")
     expect listed_reminders().is_empty()
@@ -60,7 +60,7 @@ test "a submitted report has no reminders until the mark is taken back" {
 }
 
 test "reminders follow a due date that an extension or a holiday has moved" {
-  with_award(() => {
+  with_reef(reef_award, _ => {
     _ = extend("2027-03-01", "2028-07-30")
     go_to("2027-04-02T09:00:00Z")
     expect listed_reminders()[0] == "interim 2027-04-30 30 ada@uni.example"
@@ -73,7 +73,7 @@ test "reminders follow a due date that an extension or a holiday has moved" {
 }
 
 test "an award can have its own lead times, and reminders can be listed by award" {
-  with_award(() => {
+  with_reef(reef_award, _ => {
     _ = staff().put("/awards/kelp", reef_award.replace(`"roll"`, `"lead_days": [60], "roll"`))
     go_to("2027-03-02T09:00:00Z")
     expect listed_reminders("award=kelp")
@@ -85,7 +85,7 @@ test "an award can have its own lead times, and reminders can be listed by award
 }
 
 test "reminders still go out after the clock has been years fast" {
-  with_award(() => {
+  with_reef(reef_award, _ => {
     go_to("2035-01-01T00:00:00Z")
     wait(each(0s, 5m))
     go_to("2027-03-01T23:50:00Z")
@@ -97,7 +97,7 @@ test "reminders still go out after the clock has been years fast" {
 }
 
 test "a change of time zone holds for an award that's already waiting" {
-  with_award(() => {
+  with_reef(reef_award, _ => {
     wait(5s)
     kill()
     start(["TIME_ZONE=Asia/Tokyo"])

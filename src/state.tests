@@ -18,7 +18,7 @@ fn nsf() -> Sponsor {
   Sponsor { name: "NSF", calendar: Calendar.of([]) else panic("it's open") }
 }
 
-fn with_reef() -> State {
+fn reef_state() -> State {
   var state = State {}
   state.sponsors.put("nsf", nsf())
   state.awards.put("reef", reef())
@@ -38,7 +38,7 @@ fn set_status(edit state: State, status: Status) {
 }
 
 test "a reminder that may have reached the relay can't start over" {
-  var before = with_reef()
+  var before = reef_state()
   set_status(edit before, each(Status.unconfirmed, Status.sent, Status.refused))
   expect not is_allowed(
     before,
@@ -51,14 +51,14 @@ test "a reminder that may have reached the relay can't start over" {
 }
 
 test "only a reminder that was handed over can end for good" {
-  var before = with_reef()
+  var before = reef_state()
   (was, now) = (each(Status.queued, :printing, :unconfirmed), each(Status.sent, :refused))
   set_status(edit before, was)
   expect is_allowed(before, state => set_status(edit state, now)) == (was is :unconfirmed)
 }
 
 test "only a queued reminder can be missed" {
-  var before = with_reef()
+  var before = reef_state()
   expect not is_allowed(before, state => set_status(edit state, :missed))
   set_status(edit before, :dropped)
   expect not is_allowed(before, state => set_status(edit state, :missed))
@@ -67,7 +67,7 @@ test "only a queued reminder can be missed" {
 }
 
 test "a submitted report's reminder can't be handed over" {
-  var before = with_reef()
+  var before = reef_state()
   set_status(edit before, :queued)
   expect is_allowed(before, state => set_status(edit state, :unconfirmed))
 
@@ -82,8 +82,8 @@ test "a submitted report's reminder can't be handed over" {
 }
 
 test "every award has its sponsor" {
-  expect not is_allowed(with_reef(), state => state.sponsors.remove("nsf"))
-  expect not is_allowed(with_reef(), state => state.awards.put("kelp", Award {
+  expect not is_allowed(reef_state(), state => state.sponsors.remove("nsf"))
+  expect not is_allowed(reef_state(), state => state.awards.put("kelp", Award {
     ..reef(),
     sponsor: "nih",
   }))
@@ -91,7 +91,7 @@ test "every award has its sponsor" {
 
 fn may_extend_to(new_end: Str) -> Bool {
   extension = Extension(on("2027-06-01"), on(new_end), nsf().calendar)
-  is_allowed(with_reef(), state => state.awards.put("reef", Award {
+  is_allowed(reef_state(), state => state.awards.put("reef", Award {
     ..reef(),
     extensions: [extension],
   }))
@@ -108,7 +108,7 @@ fn extend_under(edit state: State, calendar: Calendar) {
 
 test "an extension takes its sponsor's holidays, and keeps them" {
   (open, closed) = (nsf().calendar, Calendar.of([on("2027-05-31")]) else panic("it's open"))
-  var before = with_reef()
+  var before = reef_state()
   expect not is_allowed(before, state => extend_under(edit state, closed))
   expect not is_allowed(before, state => state.awards.put("reef", Award {
     ..reef(),
@@ -126,7 +126,7 @@ fn agree_final(edit state: State, date: Str) {
 }
 
 test "a submitted report's agreed date can't be set, changed or taken back" {
-  var before = with_reef()
+  var before = reef_state()
   before.submissions.put(("reef", "final"), Submission {
     marked_by: "ann",
     marked_at: Moment.epoch(),
@@ -139,7 +139,7 @@ test "a submitted report's agreed date can't be set, changed or taken back" {
 }
 
 test "an agreed date can't outlast its report, or pass to another budget period's" {
-  var before = with_reef(), award = reef()
+  var before = reef_state(), award = reef()
   award.terms.reports[0].after = :each_period
   award.agree("final.1", on("2028-05-01"))
   before.awards.put("reef", award)
@@ -159,13 +159,13 @@ test "an agreed date can't allow for an extension that its award doesn't have" {
   }
 
   award.agree("final", on("2028-05-01"))
-  expect is_allowed(with_reef(), state => state.awards.put("reef", award))
+  expect is_allowed(reef_state(), state => state.awards.put("reef", award))
   award.extensions.clear()
-  expect not is_allowed(with_reef(), state => state.awards.put("reef", award))
+  expect not is_allowed(reef_state(), state => state.awards.put("reef", award))
 }
 
 test "an extension can't be withdrawn or replaced while a date that was agreed under it stays" {
-  var before = with_reef(), award = reef()
+  var before = reef_state(), award = reef()
   award.extensions.push(Extension(on("2027-06-01"), on("2028-06-30"), nsf().calendar))
   award.agree("final", on("2028-05-01"))
   before.awards.put("reef", award)
@@ -177,7 +177,7 @@ test "an extension can't be withdrawn or replaced while a date that was agreed u
 }
 
 test "there are at most 1,000 sponsors and 2,000 awards" {
-  var full = with_reef()
+  var full = reef_state()
   for number in 1..1_000 { full.sponsors.put("{number}", nsf()) }
   for number in 1..2_000 { full.awards.put("{number}", reef()) }
   expect is_allowed(full, state => state.awards.put("1", Award { ..reef(), title: "Kelp" }))
