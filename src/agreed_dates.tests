@@ -6,18 +6,17 @@ import server/scenarios {
 }
 import ./office {
   agree, days_mailed, extend, go_to, last_mail, listed_reminders, one_year_award, outstanding,
-  pass_days_to, reef_award, save_reef, set_holidays, staff, submit, take_back_date, unsubmit,
-  with_reef,
+  pass_days_to, plus_report, reef_award, save_reef, set_holidays, staff, submit, take_back_date,
+  try_save, unsubmit, with_reef,
 }
 
 with scenarios
 
-const interim_term = `{"kind": "interim", "due": {"months": 6}, "after": "start"}`
-
 // Its interim report is due on 2026-10-01, and its final one on 2027-04-01.
-const two_reports = one_year_award
-  .replace("[7, 1]", `[7], "chase_days": [1]`)
-  .replace(`"reports": [`, `"reports": [` + "{interim_term}, ")
+const two_reports = plus_report(
+  one_year_award.replace("[7, 1]", `[7], "chase_days": [1]`),
+  `{"kind": "interim", "due": {"months": 6}, "after": "start"}`,
+)
 
 // Runs the scene with reef saved as that, and its interim report submitted.
 fn with_final_open(scene: fn(Checkpoint)) {
@@ -195,19 +194,17 @@ test "when two people set dates while a third marks a report, each accepted one 
   })
 }
 
-fn saved(body: Str) -> Reply { staff().put("/awards/reef", body) }
-
 test "saving an award keeps an agreed date, until the last day of its budget period changes" {
   with_reef(reef_award, _ => {
     agreed = "2027-05-03, agreed 2027-05-03"
     set = agree("annual.1", "2027-05-03")
     expect dates_of(set, "annual.1") == agreed and dates_of(set, "annual.2") == "2028-07-31"
-    expect dates_of(saved(reef_award.replace("Coral", "Oyster")), "annual.1") == agreed
-    expect dates_of(saved(reef_award.replace(`"days": 30`, `"days": 60`)), "annual.1") == agreed
+    expect dates_of(try_save(reef_award.replace("Coral", "Oyster")), "annual.1") == agreed
+    expect dates_of(try_save(reef_award.replace(`"days": 30`, `"days": 60`)), "annual.1") == agreed
 
     uneven = reef_award.replace(`"roll"`, `"period_ends": ["2027-03-31", "2028-06-30"], "roll"`)
-    expect dates_of(saved(uneven), "annual.1") == "2027-04-30"
-    expect dates_of(saved(reef_award), "annual.1") == "2027-07-30"
+    expect dates_of(try_save(uneven), "annual.1") == "2027-04-30"
+    expect dates_of(try_save(reef_award), "annual.1") == "2027-07-30"
   })
 }
 
@@ -215,7 +212,7 @@ test "an agreed date is gone for good once its period is renumbered or removed" 
   with_reef(reef_award, _ => {
     original = page().body
     _ = agree("annual.2", "2028-09-01")
-    changed = saved(
+    changed = try_save(
       each(
         reef_award.replace("2026-07-01", "2025-07-01"),
         reef_award.replace("2028-06-30", "2027-06-30"),
@@ -224,7 +221,7 @@ test "an agreed date is gone for good once its period is renumbered or removed" 
     )
 
     expect changed.status() == 200 and not changed.contains("agreed")
-    expect saved(reef_award).body == original
+    expect try_save(reef_award).body == original
   })
 }
 
@@ -232,13 +229,14 @@ test "an agreed date is gone for good once its report or its award is removed" {
   with_reef(two_reports, _ => {
     _ = agree("final", "2027-05-14")
     final_term = `{"kind": "final", "due": {"days": 1}, "after": "end"}`
-    match each(0..3) {
+    removal = each(0..3)
+    match removal {
       0 => save_reef(two_reports.replace(", {final_term}", ""))
       1 => save_reef(two_reports.replace(`"after": "end"`, `"after": "each_period"`))
       else => expect staff().delete("/awards/reef").status() == 204
     }
 
-    save_reef(two_reports)
+    expect try_save(two_reports).status() == if removal == 2 { 201 } else { 200 }
     expect dates_of(page(), "final") == "2027-04-01"
   })
 }
@@ -247,7 +245,7 @@ test "a report with no budget period keeps its date, even if the award then star
   with_reef(two_reports, _ => {
     _ = agree("final", "2026-04-01")
     later = two_reports.replace("2026-04-01", "2026-05-01").replace("2027-03-31", "2027-04-30")
-    expect dates_of(saved(later), "final") == "2026-04-01, agreed 2026-04-01"
+    expect dates_of(try_save(later), "final") == "2026-04-01, agreed 2026-04-01"
   })
 }
 
@@ -255,10 +253,10 @@ test "a submitted report keeps its agreed date, whether its award's save is acce
   with_reef(reef_award, _ => {
     _ = agree("annual.1", "2027-05-03")
     marked = submit("annual.1").body
-    expect saved(reef_award.replace("2026-07-01", "2026-07-15")).status() == 409
-    expect saved(reef_award.replace("each_period", "end")).status() == 409
+    expect try_save(reef_award.replace("2026-07-01", "2026-07-15")).status() == 409
+    expect try_save(reef_award.replace("each_period", "end")).status() == 409
     expect staff().delete("/awards/reef").status() == 409
-    expect saved(reef_award).body == marked
+    expect try_save(reef_award).body == marked
   })
 }
 

@@ -1,13 +1,10 @@
 import tasks
-import server/scenarios { Reply, power_loss, start, wait }
-import ./office { due_dates, extend, reef_award, set_holidays, staff, submit, unsubmit, with_reef }
+import server/scenarios { power_loss, start, wait }
+import ./office {
+  due_dates, edited, extend, reef_award, set_holidays, staff, submit, try_save, unsubmit, with_reef,
+}
 
 with scenarios
-
-fn save_with(original: Str, replacement: Str) -> Reply {
-  expect reef_award.contains(original)
-  staff().put("/awards/reef", reef_award.replace(original, replacement))
-}
 
 test "an award's deadlines are listed by date, and outlast a power loss" {
   with_reef(reef_award, _ => {
@@ -26,15 +23,15 @@ test "deadlines follow a change to the holidays or to the terms" {
     set_holidays(["2027-07-30"])
     expect staff().get("/awards/reef").text_at("deadlines.1.due") == "2027-08-02"
 
-    changed = save_with("following", "modified_following")
+    changed = try_save(edited(reef_award, "following", "modified_following"))
     expect changed.status() == 200 and changed.text_at("deadlines.1.due") == "2027-07-29"
   })
 }
 
 test "budget periods can be uneven" {
   with_reef(reef_award, _ => {
-    changed =
-      save_with(`"roll"`, `"period_ends": ["2026-12-31", "2027-12-31", "2028-06-30"], "roll"`)
+    periods = `"period_ends": ["2026-12-31", "2027-12-31", "2028-06-30"], "roll"`
+    changed = try_save(edited(reef_award, `"roll"`, periods))
     expect due_dates(changed).starts_with(
       "annual.1 2027-02-01, interim 2027-04-01, annual.2 2028-01-31, annual.3 2028-07-31"
     )
@@ -63,7 +60,7 @@ test "terms that make no sense are refused, and change nothing" {
   with_reef(reef_award, _ => {
     saved = staff().get("/awards/reef").body
     for (original, replacement, field) in cases {
-      reply = save_with(original, replacement)
+      reply = try_save(edited(reef_award, original, replacement))
       expect reply.status() == 400
       expect reply.text_at("field") == field
     }
@@ -86,8 +83,8 @@ test "an extension moves only the later deadlines, and stays when the award is e
     expect extended.status() == 201 and extended.text_at("current_end") == "2028-12-31"
     expect due_dates(extended)
       == "interim 2027-04-01, annual.1 2027-07-30, annual.2 2029-01-30, final 2029-04-02"
-    expect due_dates(save_with("Coral", "Oyster")) == due_dates(extended)
-    expect save_with("2028-06-30", "2028-12-31").status() == 400
+    expect due_dates(try_save(edited(reef_award, "Coral", "Oyster"))) == due_dates(extended)
+    expect try_save(edited(reef_award, "2028-06-30", "2028-12-31")).status() == 400
   })
 }
 
@@ -136,8 +133,9 @@ test "a report can be marked submitted, and the mark taken back" {
 test "a submitted report can't be removed by editing or removing its award" {
   with_reef(reef_award, _ => {
     _ = submit("annual.2")
-    expect save_with("2028-06-30", "2027-06-30").status() == 409
+    expect try_save(edited(reef_award, "2028-06-30", "2027-06-30")).status() == 409
     expect staff().delete("/awards/reef").status() == 409
-    expect save_with("Coral", "Oyster").text_at("deadlines.2.submitted.marked_by") == "ann"
+    renamed = try_save(edited(reef_award, "Coral", "Oyster"))
+    expect renamed.text_at("deadlines.2.submitted.marked_by") == "ann"
   })
 }

@@ -2,22 +2,24 @@
 import json
 import server/scenarios { Reply, checkpoint, last_as_reply, wait }
 import ./dates { on }
-import ./office { go_to, reef_award, set_holidays, staff, submit, unsubmit, with_reef, with_server }
+import ./office {
+  go_to, reef_award, save_reef, set_holidays, staff, submit, try_save, unsubmit, with_reef,
+  with_server,
+}
 
 with scenarios
 
 test "adding an earlier budget period doesn't bring a reminder of a submitted report" {
   with_reef(reef_award, since => {
     _ = submit("annual.1")  // It's for the period that ends on 2027-06-30, and is due on July 30.
-    _ = staff().put(
-      "/awards/reef",
+    _ = try_save(
       each(
         reef_award.replace("2026-07-01", "2025-07-01"),
         reef_award.replace(
           `"roll"`,
           `"period_ends": ["2026-12-31", "2027-06-30", "2028-06-30"], "roll"`,
         ),
-      ),
+      )
     )
 
     go_to("2027-07-20T09:00:00Z")
@@ -28,7 +30,7 @@ test "adding an earlier budget period doesn't bring a reminder of a submitted re
 test "removing a budget period doesn't silence the next one's reminders" {
   with_reef(reef_award, since => {
     _ = submit("annual.1")
-    _ = staff().put("/awards/reef", reef_award.replace("2026-07-01", "2027-07-01"))
+    _ = try_save(reef_award.replace("2026-07-01", "2027-07-01"))
     go_to("2028-07-20T09:00:00Z")
     expect since.outgoing_calls("MAIL").size == 2
   })
@@ -38,11 +40,11 @@ test "a submitted report's period can be corrected once its mark is taken back" 
   with_reef(reef_award, _ => {
     corrected = reef_award.replace("2026-07-01", "2026-07-15")
     _ = submit("annual.1")
-    refused = staff().put("/awards/reef", corrected)
+    refused = try_save(corrected)
     expect refused.status() == 409 and refused.contains("Take its mark back")
 
     _ = unsubmit("annual.1")
-    expect staff().put("/awards/reef", corrected).status() == 200
+    save_reef(corrected)
   })
 }
 
@@ -65,7 +67,7 @@ fn save_periods(months: [Month], lead_days: [Int]) -> Reply {
     }
     """
 
-  staff().put("/awards/reef", terms)
+  try_save(terms)
 }
 
 fn submitted_months() -> List<Int> {

@@ -1,5 +1,5 @@
 import server/scenarios
-import ./office { extend, reef_award, staff, submit, with_reef }
+import ./office { extend, reef_award, staff, submit, try_save, with_reef }
 
 with scenarios
 
@@ -68,7 +68,7 @@ test "the calendar can be limited to a span of due dates" {
 
 test "a title can't run as a formula or add a cell" {
   with_reef(reef_award, _ => {
-    _ = staff().put("/awards/reef", reef_award.replace("Coral reefs", `=SUM(1,2)\n\"x`))
+    _ = try_save(reef_award.replace("Coral reefs", `=SUM(1,2)\n\"x`))
     expect downloaded("")[0].title == "'=SUM(1,2)\n\"x"
   })
 }

@@ -2,7 +2,7 @@
 import server/scenarios { becomes_true, power_loss, send_sigterm, set_peer, start }
 import ./office {
   days_mailed, escalated_award, extend, go_to, last_mail, leads_listed, one_year_award,
-  pass_days_to, save_reef, set_holidays, staff, with_reef,
+  pass_days_to, save_reef, set_holidays, staff, try_save, with_reef,
 }
 
 with scenarios
@@ -128,13 +128,13 @@ test "an award shows its escalation, and a bad one is refused" {
 
   with_reef(escalated_award, _ => {
     for (original, replacement, field) in cases {
-      reply = staff().put("/awards/reef", escalated_award.replace(original, replacement))
+      reply = try_save(escalated_award.replace(original, replacement))
       expect reply.status() == 400 and reply.text_at("field") == field
     }
 
     expect staff().get("/awards/reef").json_at("escalate")
       == `{"from_day":7,"to":[{"name":"Dept Head","email":"head@uni.example"}]}`
     save_reef(escalated_award.replace(`"from_day": 7`, `"from_day": 14`).replace(head, contacts(5)))
-    expect not staff().put("/awards/reef", one_year_award).contains("escalate")
+    expect not try_save(one_year_award).contains("escalate")
   })
 }

@@ -4,17 +4,13 @@ import server/scenarios { Reply, start }
 import ./business_days { RollRule }
 import ./dates { after, on }
 import ./fields { EnteredDate }
-import ./office { due_dates, extend, one_year_award, set_holidays, staff, with_reef }
+import ./office {
+  due_dates, extend, one_year_award, plus_report, save_reef, set_holidays, staff, with_reef,
+}
 
 with scenarios
 
 fn record_extension() { expect extend("2027-04-02", "2027-09-30").status() == 201 }
-
-fn save(award: Str) -> Reply {
-  reply = staff().put("/awards/reef", award)
-  expect reply.status() == 200
-  reply
-}
 
 // Checks the one report's dates, on the award's page and in the calendar.
 fn expect_dates(unrolled: Str, due: Str) {
@@ -50,7 +46,7 @@ test "a new holiday rolls a deadline that an extension left, and only counts for
 
     set_holidays(["2027-04-01"])
     expect_dates(unrolled: "2027-04-01", due: "2027-04-02")
-    _ = save(one_year_award.replace("Coral", "Oyster"))
+    save_reef(one_year_award.replace("Coral", "Oyster"))
     expect_dates(unrolled: "2027-04-01", due: "2027-04-02")
 
     expect extend("2027-04-02", "2027-12-31").status() == 201
@@ -60,7 +56,7 @@ test "a new holiday rolls a deadline that an extension left, and only counts for
 
 test "under preceding, a new holiday doesn't undo an extension's move" {
   with_reef(one_year_award, _ => {
-    _ = save(one_year_award.replace("following", "preceding"))
+    save_reef(one_year_award.replace("following", "preceding"))
     expect extend("2027-04-01", "2028-03-31").status() == 201
     expect_dates(unrolled: "2028-04-01", due: "2028-03-31")
 
@@ -76,10 +72,8 @@ test "new terms are judged by the holidays that the extension was recorded under
     set_holidays([])
 
     interim = `{"kind": "interim", "due": {"months": 12}, "after": "start"}`
-    changed = one_year_award
-      .replace(`"days": 1`, `"days": 0`)
-      .replace(`"reports": [`, "\"reports\": [{interim}, ")
-    expect due_dates(save(changed)) == "final 2027-03-31, interim 2027-10-01"
+    changed = plus_report(one_year_award.replace(`"days": 1`, `"days": 0`), interim)
+    expect due_dates(save_reef(changed)) == "final 2027-03-31, interim 2027-10-01"
   })
 }
 
@@ -91,11 +85,11 @@ test "so are another sponsor and another rolling rule" {
       == 201
 
     with_nih = one_year_award.replace("nsf", "nih")
-    _ = save(with_nih)
+    save_reef(with_nih)
     expect_dates(unrolled: "2027-10-01", due: "2027-10-04")
-    _ = save(with_nih.replace("following", "preceding"))
+    save_reef(with_nih.replace("following", "preceding"))
     expect_dates(unrolled: "2027-04-01", due: "2027-04-01")
-    _ = save(with_nih.replace("following", "modified_following"))
+    save_reef(with_nih.replace("following", "modified_following"))
     expect_dates(unrolled: "2027-10-01", due: "2027-10-04")
   })
 }
@@ -120,7 +114,7 @@ fn save_daily_reports(roll: RollRule) -> Reply {
     "\{\"id\": \"{day}\", \"kind\": \"interim\", \"due\": \{\"days\": {358 + day}}, \"after\": \"start\"}"
   })
 
-  save(
+  save_reef(
     one_year_award
       .replace("following", roll.name)
       .replace(`{"kind": "final", "due": {"days": 1}, "after": "end"}`, reports.join(", "))
@@ -195,6 +189,7 @@ test "any extension that's recorded takes effect from the award's start through 
 test "an award's start can be corrected to after an extension's effective date" {
   with_reef(one_year_award, _ => {
     expect extend("2026-04-01", "2027-09-30").status() == 201
-    expect due_dates(save(one_year_award.replace("2026-04-01", "2026-05-01"))) == "final 2027-10-01"
+    expect due_dates(save_reef(one_year_award.replace("2026-04-01", "2026-05-01")))
+      == "final 2027-10-01"
   })
 }

@@ -2,7 +2,10 @@ import server/scenarios {
   becomes_true, checkpoint, close, kill, last_as_reply, listen_at, mail_relay_address, move_clock,
   run_command, set_peer, start, wait, write,
 }
-import ./office { extend, go_to, listed_reminders, reef_award, staff, submit, unsubmit, with_reef }
+import ./office {
+  add_award, extend, go_to, listed_reminders, reef_award, save_reef, staff, submit, try_save,
+  unsubmit, with_reef,
+}
 
 with scenarios
 
@@ -31,10 +34,10 @@ test "each investigator is mailed once at each lead time" {
 test "editing or entering an award again doesn't repeat its reminders" {
   with_reef(reef_award, since => {
     go_to("2027-03-02T09:00:00Z")
-    expect staff().put("/awards/reef", reef_award.replace("ada@", "Ada@")).status() == 200
+    save_reef(reef_award.replace("ada@", "Ada@"))
     wait(5s)
     expect staff().delete("/awards/reef").status() == 204
-    expect staff().put("/awards/reef", reef_award).status() == 201
+    add_award("reef", reef_award)
     wait(5s)
     expect since.outgoing_calls("MAIL").size == 2
   })
@@ -88,8 +91,7 @@ fn await_call() {
   kill()
   start(["SMTP=127.0.0.1:2525", "SMTP_TLS=false"])
   listen_at("smtp", 2525)
-  _ = staff()
-    .put("/awards/reef", reef_award.replace(`{"name": "Ada", "email": "ada@uni.example"},`, ""))
+  _ = try_save(reef_award.replace(`{"name": "Ada", "email": "ada@uni.example"},`, ""))
   move_clock(24h)
 }
 

@@ -2,7 +2,10 @@
 import server/scenarios {
   becomes_true, checkpoint, close, day, kill, move_clock, wait, listen_at, set_peer, start, write,
 }
-import ./office { go_to, listed_reminders, one_year_award, set_holidays, staff, submit, with_reef }
+import ./office {
+  add_award, edited, go_to, listed_reminders, one_year_award, save_reef, set_holidays, staff,
+  submit, with_reef,
+}
 
 with scenarios
 
@@ -31,7 +34,7 @@ fn take_mail() -> Text {
 test "a reminder that the relay denies until its time has passed is missed, and stays so" {
   with_reef(one_year_award, _ => {
     start(["SMTP=127.0.0.1:2525", "SMTP_TLS=false"])
-    expect staff().put("/awards/kelp", one_year_award).status() == 201
+    add_award("kelp", one_year_award)
     go_to("2027-03-25T09:00:00Z")
     deny_relaying()
     expect listed_reminders("status=queued") == [week_before, week_before]
@@ -53,11 +56,6 @@ test "a reminder that the relay denies until its time has passed is missed, and 
   })
 }
 
-fn save_with(original: Str, replacement: Str) {
-  expect one_year_award.contains(original)
-  expect staff().put("/awards/reef", one_year_award.replace(original, replacement)).status() == 200
-}
-
 // What staff may do while the 7-day reminder is queued, and what that then has to end as.
 table Edit      | status: Str {
   nothing       | "missed"
@@ -76,13 +74,13 @@ table Edit      | status: Str {
 fn Edit.make(self) {
   match self {
     :nothing => {}
-    :title => save_with("Coral", "Oyster")
-    :address_case => save_with("ada@", "ADA@")
-    :other_lead => save_with("[7, 1]", "[7, 2]")
+    :title => save_reef(edited(one_year_award, "Coral", "Oyster"))
+    :address_case => save_reef(edited(one_year_award, "ada@", "ADA@"))
+    :other_lead => save_reef(edited(one_year_award, "[7, 1]", "[7, 2]"))
     :other_holiday => set_holidays(["2027-03-31"])
-    :address => save_with("ada@", "bo@")
-    :lead => save_with("[7, 1]", "[8, 1]")
-    :report_id => save_with(`"kind"`, `"id": "last", "kind"`)
+    :address => save_reef(edited(one_year_award, "ada@", "bo@"))
+    :lead => save_reef(edited(one_year_award, "[7, 1]", "[8, 1]"))
+    :report_id => save_reef(edited(one_year_award, `"kind"`, `"id": "last", "kind"`))
     :due_date => set_holidays(["2027-04-01"])
     :submission => expect submit("final").status() == 200
     :removal => expect staff().delete("/awards/reef").status() == 204
@@ -116,7 +114,7 @@ test "a missed reminder is sent after all if it becomes current again" {
     go_to("2027-03-31T09:00:00Z")
     expect becomes_true(15m, () => listed_reminders("status=missed") == [week_before])
 
-    save_with("[7, 1]", "[7]")
+    save_reef(edited(one_year_award, "[7, 1]", "[7]"))
     set_peer("relay", :ok)
     expect becomes_true(15m, () => listed_reminders("status=sent") == [week_before])
     go_to("2027-04-02T09:00:00Z")

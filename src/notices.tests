@@ -4,7 +4,7 @@ import server/scenarios {
 }
 import ./office {
   award_with, days_mailed, extend, go_to, last_mail, leads_listed, listed_reminders, one_year_award,
-  pass_days_to, save_reef, set_holidays, staff, submit, with_reef,
+  pass_days_to, save_reef, set_holidays, staff, submit, try_save, with_reef,
 }
 
 with scenarios
@@ -142,12 +142,12 @@ test "an award shows its chase days, which are none by default, and bad ones are
     ]
 
     for (days, field) in cases {
-      reply = staff().put("/awards/reef", award_with("\"chase_days\": {days}"))
+      reply = try_save(award_with("\"chase_days\": {days}"))
       expect reply.status() == 400 and reply.text_at("field") == field
     }
 
     expect staff().get("/awards/reef").json_at("chase_days") == "[14,1,7]"
     save_reef(award_with(`"chase_days": [1, 2, 3, 4, 5, 6, 7, 8, 9, 366]`))
-    expect staff().put("/awards/reef", one_year_award).json_at("chase_days") == "[]"
+    expect try_save(one_year_award).json_at("chase_days") == "[]"
   })
 }

@@ -75,15 +75,35 @@ pub const escalated_award = award_with("""
   "escalate": \{"from_day": 7, "to": [\{"name": "Dept Head", "email": "head@uni.example"}]}
   """)
 
-pub fn save_reef(body: Str) {
-  expect staff().put("/awards/reef", body).status() is 200 | 201
+// Returns the award with `original`, which it has to contain, replaced.
+pub fn edited(award: Str, original: Str, replacement: Str) -> Text {
+  require award.contains(original)
+
+  award.replace(original, replacement)
+}
+
+// Returns the award with this report ahead of its others.
+pub fn plus_report(award: Str, report: Str) -> Text {
+  edited(award, `"reports": [`, `"reports": [` + "{report}, ")
+}
+
+pub fn add_award(id: Str, body: Str) { expect staff().put("/awards/{id}", body).status() == 201 }
+
+// Asks to save the award reef, which may be refused.
+pub fn try_save(body: Str) -> Reply { staff().put("/awards/reef", body) }
+
+// Saves over the award reef, which has to be accepted.
+pub fn save_reef(body: Str) -> ignorable Reply {
+  reply = try_save(body)
+  expect reply.status() == 200
+  reply
 }
 
 // Runs the scene with the sponsor nsf, which has no holidays, and its award reef saved as `body`.
 pub fn with_reef(body: Str, scene: fn(Checkpoint)) {
   with_server(() => {
     set_holidays([])
-    expect staff().put("/awards/reef", body).status() == 201
+    add_award("reef", body)
     scene(checkpoint())
   })
 }

@@ -1,12 +1,10 @@
 import server/scenarios { anonymous, becomes_true, set_peer, start, wait }
 import ./office {
-  escalated_award, extend, go_to, leads_listed, one_year_award, outstanding, outstanding_pages,
-  pass_days_to, reef_award, set_holidays, staff, submit, with_reef, with_server,
+  add_award, escalated_award, extend, go_to, leads_listed, one_year_award, outstanding,
+  outstanding_pages, pass_days_to, reef_award, set_holidays, staff, submit, with_reef, with_server,
 }
 
 with scenarios
-
-fn add(id: Str, body: Str) { expect staff().put("/awards/{id}", body).status() == 201 }
 
 fn due_after(days: Int) -> Text { one_year_award.replace(`"days": 1`, "\"days\": {days}") }
 
@@ -14,10 +12,10 @@ fn due_after(days: Int) -> Text { one_year_award.replace(`"days": 1`, "\"days\":
 fn with_four_awards(scene: fn()) {
   with_server(() => {
     set_holidays([])
-    add("a", escalated_award)
-    add("b", due_after(35))
-    add("c", due_after(36))
-    add("d", escalated_award)
+    add_award("a", escalated_award)
+    add_award("b", due_after(35))
+    add_award("c", due_after(36))
+    add_award("d", escalated_award)
     expect staff().put("/awards/d/reports/final/submitted", "").status() == 200
     go_to("2027-03-30T09:00:00Z")
     pass_days_to("04-05")
@@ -45,7 +43,7 @@ test "the list has each unsubmitted report that's overdue or due within so many 
 test "the list is narrowed by sponsor and by investigator, and never by a contact" {
   with_four_awards(() => {
     expect staff().put("/sponsors/nih", `{"name": "NIH", "holidays": []}`).status() == 201
-    add("e", one_year_award.replace("nsf", "nih").replace("ada@", "Bo@"))
+    add_award("e", one_year_award.replace("nsf", "nih").replace("ada@", "Bo@"))
     expect outstanding("sponsor=nsf") == ["a final -4", "b final 30"]
     expect outstanding("investigator=ADA@uni.example") == ["a final -4", "b final 30"]
     expect outstanding("sponsor=nih&investigator=bo@UNI.example") == ["e final -4"]
@@ -105,7 +103,7 @@ test "last_sent is the latest mail that the relay took, for the due date as it s
 // It has eleven annual reports, all of which roll to Monday 2027-03-15.
 fn add_tied(id: Str) {
   ends = List.filled_by(11, at => "\"2027-03-{(at + 2).zero_pad(2)}\"").join(", ")
-  add(
+  add_award(
     id,
     one_year_award
       .replace(`"2027-03-31"`, "\"2027-03-12\", \"period_ends\": [{ends}]")

@@ -2,9 +2,9 @@
 import tasks
 import server/scenarios { becomes_true, checkpoint, kill, power_loss, set_peer, start, wait }
 import ./office {
-  agree, take_back_date, days_mailed, escalated_award, extend, go_to, last_mail, leads_listed,
-  listed_reminders, pass_days_to, save_reef, set_holidays, staff, submit, unsubmit, with_reef,
-  with_server,
+  add_award, agree, days_mailed, escalated_award, extend, go_to, last_mail, leads_listed,
+  listed_reminders, pass_days_to, plus_report, save_reef, set_holidays, staff, submit,
+  take_back_date, try_save, unsubmit, with_reef, with_server,
 }
 
 with scenarios
@@ -46,7 +46,7 @@ test "an award that's entered late has the day for its old reports to be marked"
     go_to("2027-04-12T09:00:00Z")
     since = checkpoint()
     interim = `{"kind": "interim", "due": {"days": 12}, "after": "start"}`
-    save_reef(escalated_award.replace(`"reports": [`, `"reports": [` + "{interim}, "))
+    add_award("reef", plus_report(escalated_award, interim))
     wait(1m)
     power_loss()
     start([])
@@ -86,19 +86,17 @@ table Request    | status: Int | holds: Bool {
   marked_date    | 409         | false
 }
 
+const distant_report = `{"id": "open", "kind": "interim", "due": {"days": 900}, "after": "end"}`
+
 // Besides its final report, it has two that aren't due for years.
-const three_reports = escalated_award.replace(
-  `"reports": [`,
-  """
-    "reports": [
-      \{"id": "marked", "kind": "interim", "due": \{"days": 900}, "after": "end"},
-      \{"id": "open", "kind": "interim", "due": \{"days": 900}, "after": "end"},
-    """,
+const three_reports = plus_report(
+  plus_report(escalated_award, distant_report),
+  distant_report.replace("open", "marked"),
 )
 
 fn Request.make(self) -> Int {
   reply = match self {
-    :save => staff().put("/awards/reef", three_reports)
+    :save => try_save(three_reports)
     :extend => extend("2027-06-01", "2027-12-31")
     :withdraw => staff().delete("/awards/reef/extensions/2027-09-30")
     :take_back => unsubmit("marked")
@@ -109,8 +107,8 @@ fn Request.make(self) -> Int {
     :mark => submit("open")
     :take_back_none => unsubmit("open")
     :save_another => staff().put("/awards/kelp", escalated_award)
-    :bad_save => staff().put("/awards/reef", three_reports.replace("nsf", "nih"))
-    :lose_submitted => staff().put("/awards/reef", escalated_award)
+    :bad_save => try_save(three_reports.replace("nsf", "nih"))
+    :lose_submitted => try_save(escalated_award)
     :bad_extension => extend("2072-06-01", "2027-12-31")
     :bad_withdrawal => staff().delete("/awards/reef/extensions/2027-12-31")
     :bad_take_back => unsubmit("unknown")
@@ -161,7 +159,7 @@ test "a quiet day holds neither a reminder nor a notice that's already queued" {
     set_peer("relay", :down)
     go_to("2027-04-02T09:00:00Z")
     interim = `{"kind": "interim", "due": {"days": 2}, "after": "end"}`
-    save_reef(escalated_award.replace(`"reports": [`, `"reports": [` + "{interim}, "))
+    save_reef(plus_report(escalated_award, interim))
     set_peer("relay", :ok)
     expect becomes_true(15m, () => days_mailed(since, "ada") == ["04-02", "04-02"])
     expect leads_listed("ada", "sent") == ["-1", "1"]
@@ -187,7 +185,7 @@ test "a quiet day ends at the office's midnight" {
     start(["TIME_ZONE=America/Chicago"])
     set_holidays([])
     go_to(each("2027-04-12T05:00:00Z", "2027-04-13T04:00:00Z"))
-    save_reef(escalated_award)
+    add_award("reef", escalated_award)
     go_to("2027-04-13T04:59:50Z")
     expect listed_reminders().is_empty()
     wait(10s)
@@ -199,7 +197,7 @@ test "an edit under a clock that's years fast doesn't hold notices once it's put
   with_server(() => {
     set_holidays([])
     go_to("2035-01-01T09:00:00Z")
-    save_reef(escalated_award)
+    add_award("reef", escalated_award)
     go_to("2027-04-01T23:58:00Z")
     wait(3m)
     expect leads_listed("ada", "sent") == ["-1", "1"]

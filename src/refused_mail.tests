@@ -1,7 +1,7 @@
 // Which of the mail that the relay refuses is tried again, and when.
 import server/scenarios { listen_at, power_loss, start, wait, write }
 import ./dates { after, on }
-import ./office { chased_award, go_to, leads_listed, save_reef, staff, submit, with_reef }
+import ./office { chased_award, go_to, leads_listed, save_reef, submit, with_reef }
 
 with scenarios
 

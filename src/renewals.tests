@@ -4,18 +4,16 @@ import time { Date }
 import server/scenarios { Reply }
 import ./dates { after, on }
 import ./office {
-  agree, days_mailed, due_dates, extend, go_to, one_year_award, outstanding, pass_days_to, staff,
-  submit, unsubmit, with_reef,
+  agree, days_mailed, due_dates, extend, go_to, one_year_award, outstanding, pass_days_to,
+  plus_report, staff, submit, try_save, unsubmit, with_reef,
 }
 import ./schedule { Anchor }
 
 with scenarios
 
-fn saved(body: Str) -> Reply { staff().put("/awards/reef", body) }
-
 fn expect_refused(body: Str) {
   page = staff().get("/awards/reef").body
-  reply = saved(body)
+  reply = try_save(body)
   expect reply.status() == 409 and reply.contains("Take its mark back first")
   expect staff().get("/awards/reef").body == page
 }
@@ -27,7 +25,7 @@ test "a renewal is refused until the old final report's mark is taken back" {
     expect_refused(renewal)
 
     _ = unsubmit("final")
-    renewed = saved(renewal)
+    renewed = try_save(renewal)
     expect renewed.status() == 200 and due_dates(renewed) == "final 2028-01-03"
     expect not renewed.contains("marked_by") and outstanding("within=366") == ["reef final 308"]
 
@@ -42,25 +40,25 @@ test "a submitted final report keeps the day that it counts from, and the rest c
     _ = submit("final")
     expect_refused(one_year_award.replace("2027-03-31", "2027-06-30"))
     expect_refused(one_year_award.replace(`"after": "end"`, `"after": "start"`))
-    expect saved(one_year_award.replace("Coral", "Oyster")).status() == 200
-    expect saved(one_year_award.replace("2026-04-01", "2026-05-01")).status() == 200
+    expect try_save(one_year_award.replace("Coral", "Oyster")).status() == 200
+    expect try_save(one_year_award.replace("2026-04-01", "2026-05-01")).status() == 200
 
     longer = one_year_award.replace(`"days": 1`, `"days": 30`)
-    edited = saved(longer)
-    expect edited.status() == 200 and due_dates(edited) == "final 2027-04-30"
-    expect edited.text_at("deadlines.0.submitted.marked_by") == "ann"
-    expect extend("2027-03-01", "2027-09-30").status() == 201 and saved(longer).status() == 200
+    saved = try_save(longer)
+    expect saved.status() == 200 and due_dates(saved) == "final 2027-04-30"
+    expect saved.text_at("deadlines.0.submitted.marked_by") == "ann"
+    expect extend("2027-03-01", "2027-09-30").status() == 201 and try_save(longer).status() == 200
   })
 }
 
 test "a submitted interim report holds the award's start, but not its end" {
   interim = `{"kind": "interim", "due": {"months": 6}, "after": "start"}`
-  award = one_year_award.replace(`"reports": [`, `"reports": [` + "{interim}, ")
+  award = plus_report(one_year_award, interim)
   with_reef(award, _ => {
     _ = submit("interim")
     expect_refused(award.replace("2026-04-01", "2026-05-01"))
-    edited = saved(award.replace("2027-03-31", "2027-06-30"))
-    expect edited.status() == 200 and due_dates(edited) == "interim 2026-10-01, final 2027-07-01"
+    saved = try_save(award.replace("2027-03-31", "2027-06-30"))
+    expect saved.status() == 200 and due_dates(saved) == "interim 2026-10-01, final 2027-07-01"
   })
 }
 
@@ -127,7 +125,7 @@ test "a save is accepted just if each submitted report still counts from the sam
 
     for draft in edits {
       is_same_work = submitted.all((report, day) => draft.reports().get(report) == day)
-      expect saved(draft.body()).status() == if is_same_work { 200 } else { 409 }
+      expect try_save(draft.body()).status() == if is_same_work { 200 } else { 409 }
       expect staff().get("/awards/reef").body.count("marked_by") == submitted.size
     }
   })

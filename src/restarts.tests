@@ -6,7 +6,7 @@ import server/scenarios {
   set_peer, start, wait,
 }
 import ./office {
-  escalated_award, go_to, listed_reminders, reef_award, save_reef, set_holidays, staff, with_server,
+  add_award, escalated_award, go_to, listed_reminders, reef_award, set_holidays, staff, with_server,
 }
 
 with scenarios
@@ -105,7 +105,7 @@ test "whatever fails as a quiet day ends, no notice is repeated, or lost without
   with_server(() => {
     set_holidays([])
     go_to("2027-04-08T23:59:50Z")
-    save_reef(escalated_award)
+    add_award("reef", escalated_award)
     since = checkpoint()
     expect listed_reminders().is_empty()
     simulate(() => wait(8s))
