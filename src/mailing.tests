@@ -1,10 +1,14 @@
 import server/scenarios {
-  becomes_true, checkpoint, close, kill, last_as_reply, listen_at, mail_relay_address, move_clock,
-  run_command, set_peer, start, wait, write,
+  becomes_true, checkpoint, kill, last_as_reply, mail_relay_address, move_clock, run_command,
+  set_peer, start, wait,
 }
 import ./office {
   add_award, extend, go_to, listed_reminders, reef_award, save_reef, staff, submit, try_save,
   unsubmit, with_reef,
+}
+import ./played_relay {
+  Step, close_relay, completes_message, hear_through, open_relay, relay_says,
+  start_with_played_relay, take_call,
 }
 
 with scenarios
@@ -89,8 +93,8 @@ test "a dropped reminder is sent after all if the report wasn't really submitted
 // Has the service call with a single reminder, so that the test can play the relay by hand.
 fn await_call() {
   kill()
-  start(["SMTP=127.0.0.1:2525", "SMTP_TLS=false"])
-  listen_at("smtp", 2525)
+  start_with_played_relay()
+  open_relay()
   _ = try_save(reef_award.replace(`{"name": "Ada", "email": "ada@uni.example"},`, ""))
   move_clock(24h)
 }
@@ -98,51 +102,40 @@ fn await_call() {
 // Plays the relay up to the line that names the sender.
 fn greet() {
   await_call()
-  expect relay_says("220 ready").starts_with("EHLO")
-  expect relay_says("250 hello").starts_with("MAIL FROM:<research@uni.example>")
+  expect Step.hello.hear().starts_with("EHLO")
+  expect Step.sender.hear().starts_with("MAIL FROM:<research@uni.example>")
 }
 
 // Goes on to the line that names its recipient.
 fn begin_conversation() {
   greet()
-  expect relay_says("250 ok").starts_with("RCPT TO:<bo@uni.example>")
-}
-
-// Returns what the service sends next.
-fn relay_says(line: Str) -> Text {
-  write("smtp", "{line}\r\n", 5s).map(reply => copy reply.body).join("")
+  expect Step.address.hear().starts_with("RCPT TO:<bo@uni.example>")
 }
 
 test "a mail isn't completed if its report is submitted while the relay is being slow" {
   with_reef(reef_award, _ => {
     begin_conversation()
-    expect relay_says("250 ok").starts_with("DATA")
+    expect Step.data.hear().starts_with("DATA")
     is_submitted = each(true, false)
     if is_submitted { _ = submit("interim") }
-    expect relay_says("354 go on").ends_with("\r\n.\r\n") == not is_submitted
+    expect completes_message() == not is_submitted
   })
 }
 
 // Plays a relay that takes the mail, and pauses this long before each of its six replies.
 fn expect_sent_despite(pauses: [Duration]) {
-  exchanges: [(Str, Str)] = [
-    ("220 ready", "EHLO"),
-    ("250 hello", "MAIL FROM"),
-    ("250 ok", "RCPT TO"),
-    ("250 ok", "DATA"),
-    ("354 go on", "\r\n.\r\n"),
-    ("250 taken", "QUIT"),
-  ]
-
+  expected: [Str] = ["EHLO", "MAIL FROM", "RCPT TO", "DATA", "\r\n.\r\n"]
   with_reef(reef_award, _ => {
     await_call()
-    _ = write("smtp", "", 3s)  // This takes the call, so that a later try can't stand in for it.
-    for at, (reply, next) in exchanges {
+    take_call()
+    for at, step in Step.all {
       wait(pauses[at])
-      expect relay_says(reply).contains(next)
+      expect step.hear().contains(expected[at])
     }
 
-    close("smtp")
+    wait(pauses[5])
+    expect relay_says("250 taken") is some(line) and line.contains("QUIT")
+    close_relay()
     expect becomes_true(1m, () => listed_reminders("status=sent").size == 1)
   })
 }
@@ -171,8 +164,8 @@ test "a relay that stays silent is given up on, and the reminder is offered agai
   with_reef(reef_award, _ => {
     begin_conversation()
     wait(301s)
-    listen_at("smtp", 2525)
-    expect write("smtp", "220 ready\r\n", 2m)[0].body.starts_with("EHLO")
+    open_relay()
+    expect hear_through(:hello, patience: 2m) is some(heard) and heard[:hello].starts_with("EHLO")
     expect listed_reminders("status=queued").size == 1
   })
 }
@@ -180,8 +173,8 @@ test "a relay that stays silent is given up on, and the reminder is offered agai
 test "an address that the relay rejects is listed as refused" {
   with_reef(reef_award, _ => {
     begin_conversation()
-    _ = relay_says("550 5.1.1 no such user")
-    close("smtp")
+    relay_says("550 5.1.1 no such user")
+    close_relay()
     expect becomes_true(1m, () => listed_reminders("status=refused").size == 1)
   })
 }
@@ -189,8 +182,8 @@ test "an address that the relay rejects is listed as refused" {
 test "a reminder stays queued if the relay rejects its sender before it hears the address" {
   with_reef(reef_award, _ => {
     greet()
-    _ = relay_says("550 Sender verify failed")
-    close("smtp")
+    relay_says("550 Sender verify failed")
+    close_relay()
     wait(5s)
     expect listed_reminders("status=queued").size == 1
   })
@@ -199,11 +192,11 @@ test "a reminder stays queued if the relay rejects its sender before it hears th
 test "a mail that the relay has had in full isn't offered again, even if it says to try later" {
   with_reef(reef_award, _ => {
     begin_conversation()
-    _ = relay_says("250 ok")
-    _ = relay_says("354 go on")
-    _ = relay_says("451 4.3.0 try later")
-    listen_at("smtp", 2525)
-    expect write("smtp", "220 ready\r\n", 11m)[0].end is :refused
+    _ = Step.data.hear()
+    expect completes_message()
+    relay_says("451 4.3.0 try later")
+    open_relay()
+    expect hear_through(:hello, patience: 11m) is none
     expect listed_reminders("status=unconfirmed").size == 1
   })
 }
@@ -211,8 +204,8 @@ test "a mail that the relay has had in full isn't offered again, even if it says
 test "a reminder waits for a relay that wants a login, and is sent once that's mended" {
   with_reef(reef_award, _ => {
     greet()
-    _ = relay_says("530 5.7.0 log in first")
-    close("smtp")
+    relay_says("530 5.7.0 log in first")
+    close_relay()
     wait(5s)
     expect listed_reminders("status=queued").size == 1
 

@@ -1,10 +1,12 @@
 // What becomes of a reminder that the relay never takes.
-import server/scenarios {
-  becomes_true, checkpoint, close, day, kill, move_clock, wait, listen_at, set_peer, start, write,
-}
+import server/scenarios { becomes_true, checkpoint, day, kill, move_clock, wait, set_peer, start }
 import ./office {
   add_award, edited, go_to, listed_reminders, one_year_award, save_reef, set_holidays, staff,
   submit, with_reef,
+}
+import ./played_relay {
+  Step, close_relay, completes_message, hear_through, hold_before_message, open_relay, relay_says,
+  start_with_played_relay,
 }
 
 with scenarios
@@ -12,28 +14,26 @@ with scenarios
 const week_before = "final 2027-04-01 7 ada@uni.example"
 const day_before = "final 2027-04-01 1 ada@uni.example"
 
-// Answers the service's next call with a greeting and these replies. Returns all that it says,
-// which is nothing if it doesn't call.
-fn play_relay(replies: [Str]) -> Text {
-  listen_at("smtp", 2525)
-  var heard = write("smtp", "220 ready\r\n", 11m)
-  for reply in replies { heard += write("smtp", "{reply}\r\n", 5s) }
-  close("smtp")
-  heard.map(answer => copy answer.body).join("")
+// Opens the relay for the service's next try, and gives `reply` to the step `last`. Returns what
+// the service sent at that step, or none if it doesn't call.
+fn answer_next_try(last: Step, reply: Str) -> Text? {
+  open_relay()
+  heard = hear_through(last, patience: 11m)
+  relay_says(reply)
+  close_relay()
+  (try heard)[last]
 }
 
 fn deny_relaying() {
-  expect play_relay(["250 hello", "250 ok", "554 5.7.1 Relay access denied"])
-    .contains("RCPT TO:<ada@uni.example>")
+  expect answer_next_try(:address, "554 5.7.1 Relay access denied") is some(line)
+    and line.contains("RCPT TO:<ada@uni.example>")
 }
 
-fn take_mail() -> Text {
-  play_relay(["250 hello", "250 ok", "250 ok", "354 go on", "250 taken"])
-}
+fn take_mail() -> Text? { answer_next_try(:message, "250 taken") }
 
 test "a reminder that the relay denies until its time has passed is missed, and stays so" {
   with_reef(one_year_award, _ => {
-    start(["SMTP=127.0.0.1:2525", "SMTP_TLS=false"])
+    start_with_played_relay()
     add_award("kelp", one_year_award)
     go_to("2027-03-25T09:00:00Z")
     deny_relaying()
@@ -44,8 +44,8 @@ test "a reminder that the relay denies until its time has passed is missed, and 
     expect becomes_true(15m, () => listed_reminders("award=kelp&status=dropped") == [week_before])
 
     go_to("2027-03-31T00:00:00Z")
-    expect take_mail().contains("Award reef: report final is due 2027-04-01")
-    expect take_mail().is_empty()
+    expect take_mail() is some(mail) and mail.contains("Award reef: report final is due 2027-04-01")
+    expect take_mail() is none
     expect listed_reminders("status=sent") == [day_before]
     expect listed_reminders("award=reef&status=dropped").is_empty()
     expect listed_reminders("award=reef&status=missed") == [week_before]
@@ -136,14 +136,13 @@ test "a reminder is missed if the service is stopped until after the due date" {
 
 test "a reminder whose time passes while the relay is being slow is missed, and isn't completed" {
   with_reef(one_year_award, _ => {
-    start(["SMTP=127.0.0.1:2525", "SMTP_TLS=false"])
-    listen_at("smtp", 2525)
+    start_with_played_relay()
+    open_relay()
     go_to("2027-04-01T23:58:00Z")
-    for reply in ["220 ready", "250 hello", "250 ok"] { _ = write("smtp", "{reply}\r\n", 5s) }
-    expect write("smtp", "250 ok\r\n", 5s)[0].body.starts_with("DATA")
+    hold_before_message()
 
     wait(3m)
-    expect not write("smtp", "354 go on\r\n", 5s).any(sent => sent.body.ends_with("\r\n.\r\n"))
+    expect not completes_message()
     expect becomes_true(15m, () => listed_reminders("status=missed") == [day_before])
   })
 }

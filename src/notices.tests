@@ -1,10 +1,11 @@
 // Overdue notices to an award's investigators.
-import server/scenarios {
-  becomes_true, close, kill, listen_at, power_loss, set_peer, start, wait, write,
-}
+import server/scenarios { becomes_true, kill, power_loss, set_peer, start, wait }
 import ./office {
   award_with, days_mailed, extend, go_to, last_mail, leads_listed, listed_reminders, one_year_award,
   pass_days_to, save_reef, set_holidays, staff, submit, try_save, with_reef,
+}
+import ./played_relay {
+  completes_message, hold_before_message, open_relay, start_with_played_relay,
 }
 
 with scenarios
@@ -119,16 +120,14 @@ test "a notice that a fast clock queued early is missed until its day really com
 
 test "a notice isn't completed if its report stops being overdue while the relay is being slow" {
   with_reef(chased, _ => {
-    start(["SMTP=127.0.0.1:2525", "SMTP_TLS=false"])
-    listen_at("smtp", 2525)
+    start_with_played_relay()
+    open_relay()
     go_to("2027-04-02T09:00:00Z")
-    for reply in ["220 ready", "250 hello", "250 ok"] { _ = write("smtp", "{reply}\r\n", 5s) }
-    expect write("smtp", "250 ok\r\n", 5s)[0].body.starts_with("DATA")
+    hold_before_message()
 
     change = each(Edit.nothing, Edit.holiday, Edit.extension, Edit.submission)
     change.make()
-    expect write("smtp", "354 go on\r\n", 5s).any(sent => sent.body.ends_with("\r\n.\r\n"))
-      == (change is :nothing)
+    expect completes_message() == (change is :nothing)
   })
 }
 

@@ -1,45 +1,43 @@
 // Which of the mail that the relay refuses is tried again, and when.
-import server/scenarios { listen_at, power_loss, start, wait, write }
+import server/scenarios { power_loss, start, wait }
 import ./dates { after, on }
 import ./office { chased_award, go_to, leads_listed, save_reef, submit, with_reef }
+import ./played_relay { Step, hear_through, open_relay, relay_says, start_with_played_relay }
 
 with scenarios
 
-// How the relay answers: it takes this many of the sender, the address, DATA and the last line, and
-// then gives its reply.
-table Relay     | takes: Int | reply: Str                 | status: Str {
-  good          | 3          | "250 taken"                | "sent"
-  size_limit    | 0          | "552 5.3.4 too large"      | "refused"
-  bad_sender    | 1          | "550 Sender verify failed" | "refused"
-  not_permitted | 1          | "550 relay not permitted"  | "refused"
-  no_such_user  | 1          | "550 5.1.1 no such user"   | "refused"
-  no_data       | 2          | "552 5.3.4 too large"      | "refused"
-  too_large     | 3          | "552 5.3.4 too large"      | "refused"
-  greylisting   | 3          | "451 4.7.1 Greylisted"     | "unconfirmed"
+// A relay that's good until it has heard the step `hears`, and then gives its reply. `status` is
+// what the reminder is then listed as.
+table Relay     | hears: Step | reply: Str                 | status: Str {
+  good          | :message    | "250 taken"                | "sent"
+  size_limit    | :sender     | "552 5.3.4 too large"      | "refused"
+  bad_sender    | :address    | "550 Sender verify failed" | "refused"
+  not_permitted | :address    | "550 relay not permitted"  | "refused"
+  no_such_user  | :address    | "550 5.1.1 no such user"   | "refused"
+  no_data       | :data       | "552 5.3.4 too large"      | "refused"
+  too_large     | :message    | "552 5.3.4 too large"      | "refused"
+  greylisting   | :message    | "451 4.7.1 Greylisted"     | "unconfirmed"
 }
 
-fn Relay.gets_all(self) -> Bool { @takes == 3 }
+fn Relay.gets_all(self) -> Bool { @hears is :message }
 
 // Answers each call until none has come for this long, and returns how many there were.
 fn Relay.count_offers(self, patience: Duration = 2m) -> Int {
   var offers = 0
-  loop {
-    if write("smtp", "220 ready\r\n", patience)[0].end is :refused { return offers }
-    for reply in ["250 hello", "250 ok", "250 ok", "354 go on"][..=@takes] {
-      _ = write("smtp", "{reply}\r\n", 5s)
-    }
-
-    _ = write("smtp", "{@reply}\r\n", 5s)
-    listen_at("smtp", 2525)
+  while hear_through(@hears, patience) is not none {
+    relay_says(@reply)
+    open_relay()
     offers += 1
   }
+
+  offers
 }
 
 // Runs the scene once this relay has answered the mail of this day of 2027.
 fn with_answered(day: Str, relay: Relay, scene: fn()) {
   with_reef(chased_award, _ => {
-    start(["SMTP=127.0.0.1:2525", "SMTP_TLS=false"])
-    listen_at("smtp", 2525)
+    start_with_played_relay()
+    open_relay()
     go_to("2027-{day}T09:00:00Z")
     expect 1 <= relay.count_offers() <= 2
     expect leads_listed("ada", relay.status).size == 1
@@ -116,7 +114,7 @@ test "mail is offered at each start and on each day until the relay has had it a
         today = after(today, 1)
         go_to("{today}T00:00:00Z")
       } else {
-        start(["SMTP=127.0.0.1:2525"])
+        start_with_played_relay()
       }
 
       offers = relay.count_offers()
