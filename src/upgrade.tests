@@ -1,4 +1,4 @@
-import server/scenarios { checkpoint, kill, power_loss, start, write_file }
+import server/scenarios { Checkpoint, checkpoint, kill, power_loss, start, write_file }
 import ./office {
   agree, take_back_date, days_mailed, due_dates, escalated_award, go_to, listed_reminders,
   one_year_award, outstanding, pass_days_to, save_reef, set_holidays, staff, with_server,
@@ -6,20 +6,25 @@ import ./office {
 
 with scenarios
 
+// Stops the service, and puts these files in the folder `old`.
+fn stop_and_load(files: [(Str, [u8])]) {
+  kill()
+  for (name, bytes) in files { write_file("old/{name}", bytes) }
+}
+
+// Restarts the service on these files, and returns a checkpoint from just before it opened them.
+fn start_on(files: [(Str, [u8])]) -> ignorable Checkpoint {
+  stop_and_load(files)
+  since = checkpoint()
+  start(["DATA=old"])
+  since
+}
+
 // The last release without cutoffs wrote this. Each of its awards is `one_year_award`.
 // - reef's sponsor, nsf, has the holiday 2027-04-01. It's extended to 2027-09-30 from 2027-04-02.
 // - kelp has the same extension, but its sponsor, nih, has no holidays.
 // - typo, of nih, is extended to 2027-09-30 from 2072-03-01, and to 2027-12-31 from 2001-03-01.
 const old_data = embed "../test/data_before_cutoffs/"
-
-// Runs the scene with the service stopped, and that data in the folder `old`.
-fn with_old_data(scene: fn()) {
-  with_server(() => {
-    kill()
-    for (name, bytes) in old_data { write_file("old/{name}", bytes) }
-    scene()
-  })
-}
 
 fn all_due_dates() -> List<Text> {
   ["reef", "kelp", "typo"].map(id => due_dates(staff().get("/awards/{id}")))
@@ -36,23 +41,24 @@ fn expect_steady_dates() {
 }
 
 test "stored extensions are judged by their sponsor's holidays at the upgrade" {
-  with_old_data(() => {
-    start(["DATA=old"])
+  with_server(() => {
+    start_on(old_data)
     expect_steady_dates()
   })
 }
 
 test "an upgrade that's cut short is finished by the next start" {
   set_time_limit(5m)
-  with_old_data(() => {
+  with_server(() => {
+    stop_and_load(old_data)
     simulate(() => start(["DATA=old"]))
     expect_steady_dates()
   })
 }
 
 test "stored extensions with mistyped effective dates stay, and their award can be saved" {
-  with_old_data(() => {
-    start(["DATA=old"])
+  with_server(() => {
+    start_on(old_data)
     saved =
       staff().put("/awards/typo", one_year_award.replace("nsf", "nih").replace("Coral", "Oyster"))
     expect saved.status() == 200 and saved.int_at("extensions.size") == 2
@@ -67,10 +73,7 @@ const unchased_data = embed "../test/data_before_chasing/"
 test "a stored award's overdue report is listed, and isn't chased until staff ask for that" {
   with_server(() => {
     go_to("2027-04-08T09:00:00Z")
-    kill()
-    for (name, bytes) in unchased_data { write_file("old/{name}", bytes) }
-    since = checkpoint()
-    start(["DATA=old"])
+    since = start_on(unchased_data)
     expect outstanding() == ["reef final -7"]
     expect staff().get("/outstanding").text_at("reports.0.last_sent").starts_with("2027-01-07")
     expect staff().get("/awards/reef").json_at("chase_days") == "[]"
@@ -92,10 +95,7 @@ const unagreed_calendar: [u8] = embed "../test/replies_before_agreed/calendar.cs
 
 test "an award that was stored before agreed dates reads as it did, and repeats no mail" {
   with_server(() => {
-    kill()
-    for (name, bytes) in unagreed_data { write_file("old/{name}", bytes) }
-    since = checkpoint()
-    start(["DATA=old"])
+    since = start_on(unagreed_data)
     expect staff().get("/awards/reef").bytes() == unagreed_page
     expect staff().get("/calendar.csv").bytes() == unagreed_calendar
     pass_days_to("03-03")
@@ -117,10 +117,7 @@ const unretried_reminders: [u8] = embed "../test/replies_before_retries/reminder
 
 test "data from before refusals were retried reads as it did, and none of its mail is offered again" {
   with_server(() => {
-    kill()
-    for (name, bytes) in unretried_data { write_file("old/{name}", bytes) }
-    since = checkpoint()
-    start(["DATA=old"])
+    since = start_on(unretried_data)
     expect staff().delete("/awards/reef/extensions/2027-09-30").text_at("error") == "agreed"
     expect agree("final", "2027-04-01").status() == 200
     pass_days_to("03-03")
