@@ -5,9 +5,9 @@ import server/scenarios {
   Checkpoint, Reply, anonymous, becomes_true, power_loss, set_peer, start, wait,
 }
 import ./office {
-  agree, days_mailed, extend, go_to, last_mail, listed_reminders, one_year_award, outstanding,
-  pass_days_to, plus_report, reef_award, save_reef, set_holidays, staff, submit, take_back_date,
-  try_save, unsubmit, with_reef,
+  agree, chased_award, days_mailed, due_dates, extend, go_to, last_mail, listed_reminders,
+  one_year_award, outstanding, pass_days_to, plus_report, reef_award, save_reef, set_holidays,
+  staff, submit, take_back_date, try_save, unsubmit, with_reef,
 }
 
 with scenarios
@@ -320,6 +320,25 @@ test "an extension can only be corrected once the dates that were agreed under i
     expect extend("2027-03-02", "2027-09-30").status() == 201
     expect dates_of(page(), "final") == "2027-10-01"
     expect dates_of(agree("final", "2027-10-15"), "final") == "2027-10-15, agreed 2027-10-15"
+  })
+}
+
+test "an extension can be corrected under a submitted report, by taking its mark back first" {
+  with_reef(chased_award, _ => {
+    expect extend("2027-03-01", "2027-09-30").status() == 201
+    expect agree("final", "2027-10-15").status() == 200 and submit("final").status() == 200
+    expect_withdrawal_refused("2027-09-30", "agreed")
+    refused = take_back_date("final")
+    expect refused.status() == 409 and refused.text_at("error") == "submitted"
+
+    expect unsubmit("final").status() == 200 and take_back_date("final").status() == 200
+    expect withdraw("2027-09-30").status() == 200
+    expect due_dates(extend("2027-03-01", "2027-08-31")) == "final 2027-09-01"
+
+    expect agree("final", "2027-10-15").status() == 200
+    marked = submit("final")
+    expect dates_of(marked, "final") == "2027-10-15, agreed 2027-10-15"
+    expect marked.text_at("deadlines.0.submitted.marked_by") == "ann"
   })
 }
 

@@ -1,7 +1,8 @@
 import tasks
 import server/scenarios { power_loss, start, wait }
 import ./office {
-  due_dates, edited, extend, reef_award, set_holidays, staff, submit, try_save, unsubmit, with_reef,
+  chased_award, due_dates, edited, extend, reef_award, save_reef, set_holidays, staff, submit,
+  try_save, unsubmit, with_reef,
 }
 
 with scenarios
@@ -66,6 +67,31 @@ test "terms that make no sense are refused, and change nothing" {
     }
 
     expect staff().get("/awards/reef").body == saved
+  })
+}
+
+test "a term may be as long as 3,660 days or 120 months" {
+  with_reef(chased_award, _ => {
+    (term, due) = each((`"days": 3660`, "2037-04-07"), (`"months": 120`, "2037-03-31"))
+    expect due_dates(save_reef(edited(chased_award, `"days": 1`, term))) == "final {due}"
+  })
+}
+
+test "a longer term is refused, as are too many lead times and too few or too many people" {
+  ada = `{"name": "Ada", "email": "ada@uni.example"}`
+  cases: List<(Text, Text, Text)> = [
+    (`"days": 1`, `"days": 3661`, "reports[0].due.days"),
+    (`"days": 1`, `"months": 121`, "reports[0].due.months"),
+    ("[7, 1]", "[1, 2, 3, 4, 5, 6, 7, 8, 9, 10, 11]", "lead_days"),
+    (ada, "", "investigators"),
+    (ada, List.filled_by(11, at => ada.replace("ada@", "ada{at}@")).join(", "), "investigators"),
+  ]
+
+  with_reef(chased_award, _ => {
+    for (original, replacement, field) in cases {
+      reply = try_save(edited(chased_award, original, replacement))
+      expect reply.status() == 400 and reply.text_at("field") == field
+    }
   })
 }
 

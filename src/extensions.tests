@@ -5,7 +5,8 @@ import ./business_days { RollRule }
 import ./dates { after, on }
 import ./fields { EnteredDate }
 import ./office {
-  due_dates, extend, one_year_award, plus_report, save_reef, set_holidays, staff, with_reef,
+  chased_award, due_dates, edited, extend, one_year_award, plus_report, save_reef, set_holidays,
+  staff, with_reef,
 }
 
 with scenarios
@@ -191,5 +192,14 @@ test "an award's start can be corrected to after an extension's effective date" 
     expect extend("2026-04-01", "2027-09-30").status() == 201
     expect due_dates(save_reef(one_year_award.replace("2026-04-01", "2026-05-01")))
       == "final 2027-10-01"
+  })
+}
+
+test "correcting an award's end changes how far its extension moves a deadline" {
+  award = plus_report(chased_award, `{"kind": "interim", "due": {"months": 12}, "after": "start"}`)
+  with_reef(award, _ => {
+    expect due_dates(extend("2027-03-01", "2027-09-30")) == "interim 2027-10-01, final 2027-10-01"
+    corrected = save_reef(edited(award, "2027-03-31", "2027-06-30"))
+    expect due_dates(corrected) == "interim 2027-07-02, final 2027-10-01"
   })
 }

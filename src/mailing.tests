@@ -3,8 +3,8 @@ import server/scenarios {
   set_peer, start, wait,
 }
 import ./office {
-  add_award, extend, go_to, listed_reminders, reef_award, save_reef, staff, submit, try_save,
-  unsubmit, with_reef,
+  add_award, chased_award, days_mailed, edited, extend, go_to, last_mail, listed_reminders,
+  reef_award, save_reef, set_holidays, staff, submit, try_save, unsubmit, with_reef,
 }
 import ./played_relay {
   Step, close_relay, completes_message, hear_through, open_relay, relay_says,
@@ -44,6 +44,26 @@ test "editing or entering an award again doesn't repeat its reminders" {
     add_award("reef", reef_award)
     wait(5s)
     expect since.outgoing_calls("MAIL").size == 2
+  })
+}
+
+test "a new due date or report id is announced, but a date that's moved back isn't again" {
+  with_reef(chased_award, since => {
+    go_to("2027-03-25T09:00:00Z")
+    go_to("2027-03-26T09:00:00Z")
+    set_holidays(["2027-04-01"])
+    wait(1m)
+    expect days_mailed(since, "ada") == ["03-25", "03-26"]
+    expect last_mail(since, "ada").header("subject") == "Award reef: report final is due 2027-04-02"
+
+    set_holidays([])
+    wait(1m)
+    expect days_mailed(since, "ada") == ["03-25", "03-26"]
+
+    save_reef(edited(chased_award, `"kind"`, `"id": "last", "kind"`))
+    wait(1m)
+    expect days_mailed(since, "ada") == ["03-25", "03-26", "03-26"]
+    expect last_mail(since, "ada").header("subject") == "Award reef: report last is due 2027-04-01"
   })
 }
 

@@ -1,5 +1,7 @@
 // What becomes of mail that SMTP=log only printed.
-import server/scenarios { Checkpoint, day, kill, mail_relay_address, move_clock, start, wait }
+import server/scenarios {
+  Checkpoint, becomes_true, day, kill, mail_relay_address, move_clock, set_peer, start, wait,
+}
 import ./office {
   chased_award, days_mailed, go_to, leads_listed, pass_days_to, save_reef, staff, with_reef,
 }
@@ -57,6 +59,21 @@ test "a printed reminder stays so if it's no longer current when a real relay is
     start_with_relay()
     expect days_mailed(since, "ada") == ["03-31"]
     expect leads_listed("ada", "sent") == ["1"] and leads_listed("ada", "printed") == ["7"]
+  })
+}
+
+test "a printed reminder that's queued anew is missed if the real relay is down for too long" {
+  with_printed_reminder(since => {
+    set_peer("relay", :down)
+    start_with_relay()
+    expect leads_listed("ada", "queued") == ["7"]
+
+    pass_days_to("03-31")
+    go_to("2027-03-31T09:00:00Z")
+    set_peer("relay", :ok)
+    expect becomes_true(15m, () => leads_listed("ada", "queued").is_empty())
+    expect leads_listed("ada", "missed") == ["7"] and leads_listed("ada", "sent") == ["1"]
+    expect days_mailed(since, "ada") == ["03-31"]
   })
 }
 

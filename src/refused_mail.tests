@@ -1,7 +1,9 @@
 // Which of the mail that the relay refuses is tried again, and when.
 import server/scenarios { power_loss, start, wait }
 import ./dates { after, on }
-import ./office { chased_award, go_to, leads_listed, save_reef, submit, with_reef }
+import ./office {
+  chased_award, edited, go_to, leads_listed, save_reef, set_holidays, submit, with_reef,
+}
 import ./played_relay { Step, hear_through, open_relay, relay_says, start_with_played_relay }
 
 with scenarios
@@ -54,6 +56,20 @@ test "mail that the relay's setup refused goes once, after a restart or as the n
 
     start([])
     expect Relay.good.count_offers() == 0
+  })
+}
+
+test "mail that the relay's setup refused goes once, after its award or its sponsor is edited" {
+  with_answered("03-25", :not_permitted, () => {
+    expect Relay.good.count_offers() == 0
+    if each(true, false) {
+      save_reef(edited(chased_award, "Coral", "Oyster"))
+    } else {
+      set_holidays(["2027-07-05"])
+    }
+
+    expect Relay.good.count_offers() == 1
+    expect leads_listed("ada", "sent") == ["7"] and leads_listed("ada", "refused").is_empty()
   })
 }
 

@@ -4,8 +4,8 @@ import time { Date }
 import server/scenarios { Reply }
 import ./dates { after, on }
 import ./office {
-  agree, days_mailed, due_dates, extend, go_to, one_year_award, outstanding, pass_days_to,
-  plus_report, staff, submit, try_save, unsubmit, with_reef,
+  agree, chased_award, days_mailed, due_dates, extend, go_to, one_year_award, outstanding,
+  pass_days_to, plus_report, staff, submit, try_save, unsubmit, with_reef,
 }
 import ./schedule { Anchor }
 
@@ -128,5 +128,20 @@ test "a save is accepted just if each submitted report still counts from the sam
       expect try_save(draft.body()).status() == if is_same_work { 200 } else { 409 }
       expect staff().get("/awards/reef").body.count("marked_by") == submitted.size
     }
+  })
+}
+
+test "an extended award's id can be reused for a renewal once the award is removed" {
+  with_reef(chased_award, _ => {
+    renewal = chased_award.replace("2026-04-01", "2027-10-01").replace("2027-03-31", "2028-09-30")
+    expect extend("2027-03-01", "2027-09-30").status() == 201
+    expect agree("final", "2027-10-15").status() == 200
+    refused = try_save(renewal)
+    expect refused.status() == 400 and refused.text_at("field") == "end"
+
+    expect staff().delete("/awards/reef").status() == 204
+    renewed = try_save(renewal)
+    expect renewed.status() == 201 and due_dates(renewed) == "final 2028-10-02"
+    expect renewed.int_at("extensions.size") == 0 and not renewed.contains("agreed")
   })
 }
