@@ -4,8 +4,8 @@ import time { Date }
 import server/scenarios { Reply }
 import ./dates { after, on }
 import ./office {
-  agree, chased_award, days_mailed, due_dates, extend, go_to, one_year_award, outstanding,
-  pass_days_to, plus_report, staff, submit, try_save, unsubmit, with_reef,
+  agree, chased_award, days_mailed, due_dates, edited, extend, go_to, one_year_award, outstanding,
+  pass_days_to, plus_report, reef_award, staff, submit, try_save, unsubmit, with_reef,
 }
 import ./schedule { Anchor }
 
@@ -143,5 +143,32 @@ test "an extended award's id can be reused for a renewal once the award is remov
     renewed = try_save(renewal)
     expect renewed.status() == 201 and due_dates(renewed) == "final 2028-10-02"
     expect renewed.int_at("extensions.size") == 0 and not renewed.contains("agreed")
+  })
+}
+
+// Each save also breaks the later cases' rules.
+test "a save that breaks several rules is told of a removal first, and then of a budget period" {
+  later_start = edited(reef_award, "2026-07-01", "2026-07-15")
+  cases: List<(Text, Text)> = [
+    (
+      edited(later_start, `"kind": "interim"`, `"id": "first", "kind": "interim"`),
+      "That would remove a report that's marked submitted.",
+    ),
+    (
+      later_start,
+      "That would change the budget period of a submitted report. Take its mark back first.",
+    ),
+    (
+      edited(later_start, `"roll"`, `"period_ends": ["2027-06-30", "2028-06-30"], "roll"`),
+      "That would change the day that a submitted report counts from. Take its mark back first.",
+    ),
+  ]
+
+  with_reef(reef_award, _ => {
+    expect submit("annual.1").status() == 200 and submit("interim").status() == 200
+    for (body, message) in cases {
+      reply = try_save(body)
+      expect reply.status() == 409 and reply.text_at("message") == message
+    }
   })
 }
