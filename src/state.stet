@@ -1,4 +1,6 @@
-// The stored data, and the rules that every change to it has to follow.
+// The stored data. state_rules.stet has the rules that every change to it has to follow.
+part state_rules
+
 import json { Json }
 import time { Date }
 import server/saved_state { Tx }
@@ -235,9 +237,6 @@ fn changed_keys<K: store.SavedKey, V: Copy + Owned + Equal>(
 
 spec fn State.is_checked_at(self, id: Text, at: Moment) -> Bool { @checks.row(id) == some(at) }
 
-const max_sponsors = 1_000
-const max_awards = 2_000
-
 pub State is saved_state.Stored {
   keeps_jobs = true
 
@@ -261,172 +260,42 @@ pub State is saved_state.Stored {
     for id in ids { after.checks.put(id, tx.now) }
   }
 
+  // The first rule that a change breaks decides which message staff get, so keep this order.
   fn rules(before: State, after: State, edit tx: Tx) {
-    // A new table won't compile until it's listed here. Give it a rule, or write `name: _`.
-    State { sponsors, awards, submissions, deliveries, checks: _ } = after
+    // A new table won't compile until it's listed here, as a prompt to give it rules.
+    State { sponsors: _, awards: _, submissions: _, deliveries: _, checks: _ } = after
 
-    has_sponsor = awards.all_new_values(
-      before.awards,
-      award => award.sponsor,
-      id => sponsors.has(id),
-    ) and sponsors.all_changes(before.sponsors, (_, _, sponsor) => sponsor is not none)
-    tx.guard_rule("every award has its sponsor", has_sponsor)
-    if not has_sponsor { return }  // Rules below need the sponsor's calendar.
-
-    ends_move_later = awards.all_changes(before.awards, (_, _, award) => {
-      saved = award else return true
-      var end = saved.terms.end
-      for extension in saved.extensions {
-        if extension.new_end <= end { return false }
-        end = extension.new_end
-      }
-
-      true
-    })
-
-    tx.guard_rule("each extension moves the award's end later", ends_move_later)
-
-    keeps_cutoffs = awards.all_changes(before.awards, (_, was, now) => {
-      award = now else return true
-      for at, extension in award.extensions {
-        kept = was?.extensions.get(at)?.cutoff
-        expected = kept else after.calendar_of(award).cutoff(extension.effective)
-        if extension.cutoff != expected { return false }
-      }
-
-      true
-    })
-
-    tx.guard_rule("an extension keeps the holidays that it was recorded under", keeps_cutoffs)
-    if not keeps_cutoffs { return }  // Nor can deadlines be worked out without a cutoff.
-
-    stays_handed_over = deliveries.all_changes(before.deliveries, (_, was, now) => {
-      match was?.status {
-        none | some(:queued | :dropped | :missed | :printing | :printed | :refused_early) => true
-        some(:unconfirmed) => now?.status is some(:sent | :refused)
-        some(:sent | :refused) => false
-      }
-    })
-
-    kept_once =
-      tx.keeps_rule("a reminder that was handed over is never queued again", stays_handed_over)
-    proved require kept_once
-
-    ends_after_hand_over = deliveries.all_changes(before.deliveries, (_, was, now) => {
-      now?.status is not some(:sent | :refused) or was?.status is some(:unconfirmed)
-    })
-
-    kept_open =
-      tx.keeps_rule("only a reminder that was handed over ends for good", ends_after_hand_over)
-    proved require kept_open
-
-    // Nothing that was handed over is queued again, so the relay never had a missed reminder.
-    was_queued = deliveries.all_changes(before.deliveries, (_, was, now) => {
-      now?.status is not some(:missed) or was?.status is some(:queued)
-    })
-
-    kept_queued = tx.keeps_rule("only a queued reminder can be missed", was_queued)
-    proved require kept_queued
-
-    is_unsubmitted = deliveries.all_changes(
-      before.deliveries,
-      ((award, report, _, _, _), was, now) => {
-        match now?.status {
-          some(:unconfirmed | :printing) => not submissions.has((award, report))
-          some(:sent) => was?.status is some(:unconfirmed)  // It can't skip the check above.
-          none | some(:queued | :dropped | :missed | :refused | :printed | :refused_early) => true
-        }
-      },
+    // The rules about mail are also proved of every route and job, which only works from here.
+    never_queued_again = tx.keeps_rule(
+      "a reminder that was handed over is never queued again",
+      stays_handed_over(before, after),
     )
+    proved require never_queued_again
 
-    kept_unsubmitted =
-      tx.keeps_rule("a submitted report's reminder isn't handed over", is_unsubmitted)
-    proved require kept_unsubmitted
-
-    keeps_submitted = awards.all_changes(before.awards, (id, _, _) => {
-      after.has_reports(id, after.submitted_reports(id))
-    })
-
-    tx.guard_rule(
-      "a submitted report is never removed",
-      keeps_submitted,
-      message: "That would remove a report that's marked submitted.",
+    never_ended_early = tx.keeps_rule(
+      "only a reminder that was handed over ends for good",
+      ends_after_hand_over(before, after),
     )
+    proved require never_ended_early
 
-    // A mark is kept under its period's number, so it would pass to whichever period took that.
-    keeps_periods = awards.all_changes(before.awards, (id, was, now) => {
-      (some(old_award), some(award)) = (was, now) else return true
-      after.submitted_reports(id)
-        .all(report => award.terms.period_end_of(report) == old_award.terms.period_end_of(report))
-    })
+    only_queued_missed =
+      tx.keeps_rule("only a queued reminder can be missed", missed_was_queued(before, after))
+    proved require only_queued_missed
 
-    tx.guard_rule(
-      "a submitted report keeps its budget period",
-      keeps_periods,
-      message: "That would change the budget period of a submitted report. Take its mark back first.",
+    no_mail_once_submitted = tx.keeps_rule(
+      "a submitted report's reminder isn't handed over",
+      mails_only_unsubmitted(before, after),
     )
+    proved require no_mail_once_submitted
 
-    // A renewal looks just like a correction, and its reports haven't been submitted.
-    keeps_days = awards.all_changes(before.awards, (id, was, now) => {
-      (some(old_award), some(award)) = (was, now) else return true
-      after.submitted_reports(id).all(report => {
-        award.terms.anchor_date_of(report) == old_award.terms.anchor_date_of(report)
-      })
-    })
+    guard_sponsors(before, after, edit tx)
+    if tx.broken_rule is not none { return }  // The rest need each award's sponsor.
 
-    tx.guard_rule(
-      "a submitted report's term counts from the same day",
-      keeps_days,
-      message: "That would change the day that a submitted report counts from. Take its mark back first.",
-    )
+    guard_extensions(before, after, edit tx)
+    if tx.broken_rule is not none { return }  // The rest need each extension's cutoff.
 
-    keeps_agreed = awards.all_changes(before.awards, (id, was, now) => {
-      after.submitted_reports(id)
-        .all(report => now?.agreed.get(report)?.date == was?.agreed.get(report)?.date)
-    })
-
-    tx.guard_rule("a submitted report's agreed date doesn't change", keeps_agreed)
-
-    // Like a mark, an agreed date is kept under its period's number.
-    stays_with_report = awards.all_changes(before.awards, (id, was, now) => {
-      award = now else return true
-      if award.agreed.is_empty() { return true }
-      award.agreed.all((report, _) => {
-        award.terms.period_end_of(report) == was?.terms.period_end_of(report)
-      }) and after.has_reports(id, award.agreed.keys())
-    })
-
-    tx.guard_rule("an agreed date stays with its report and budget period", stays_with_report)
-
-    // One that was withdrawn and recorded again would count as a later one, and move the date.
-    keeps_extensions = awards.all_changes(before.awards, (_, was, now) => {
-      (some(old_award), some(award)) = (was, now) else return true
-      old_award.agreed.all((report, agreement) => {
-        count = agreement.extensions_before
-        not award.agreed.has(report)
-          or award.extensions.first_items(count) == old_award.extensions.first_items(count)
-      })
-    })
-
-    tx.guard_rule("an agreed date keeps the extensions that it was set under", keeps_extensions)
-
-    skips_no_later = awards.all_changes(before.awards, (_, _, now) => {
-      award = now else return true
-      award.agreed.all((_, agreement) => agreement.extensions_before <= award.extensions.size)
-    })
-
-    tx.guard_rule("the next extension applies to every agreed date", skips_no_later)
-
-    tx.guard_rule(
-      "there are at most 1,000 sponsors",
-      sponsors.size() <= max_sponsors,
-      message: "There are too many sponsors.",
-    )
-
-    tx.guard_rule(
-      "there are at most 2,000 awards",
-      awards.size() <= max_awards,
-      message: "There are too many awards.",
-    )
+    guard_submitted_reports(before, after, edit tx)
+    guard_agreed_dates(before, after, edit tx)
+    guard_sizes(after, edit tx)
   }
 }
