@@ -18,6 +18,8 @@ pub type Email = Text where smtp.Address.parse(it) is not none, "must be an emai
 // The range leaves room to count forward and roll without running off the calendar.
 pub type EnteredDate = time.Date where 1900 <= it.year <= 2999, "must be in the years 1900 to 2999"
 
+pub type PageSize = Int where 1 <= it <= 1_000
+
 // Fails with 400, naming the field, unless `is_valid`.
 pub fn check_that(field: Str, is_valid: Bool, message: Literal) {
   claim succeeds == is_valid

@@ -12,7 +12,9 @@ import server/jobs { Queue }
 import server/mail
 import server/rules
 import server/saved_state { Tx }
-import ./reminders { Outbox, office_date }
+import ./office_time { office_date }
+import ./reminders
+import ./reviews { Outbox }
 import ./schedule { days_apart }
 import ./state { database, Award, Delivery, Reminder, State, Status }
 
@@ -177,7 +179,7 @@ fn record(edit state: State, edit tx: Tx, reminder: Reminder, outcome: Outcome) 
   // It may have become wanted again while the job was ending.
   if outcome is :not_wanted { state.checks.put(reminder.award, tx.now) }
   if status is :refused_early {
-    reminders.check_by_tomorrow(edit state, reminder.award, tx.now)
+    reviews.check_by_tomorrow(edit state, reminder.award, tx.now)
   }
 }
 

@@ -14,7 +14,8 @@ import ./award_routes
 import ./calendar_routes
 import ./mailing
 import ./outstanding
-import ./reminders
+import ./reminder_routes
+import ./reviews
 import ./sponsor_routes
 import ./state { database }
 import ./upgrade
@@ -39,8 +40,9 @@ fn add_routes(
   sponsor_routes.add_routes(edit router)
   award_routes.add_routes(edit router)
   calendar_routes.add_routes(edit router)
-  reminders.add_routes(edit router, is_trial)
+  reminder_routes.add_routes(edit router)
   outstanding.add_routes(edit router)
+  reviews.add_tasks(edit router, is_trial)
   router.background(() => mailing.run(relay, sender, is_trial))
   router.health("/healthz", () => true)
 }

@@ -3,7 +3,8 @@ import json { Json }
 import time { Date }
 import server/http { Request, SignedIn }
 import server/verbs { Verbs }
-import ./reminders { PageSize, office_date }
+import ./fields { PageSize }
+import ./office_time { office_date }
 import ./schedule { Deadline, Kind, days_apart }
 import ./state { database, Award, Person, State }
 
