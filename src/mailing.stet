@@ -3,11 +3,8 @@
 // A relay only takes a mail when it gets the line that completes it. Just before that line, one
 // change checks that the reminder is still wanted, and saves that it's been handed over. A failure
 // or a refusal before that change is retried, and nothing after it is.
-import settings
 import smtp
 import time { Date }
-import zone
-import server/config
 import server/jobs { Queue }
 import server/mail
 import server/rules
@@ -16,40 +13,8 @@ import ./office_time { office_date }
 import ./reminders
 import ./reviews { Outbox }
 import ./schedule { days_apart }
-import ./state { database, Award, Delivery, Reminder, State, Status }
-
-pub fn sender_from_settings() -> smtp.Mailbox {
-  address = settings.parsed("MAIL_FROM", smtp.Address.parse, "an email address")
-    else fail settings.invalid("MAIL_FROM", "it isn't set")
-  smtp.Mailbox { name: "Research Office", address }
-}
-
-// TLS reads SSL_CERT_FILE by itself, but not until there's mail to send, and then blames the relay.
-pub fn check_trusted_roots() {
-  roots = settings.path("SSL_CERT_FILE") else return
-  _ = config.load_trust(roots) catch e { fail settings.invalid("SSL_CERT_FILE", "{e}") }
-}
-
-// Returns whether this run is a trial, whose relay prints each mail instead of sending it.
-pub fn is_trial_from_settings() -> Bool { settings.text("SMTP") is some(relay) and relay == "log" }
-
-pub fn relay_from_settings() -> mail.Relay {
-  // A login is never ignored. Either none is set, or the relay is given it.
-  claim if succeeds {
-    settings.has("SMTP_LOGIN") returned false or mail.Relay.with_login_from_env returned _
-  }
-
-  if settings.bool("SMTP_TLS") == some(false) {
-    if settings.has("SMTP_LOGIN") {
-      fail settings.invalid("SMTP_LOGIN", "a login needs TLS, but SMTP_TLS is false")
-    }
-
-    return mail.relay_plain("SMTP")
-  }
-
-  relay = mail.relay("SMTP")
-  if settings.has("SMTP_LOGIN") { relay.with_login_from_env("SMTP_LOGIN") } else { relay }
-}
+import ./state { database, Delivery, Reminder, State, Status }
+import ./wording
 
 // SMTP lets a relay take five minutes over each reply, and up to eight come before the hand-over.
 const relay_limits = mail.Options { command_timeout: 5m }
@@ -194,53 +159,6 @@ fn compose(state: State, sender: smtp.Mailbox, reminder: Reminder, today: Date) 
   person = recipients.first_where(each_one => each_one.mailbox() == reminder.to)
     else panic("a current reminder is for one of the award's people")
   address = smtp.Address.parse(person.email) else panic("an Email is an address")
-  (subject, text) = if reminder.is_notice() {
-    notice_words(award, reminder, today)
-  } else {
-    reminder_words(award, reminder)
-  }
-
-  smtp.Mail {
-    sender,
-    to: [smtp.Mailbox { name: person.name, address }],
-    subject,
-    text: "Dear {person.name},\n\n{text}",
-  }
-}
-
-fn in_full(date: Date) -> Text { zone.format("%A, %B %-d, %Y", date.start_of_day()) }
-
-// Returns a reminder's subject, and its text after the greeting.
-fn reminder_words(award: Award, reminder: Reminder) -> (Text, Text) {
-  text = """
-    A report on your award is due on {in_full(reminder.due)}.
-
-    Award: {award.title} ({reminder.award})
-    Report: {reminder.report}
-
-    If you've already submitted it, please tell the research office.
-    """
-  ("Award {reminder.award}: report {reminder.report} is due {reminder.due}", text)
-}
-
-// The same for a notice.
-fn notice_words(award: Award, notice: Reminder, today: Date) -> (Text, Text) {
-  days_late = time.days_between(notice.due, today)
-  whose = if award.has_investigator(notice.to) {
-    "your award"
-  } else {
-    "an award that lists you as a contact"
-  }
-
-  text = """
-    A report on {whose} is {days_late.with_noun("day")} late.
-
-    Award: {award.title} ({notice.award})
-    Report: {notice.report}
-    Due: {in_full(notice.due)} ({notice.due})
-    Investigators: {award.investigators.map(person => copy person.name).join("; ")}
-
-    If it has already been submitted, please tell the research office.
-    """
-  ("Award {notice.award}: report {notice.report} is overdue (due {notice.due})", text)
+  (subject, text) = wording.subject_and_text(award, reminder, person, today)
+  smtp.Mail { sender, to: [smtp.Mailbox { name: person.name, address }], subject, text }
 }

@@ -12,6 +12,7 @@ import server/mail
 import server/saved_state
 import ./award_routes
 import ./calendar_routes
+import ./campus_relay
 import ./mailing
 import ./outstanding
 import ./reminder_routes
@@ -54,18 +55,18 @@ fn main() {
   staff = config.tokens_from_env("STAFF_TOKENS")
   office_zone =
     settings.parsed("TIME_ZONE", tzdata.load, "a zone such as America/Chicago") else Zone.new_utc()
-  sender = mailing.sender_from_settings()
-  is_trial = mailing.is_trial_from_settings()
+  sender = campus_relay.sender_from_settings()
+  is_trial = campus_relay.is_trial_from_settings()
   http_config = http.Config { max_body: 65_536, logged_params: ["id"] }
 
   // Check the settings first, since opening the data may upgrade it, and that can't be undone.
   http_config.validate(host)
-  mailing.check_trusted_roots()
-  _ = mailing.relay_from_settings()
+  campus_relay.check_trusted_roots()
+  _ = campus_relay.relay_from_settings()
   with settings.Given = settings.give(office_zone), saved_state.Store = database.open() {
     upgrade.add_cutoffs()
     cores.each(config.core_count(port), _ => {
-      relay = mailing.relay_from_settings()  // Its connections belong to one core.
+      relay = campus_relay.relay_from_settings()  // Its connections belong to one core.
       http.serve(
         host,
         port,
