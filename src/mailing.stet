@@ -2,13 +2,15 @@
 //
 // A relay only takes a mail when it gets the line that completes it. Just before that line, one
 // change checks that the reminder is still wanted, and saves that it's been handed over. A failure
-// or a refusal before that change is retried, and nothing after it is.
+// or a refusal before that change is retried, and nothing after it is. A trial hands nothing over.
+// There, the same change saves that the mail is being printed, so a real relay can still send it.
 import smtp
 import time { Date }
 import server/jobs { Queue }
 import server/mail
 import server/rules
 import server/saved_state { Tx }
+import ./campus_relay { Mode, Relay }
 import ./office_time { office_date }
 import ./reminders
 import ./reviews { Outbox }
@@ -22,30 +24,27 @@ const longest_try = 1h
 
 // Runs until the service stops. A job needs no limit on its tries, because it ends by itself once
 // its reminder is no longer current.
-pub fn run(relay: mail.Relay, sender: smtp.Mailbox, is_trial: Bool) {
-  Outbox {}.run(
-    database,
-    :one_peer,
-    job => send(relay, sender, is_trial, job.value),
-    record,
-    jobs.Options { give_up: :not_ever, try_timeout: longest_try },
-  )
+pub fn run(relay: Relay, sender: smtp.Mailbox) {
+  Outbox {}.run(database, :one_peer, job => send(relay, sender, job.value), record, jobs.Options {
+    give_up: :not_ever,
+    try_timeout: longest_try,
+  })
 }
 
 type Outcome = sent | refused | not_wanted
 
-fn send(relay: mail.Relay, sender: smtp.Mailbox, is_trial: Bool, reminder: Reminder) -> Outcome {
+fn send(relay: Relay, sender: smtp.Mailbox, reminder: Reminder) -> Outcome {
   claim before mail.try_send_smtp_if(_, _, offered, _, _, _) { is_only_for(offered, reminder.to) }
   claim mail.try_send_smtp_if.calls.size <= 1
 
   email =
     compose(database.state(), sender, reminder, office_date(Clock.now())) else return :not_wanted
-  verdict = mail.try_send_smtp_if(relay, "", email, relay_limits, confirm: () => {
-    claim if succeeds and result { hand_over(_, reminder, is_trial, _, _) returned true }
+  verdict = mail.try_send_smtp_if(relay.transport, "", email, relay_limits, confirm: () => {
+    claim if succeeds and result { hand_over(_, reminder, relay.mode, _, _) returned true }
     claim if succeeds and result { saved_state.Database.change returned _ }
 
     database.change(rules.no_caller(), (state, tx) => {
-      hand_over(edit state, reminder, is_trial, office_date(tx.now), tx.now)
+      hand_over(edit state, reminder, relay.mode, office_date(tx.now), tx.now)
     })
   })
 
@@ -77,17 +76,11 @@ fn is_wanted(state: State, reminder: Reminder, today: Date) -> Bool {
 }
 
 // Returns whether the mail may be completed. If so, it never may again, unless this is a trial.
-fn hand_over(
-  edit state: State,
-  reminder: Reminder,
-  is_trial: Bool,
-  today: Date,
-  now: Moment,
-) -> Bool {
+fn hand_over(edit state: State, reminder: Reminder, mode: Mode, today: Date, now: Moment) -> Bool {
   claim result == is_ready(old state, reminder, today)
   claim if result { (old state).status_of(reminder) == some(Status.queued) }
-  claim if result and not is_trial { state.status_of(reminder) == some(Status.unconfirmed) }
-  claim if result and is_trial { state.status_of(reminder) == some(Status.printing) }
+  claim if result and mode is :real { state.status_of(reminder) == some(Status.unconfirmed) }
+  claim if result and mode is :trial { state.status_of(reminder) == some(Status.printing) }
   claim if result { not state.submissions.has((reminder.award, reminder.report)) }
 
   // Nobody is told that a report is later than it is, by its due date as it now stands.
@@ -101,7 +94,7 @@ fn hand_over(
   }
 
   if not is_wanted(state, reminder, today) { return false }
-  status: Status = if is_trial { :printing } else { :unconfirmed }
+  status: Status = if mode is :trial { :printing } else { :unconfirmed }
   state.deliveries.put(reminder.key(), Delivery { status, at: now })
   true
 }

@@ -12,7 +12,7 @@ import server/mail
 import server/saved_state
 import ./award_routes
 import ./calendar_routes
-import ./campus_relay
+import ./campus_relay { Relay }
 import ./mailing
 import ./outstanding
 import ./reminder_routes
@@ -30,12 +30,7 @@ claim before http.Router.adds(_, route, _) {
   route.entry is :credential or route.text == "GET /healthz"
 }
 
-fn add_routes(
-  edit router: http.Router<Text>,
-  relay: mail.Relay,
-  sender: smtp.Mailbox,
-  is_trial: Bool,
-) {
+fn add_routes(edit router: http.Router<Text>, relay: Relay, sender: smtp.Mailbox) {
   from relay
 
   sponsor_routes.add_routes(edit router)
@@ -43,8 +38,8 @@ fn add_routes(
   calendar_routes.add_routes(edit router)
   reminder_routes.add_routes(edit router)
   outstanding.add_routes(edit router)
-  reviews.add_tasks(edit router, is_trial)
-  router.background(() => mailing.run(relay, sender, is_trial))
+  reviews.add_tasks(edit router, relay.mode)
+  router.background(() => mailing.run(relay, sender))
   router.health("/healthz", () => true)
 }
 
@@ -56,24 +51,23 @@ fn main() {
   office_zone =
     settings.parsed("TIME_ZONE", tzdata.load, "a zone such as America/Chicago") else Zone.new_utc()
   sender = campus_relay.sender_from_settings()
-  is_trial = campus_relay.is_trial_from_settings()
   http_config = http.Config { max_body: 65_536, logged_params: ["id"] }
 
   // Check the settings first, since opening the data may upgrade it, and that can't be undone.
   http_config.validate(host)
   campus_relay.check_trusted_roots()
-  _ = campus_relay.relay_from_settings()
+  _ = Relay.from_settings()
   with settings.Given = settings.give(office_zone), saved_state.Store = database.open() {
     upgrade.add_cutoffs()
     cores.each(config.core_count(port), _ => {
-      relay = campus_relay.relay_from_settings()  // Its connections belong to one core.
+      relay = Relay.from_settings()  // Its connections belong to one core.
       http.serve(
         host,
         port,
         http_config,
         request => auth.by_token(request.bearer(), staff),
         http.coded_errors,
-        router => add_routes(edit router, relay, sender, is_trial),
+        router => add_routes(edit router, relay, sender),
         store: database.upkeep(),
       )
     })

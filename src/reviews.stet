@@ -7,14 +7,15 @@ import server/http
 import server/jobs
 import server/rules
 import server/saved_state { Tx }
+import ./campus_relay { Mode }
 import ./lead_times
 import ./office_time { office_date }
 import ./reminders { current, is_owed, key_of }
 import ./schedule { days_apart }
 import ./state { database, Award, Delivery, Reminder, ReminderKey, State, Status }
 
-pub fn add_tasks(edit router: http.Router<Text>, is_trial: Bool) {
-  router.background(() => check_when_due(is_trial))
+pub fn add_tasks(edit router: http.Router<Text>, mode: Mode) {
+  router.background(() => check_when_due(mode))
   router.background(() => check_all_on_each_date())
 }
 
@@ -59,12 +60,12 @@ pub fn check_by_tomorrow(edit state: State, id: Str, now: Moment) {
   state.checks.put(id, begins)
 }
 
-fn check_when_due(is_trial: Bool) {
+fn check_when_due(mode: Mode) {
   jobs.when_due(
     database,
     state => state.checks.times(it => it.at),
     (state, tx, id) => {
-      check_award(edit state, edit tx, id, settings.Given<Zone>.get(), is_trial)
+      check_award(edit state, edit tx, id, settings.Given<Zone>.get(), mode)
     },
   )
 }
@@ -83,21 +84,21 @@ spec fn is_released(state: State, reminder: Reminder, office: Zone, day: Date) -
 
 // Whether a reminder with this row has yet to reach its person, and isn't on its way. A trial has
 // nothing more to do for one that it has printed.
-spec fn is_missing(row: Delivery?, is_trial: Bool) -> Bool {
+spec fn is_missing(row: Delivery?, mode: Mode) -> Bool {
   row?.status is none | some(:dropped | :missed | :refused_early)
-    or (row?.status is some(:printed) and not is_trial)
+    or (row?.status is some(:printed) and mode is :real)
 }
 
-fn needs_queuing(status: Status?, is_trial: Bool) -> Bool {
+fn needs_queuing(status: Status?, mode: Mode) -> Bool {
   match status {
     none | some(:dropped | :missed | :refused_early) => true
-    some(:printed) => not is_trial
+    some(:printed) => mode is :real
     some(:queued | :unconfirmed | :sent | :refused | :printing) => false
   }
 }
 
 // Queues the award's current reminders, and sets when to look at it again.
-fn check_award(edit state: State, edit tx: Tx, id: Str, office: Zone, is_trial: Bool) {
+fn check_award(edit state: State, edit tx: Tx, id: Str, office: Zone, mode: Mode) {
   spec first_day = office.to_local((old tx).now).date
 
   // Each reminder that's owed is queued, unless it's held or has been already. No other is touched.
@@ -105,7 +106,7 @@ fn check_award(edit state: State, edit tx: Tx, id: Str, office: Zone, is_trial: 
     was_row = (old state).deliveries.row(key_of(reminder))
     if reminder.award == id
         and is_released(old state, reminder, office, first_day)
-        and is_missing(was_row, is_trial) {
+        and is_missing(was_row, mode) {
       state.deliveries.row(key_of(reminder))?.status is some(:queued)
     } else {
       state.deliveries.row(key_of(reminder)) == was_row
@@ -117,7 +118,7 @@ fn check_award(edit state: State, edit tx: Tx, id: Str, office: Zone, is_trial: 
     was_row = (old state).deliveries.row(key_of(reminder))
     if reminder.award == id
         and is_released(old state, reminder, office, first_day)
-        and is_missing(was_row, is_trial) {
+        and is_missing(was_row, mode) {
       add_job(reminder: reminder) called
     }
   }
@@ -149,7 +150,7 @@ fn check_award(edit state: State, edit tx: Tx, id: Str, office: Zone, is_trial: 
   owed = current(state, id, today).filter(reminder => not (is_quiet and reminder.is_notice()))
   for done, reminder in owed {
     invariant every other: Reminder {
-      if owed[..done].has(other) and is_missing(was.row(key_of(other)), is_trial) {
+      if owed[..done].has(other) and is_missing(was.row(key_of(other)), mode) {
         state.deliveries.row(key_of(other))?.status is some(:queued)
       } else {
         state.deliveries.row(key_of(other)) == was.row(key_of(other))
@@ -158,7 +159,7 @@ fn check_award(edit state: State, edit tx: Tx, id: Str, office: Zone, is_trial: 
 
     // Each one that's been queued so far has its job.
     invariant every other: Reminder {
-      if owed[..done].has(other) and is_missing(was.row(key_of(other)), is_trial) {
+      if owed[..done].has(other) and is_missing(was.row(key_of(other)), mode) {
         add_job(reminder: other) called
       }
     }
@@ -166,11 +167,10 @@ fn check_award(edit state: State, edit tx: Tx, id: Str, office: Zone, is_trial: 
     // Only a reminder that's missing is changed, and then only to be queued.
     invariant every key: ReminderKey {
       state.deliveries.row(key) == was.row(key)
-        or (state.deliveries.row(key)?.status is some(:queued)
-          and is_missing(was.row(key), is_trial))
+        or (state.deliveries.row(key)?.status is some(:queued) and is_missing(was.row(key), mode))
     }
 
-    if not needs_queuing(state.status_of(reminder), is_trial) { continue }
+    if not needs_queuing(state.status_of(reminder), mode) { continue }
     state.deliveries.put(reminder.key(), Delivery { status: :queued, at: tx.now })
     add_job(edit tx, reminder)
   }
