@@ -31,7 +31,8 @@ pub fn run(relay: Relay, sender: smtp.Mailbox) {
   })
 }
 
-type Outcome = sent | refused | not_wanted
+// How a try ended. `record` works out the reminder's status from this and from how far it had got.
+type Outcome = accepted | turned_down | not_wanted
 
 fn send(relay: Relay, sender: smtp.Mailbox, reminder: Reminder) -> Outcome {
   claim before mail.try_send_smtp_if(_, _, offered, _, _, _) { is_only_for(offered, reminder.to) }
@@ -50,11 +51,11 @@ fn send(relay: Relay, sender: smtp.Mailbox, reminder: Reminder) -> Outcome {
 
   if verdict is :give_up(reason, _) {
     Log.line("the relay refused a reminder: {reason}")
-    return :refused
+    return :turned_down
   }
 
   jobs.require_sent(verdict)
-  :sent
+  :accepted
 }
 
 // Whether the mail has one recipient, whose address is `mailbox` in any case.
@@ -119,10 +120,10 @@ fn record(edit state: State, edit tx: Tx, reminder: Reminder, outcome: Outcome) 
 
   was = state.status_of(reminder) else panic("a job's reminder is never removed")
   status: Status = match (was, outcome) {
-    (:unconfirmed, :sent) => :sent
+    (:unconfirmed, :accepted) => :sent
     (:printing, _) => :printed
-    (:queued, :refused) => :refused_early
-    (:unconfirmed, :refused) => :refused
+    (:queued, :turned_down) => :refused_early
+    (:unconfirmed, :turned_down) => :refused_for_good
     (:queued, :not_wanted) => if reminders.still_applies(state, reminder) {
       :missed
     } else {
@@ -135,9 +136,9 @@ fn record(edit state: State, edit tx: Tx, reminder: Reminder, outcome: Outcome) 
   state.deliveries.put(reminder.key(), Delivery { status, at: tx.now })
 
   // It may have become wanted again while the job was ending.
-  if outcome is :not_wanted { state.checks.put(reminder.award, tx.now) }
+  if outcome is :not_wanted { state.reviews.put(reminder.award, tx.now) }
   if status is :refused_early {
-    reviews.check_by_tomorrow(edit state, reminder.award, tx.now)
+    reviews.review_by_tomorrow(edit state, reminder.award, tx.now)
   }
 }
 

@@ -8,17 +8,17 @@ import ./state { database, Status }
 
 pub fn add_routes(edit router: http.Router<Text>) { router.read("GET /reminders", list) }
 
-// A status as staff see it.
+// A status as staff see it. Their `refused` covers both kinds of refusal.
 type ListedStatus = queued | dropped | unconfirmed | sent | refused | missed | printed
 
 table listed_as(status: Status) -> ListedStatus {
-  :queued                    => :queued
-  :dropped                   => :dropped
-  :unconfirmed               => :unconfirmed
-  :sent                      => :sent
-  :refused or :refused_early => :refused
-  :missed                    => :missed
-  :printing or :printed      => :printed
+  :queued                             => :queued
+  :dropped                            => :dropped
+  :unconfirmed                        => :unconfirmed
+  :sent                               => :sent
+  :refused_for_good or :refused_early => :refused
+  :missed                             => :missed
+  :printing or :printed               => :printed
 }
 
 data Wanted is http.Query {

@@ -15,8 +15,8 @@ import ./schedule { days_apart }
 import ./state { database, Award, Delivery, Reminder, ReminderKey, State, Status }
 
 pub fn add_tasks(edit router: http.Router<Text>, mode: Mode) {
-  router.background(() => check_when_due(mode))
-  router.background(() => check_all_on_each_date())
+  router.background(() => review_when_due(mode))
+  router.background(() => review_all_on_each_date())
 }
 
 // The queue that mailing.stet sends from. A reminder has one job for as long as it's queued.
@@ -27,45 +27,45 @@ pub Outbox is jobs.Queue {
   Value = Reminder
 }
 
-// An award's next check is only right by the clock and the time zone that it was set with. A clock
-// that was years fast would leave it with none at all. So every award is also looked at when the
+// An award's next review is only right by the clock and the time zone that it was set with. A clock
+// that was years fast would leave it with none at all. So every award is also reviewed when the
 // service starts, and when the date changes in either direction.
-fn check_all_on_each_date() {
-  var checked_on: Date? = none
+fn review_all_on_each_date() {
+  var reviewed_on: Date? = none
   loop {
     today = office_time.office_date(Clock.now())
-    if checked_on != today {
+    if reviewed_on != today {
       database.change(rules.no_caller(), (state, tx) => {
-        for id in state.awards.all().keys() { state.checks.put(id, tx.now) }
+        for id in state.awards.all().keys() { state.reviews.put(id, tx.now) }
       })
 
-      checked_on = today
+      reviewed_on = today
     }
 
     if tasks.sleep(1m) is not :woke { return }
   }
 }
 
-// Has the award looked at again as the next day begins, unless it's to be looked at sooner.
-pub fn check_by_tomorrow(edit state: State, id: Str, now: Moment) {
-  claim identical(state, State { ..old state, checks: state.checks })
-  claim state.checks.differs_only_at((old state).checks, id)
-  claim if (old state).checks.row(id) is some(was) {
-    state.checks.row(id) is some(next) and next <= was
+// Has the award reviewed again as the next day begins, unless it's to be reviewed sooner.
+pub fn review_by_tomorrow(edit state: State, id: Str, now: Moment) {
+  claim identical(state, State { ..old state, reviews: state.reviews })
+  claim state.reviews.differs_only_at((old state).reviews, id)
+  claim if (old state).reviews.row(id) is some(was) {
+    state.reviews.row(id) is some(next) and next <= was
   }
 
   tomorrow = office_time.office_date(now).plus_days(1) else return
   begins = settings.Given<Zone>.get().start_of_day(tomorrow)
-  if state.checks.get(id) is some(next) and next <= begins { return }
-  state.checks.put(id, begins)
+  if state.reviews.get(id) is some(next) and next <= begins { return }
+  state.reviews.put(id, begins)
 }
 
-fn check_when_due(mode: Mode) {
+fn review_when_due(mode: Mode) {
   jobs.when_due(
     database,
-    state => state.checks.times(it => it.at),
+    state => state.reviews.times(it => it.at),
     (state, tx, id) => {
-      check_award(edit state, edit tx, id, settings.Given<Zone>.get(), mode)
+      review_award(edit state, edit tx, id, settings.Given<Zone>.get(), mode)
     },
   )
 }
@@ -93,12 +93,12 @@ fn needs_queuing(status: Status?, mode: Mode) -> Bool {
   match status {
     none | some(:dropped | :missed | :refused_early) => true
     some(:printed) => mode is :real
-    some(:queued | :unconfirmed | :sent | :refused | :printing) => false
+    some(:queued | :unconfirmed | :sent | :refused_for_good | :printing) => false
   }
 }
 
-// Queues the award's current reminders, and sets when to look at it again.
-fn check_award(edit state: State, edit tx: Tx, id: Str, office: Zone, mode: Mode) {
+// Queues the award's current reminders, and sets when to review it again.
+fn review_award(edit state: State, edit tx: Tx, id: Str, office: Zone, mode: Mode) {
   spec first_day = office.to_local((old tx).now).date
 
   // Each reminder that's owed is queued, unless it's held or has been already. No other is touched.
@@ -123,10 +123,15 @@ fn check_award(edit state: State, edit tx: Tx, id: Str, office: Zone, mode: Mode
     }
   }
 
-  claim identical(state, State { ..old state, deliveries: state.deliveries, checks: state.checks })
-  claim state.checks.differs_only_at((old state).checks, id)
+  claim identical(state, State {
+    ..old state,
+    deliveries: state.deliveries,
+    reviews: state.reviews,
+  })
 
-  // No further reminder comes to be owed, or stops being held, before the award is looked at again.
+  claim state.reviews.differs_only_at((old state).reviews, id)
+
+  // No further reminder comes to be owed, or stops being held, before the award is reviewed again.
   claim every reminder: Reminder {
     every later: Moment {
       day = office.to_local(later).date
@@ -137,12 +142,12 @@ fn check_award(edit state: State, edit tx: Tx, id: Str, office: Zone, mode: Mode
           and 0 < first_day.year
           and first_day < day
           and day.year < 9999 {
-        state.checks.row(id) is some(next) and next <= later
+        state.reviews.row(id) is some(next) and next <= later
       }
     }
   }
 
-  state.checks.remove(id)
+  state.reviews.remove(id)
   award = state.awards.get(id) else return
   today = office.to_local(tx.now).date
   spec was = state.deliveries
@@ -176,10 +181,10 @@ fn check_award(edit state: State, edit tx: Tx, id: Str, office: Zone, mode: Mode
   }
 
   next_date = if is_quiet { today.plus_days(1) } else { next_reminder_date(state, award, today) }
-  if next_date is some(date) { state.checks.put(id, office.start_of_day(date)) }
+  if next_date is some(date) { state.reviews.put(id, office.start_of_day(date)) }
 }
 
-// A claim can't read the value that `Queue.add` is given, so `check_award` names this instead.
+// A claim can't read the value that `Queue.add` is given, so `review_award` names this instead.
 fn add_job(edit tx: Tx, reminder: Reminder) {
   claim jobs.Queue.add called
 

@@ -131,7 +131,8 @@ pub fn Reminder.key(self) -> ReminderKey { (@award, @report, @due, @lead_days, @
 // - dropped: it stopped being wanted before it was sent. It's queued again if that changes.
 // - unconfirmed: it was handed to the relay, which hasn't said that it took it.
 // - sent: the relay took it.
-// - refused: the relay rejected it after its last line. In old data, it may have been before.
+// - refused_for_good: the relay rejected it after its last line. In old data, it may have been
+//   before.
 // - missed: its time passed before it was handed over. It's queued again if it becomes current.
 // - printing: SMTP=log is printing it, and its job hasn't ended.
 // - printed: it was only printed. It's queued again if it's current when there's a real relay.
@@ -142,18 +143,20 @@ pub type Status =
   | dropped
   | unconfirmed
   | sent
-  | refused
+  | refused_for_good
   | missed
   | printing
   | printed
   | refused_early
 
+pub Status is store.Row { refused_for_good as "refused" }
+
 // What has become of a reminder, and since when.
 pub data Delivery { status: Status, at: Moment }
 
-pub data CheckIndexes { at: store.Due }
+pub data ReviewIndexes { at: store.Due }
 
-CheckIndexes is store.Indexes<Text, Moment> {
+ReviewIndexes is store.Indexes<Text, Moment> {
   fn add_keys(edit self, _award: Text, at: Moment) { @at.add(at) }
 }
 
@@ -163,11 +166,11 @@ pub type State {
   pub submissions: store.Table<(Text, Text), Submission> = store.Table(),  // by award and report
   pub deliveries: store.Table<ReminderKey, Delivery> = store.Table(),
 
-  // When to look at each award next, to queue its reminders.
-  pub checks: store.Table<Text, Moment, store.InMemory, CheckIndexes> = store.Table(),
+  // When to review each award next, to queue its reminders.
+  pub reviews: store.Table<Text, Moment, store.InMemory, ReviewIndexes> = store.Table(),
 }
 
-pub State is store.Tables
+pub State is store.Tables { reviews as "checks" }
 
 pub const database = saved_state.Database<State>.new()
 
@@ -235,35 +238,35 @@ fn changed_keys<K: store.SavedKey, V: Copy + Owned + Equal>(
   keys
 }
 
-spec fn State.is_checked_at(self, id: Text, at: Moment) -> Bool { @checks.row(id) == some(at) }
+spec fn State.is_reviewed_at(self, id: Text, at: Moment) -> Bool { @reviews.row(id) == some(at) }
 
 pub State is saved_state.Stored {
   keeps_jobs = true
 
-  // Whichever route changes what an award's reminders depend on, the award is looked at again.
+  // Whichever route changes what an award's reminders depend on, the award is reviewed again.
   fn add_to_change(before: State, edit after: State, edit tx: Tx) {
-    claim every id in changed_keys(before.awards, after.awards) { after.is_checked_at(id, tx.now) }
+    claim every id in changed_keys(before.awards, after.awards) { after.is_reviewed_at(id, tx.now) }
     claim every key in changed_keys(before.submissions, after.submissions) {
-      after.is_checked_at(key.0, tx.now)
+      after.is_reviewed_at(key.0, tx.now)
     }
 
     claim every id: Text {
       if after.awards.row(id) is some(award)
           and changed_keys(before.sponsors, after.sponsors).has(award.sponsor) {
-        after.is_checked_at(id, tx.now)
+        after.is_reviewed_at(id, tx.now)
       }
     }
 
     ids = changed_keys(before.awards, after.awards)
       + changed_keys(before.submissions, after.submissions).map(((id, _)) => id)
       + changed_keys(before.sponsors, after.sponsors).flat_map(sponsor => after.awards_of(sponsor))
-    for id in ids { after.checks.put(id, tx.now) }
+    for id in ids { after.reviews.put(id, tx.now) }
   }
 
   // The first rule that a change breaks decides which message staff get, so keep this order.
   fn rules(before: State, after: State, edit tx: Tx) {
     // A new table won't compile until it's listed here, as a prompt to give it rules.
-    State { sponsors: _, awards: _, submissions: _, deliveries: _, checks: _ } = after
+    State { sponsors: _, awards: _, submissions: _, deliveries: _, reviews: _ } = after
 
     // The rules about mail are also proved of every route and job, which only works from here.
     never_queued_again = tx.keeps_rule(

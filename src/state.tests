@@ -39,7 +39,7 @@ fn set_status(edit state: State, status: Status) {
 
 test "a reminder that may have reached the relay can't start over" {
   var before = reef_state()
-  set_status(edit before, each(Status.unconfirmed, Status.sent, Status.refused))
+  set_status(edit before, each(Status.unconfirmed, Status.sent, Status.refused_for_good))
   expect not is_allowed(
     before,
     state => set_status(
@@ -52,7 +52,7 @@ test "a reminder that may have reached the relay can't start over" {
 
 test "only a reminder that was handed over can end for good" {
   var before = reef_state()
-  (was, now) = (each(Status.queued, :printing, :unconfirmed), each(Status.sent, :refused))
+  (was, now) = (each(Status.queued, :printing, :unconfirmed), each(Status.sent, :refused_for_good))
   set_status(edit before, was)
   expect is_allowed(before, state => set_status(edit state, now)) == (was is :unconfirmed)
 }

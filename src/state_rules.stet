@@ -8,15 +8,15 @@ fn stays_handed_over(before: State, after: State) -> Bool {
   after.deliveries.all_changes(before.deliveries, (_, was, now) => {
     match was?.status {
       none | some(:queued | :dropped | :missed | :printing | :printed | :refused_early) => true
-      some(:unconfirmed) => now?.status is some(:sent | :refused)
-      some(:sent | :refused) => false
+      some(:unconfirmed) => now?.status is some(:sent | :refused_for_good)
+      some(:sent | :refused_for_good) => false
     }
   })
 }
 
 fn ends_after_hand_over(before: State, after: State) -> Bool {
   after.deliveries.all_changes(before.deliveries, (_, was, now) => {
-    now?.status is not some(:sent | :refused) or was?.status is some(:unconfirmed)
+    now?.status is not some(:sent | :refused_for_good) or was?.status is some(:unconfirmed)
   })
 }
 
@@ -32,7 +32,8 @@ fn mails_only_unsubmitted(before: State, after: State) -> Bool {
     match now?.status {
       some(:unconfirmed | :printing) => not after.submissions.has((award, report))
       some(:sent) => was?.status is some(:unconfirmed)  // It can't skip the check above.
-      none | some(:queued | :dropped | :missed | :refused | :printed | :refused_early) => true
+      none | some(:queued | :dropped | :missed | :refused_for_good | :printed | :refused_early) =>
+        true
     }
   })
 }
