@@ -117,7 +117,7 @@ fn save(caller: SignedIn<Text>, request: Request, id: Str, body: AwardBody) -> R
     is_new = not state.awards.has(id)
     extensions = state.awards.get(id)?.extensions else []
     var award = body.award(extensions)
-    if state.awards.get(id) is some(was) { award.agreed = was.agreed_under(award.terms) }
+    if state.awards.get(id) is some(was) { award.agreed = was.agreed_dates_kept_by(award.terms) }
     state.put_edited(id, award, tx.now)
     http.json_of(if is_new { 201 } else { 200 }, view(state, id))
   })

@@ -146,7 +146,7 @@ pub fn Calendar.cutoff(self, date: Date) -> Cutoff {
 }
 
 // Returns whether `rule` rolled `unrolled` to before the cutoff's date, when the cutoff was made.
-pub fn Cutoff.is_after(self, unrolled: Date, rule: RollRule) -> Bool {
+pub fn Cutoff.was_due_before(self, unrolled: Date, rule: RollRule) -> Bool {
   match rule {
     :following => unrolled <= @last_before
     :preceding => unrolled < @first_from
@@ -160,7 +160,7 @@ pub spec fn Cutoff.stands_for(self, calendar: Calendar, date: Date) -> Bool {
     every rule: RollRule {
       every rolled: Date {
         if calendar.rolls_to(unrolled, rule, rolled) {
-          @is_after(unrolled, rule) == (rolled < date)
+          @was_due_before(unrolled, rule) == (rolled < date)
         }
       }
     }

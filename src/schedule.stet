@@ -48,7 +48,7 @@ pub spec fn Extension.is_judged_by(self, calendar: Calendar) -> Bool {
 
 // Whether the deadline falls before the effective date, by the holidays that it's judged by.
 spec fn Extension.leaves(self, deadline: Deadline, roll: RollRule) -> Bool {
-  @cutoff is some(cutoff) and cutoff.is_after(deadline.unrolled, roll)
+  @cutoff is some(cutoff) and cutoff.was_due_before(deadline.unrolled, roll)
 }
 
 // A date that the sponsor agreed for one report, in place of its term's. It already allows for the
@@ -97,9 +97,9 @@ pub fn Terms.anchor_date_of(self, report: Str) -> EnteredDate? {
   }
 }
 
-// Whether `later` is `wait` after `date`. A month that's too short gives its last day.
-spec fn is_after(later: Date, wait: Wait, date: Date) -> Bool {
-  match wait {
+// Whether `later` is this long after `date`. A month that's too short gives its last day.
+spec fn Wait.spans(self, date: Date, later: Date) -> Bool {
+  match self {
     :days(days) => time.epoch_day(later) == time.epoch_day(date) + days
     :months(months) => later.year * 12 + later.month == date.year * 12 + date.month + months
       and later.day == min(date.day, time.days_in_month(later.year, later.month))
@@ -108,7 +108,7 @@ spec fn is_after(later: Date, wait: Wait, date: Date) -> Bool {
 
 // Whether the deadline's dates follow from the date that it's counted from.
 spec fn Deadline.is_derived(self, roll: RollRule, calendar: Calendar) -> Bool {
-  is_after(@unrolled, @wait, @counted_from) and calendar.rolls_to(@unrolled, roll, @due)
+  @wait.spans(@counted_from, @unrolled) and calendar.rolls_to(@unrolled, roll, @due)
 }
 
 // A report that an award's terms ask for, before any extension has moved it. The first
@@ -226,7 +226,7 @@ pub spec fn is_schedule(
 }
 
 fn Wait.after(self, date: Date) -> Date {
-  claim is_after(result, self, date)
+  claim @spans(date, result)
 
   later = match self {
     :days(days) => date.plus_days(days)
@@ -348,7 +348,7 @@ fn Deadline.extended(
   claim if end <= extension.new_end { @due <= result.due }
 
   cutoff = extension.cutoff else panic("old extensions are upgraded before anything is served")
-  if cutoff.is_after(@unrolled, roll) { return self }
+  if cutoff.was_due_before(@unrolled, roll) { return self }
   counted_from = @counted_from.plus_days(time.days_between(end, extension.new_end))
     else panic("entered dates are far from the year 9999")
   unrolled = @wait.after(counted_from)

@@ -109,7 +109,7 @@ pub fn Award.has_date_agreed_under(self, at: Int) -> Bool {
 }
 
 // Returns the agreed dates that the award keeps if it's saved with these terms.
-pub fn Award.agreed_under(self, terms: Terms) -> Agreements {
+pub fn Award.agreed_dates_kept_by(self, terms: Terms) -> Agreements {
   @agreed.filter((report, _) => terms.keeps_report(report, @terms))
 }
 
