@@ -1,6 +1,6 @@
 // Works out an award's deadlines from its terms, its agreed dates and its extensions. They're never
 // stored, so they can't go stale.
-part proofs/agreed_dates, proofs/extensions
+part report_ids, proofs/agreed_dates, proofs/extensions
 
 import json { Json }
 import time { Date }
@@ -58,7 +58,7 @@ pub data Agreement { date: EnteredDate, extensions_before: Size }
 // An award's agreed dates, by report.
 pub type Agreements = Map<Text, Agreement>
 
-// `report` is the term's id, followed by a dot and the period's number if it's due each period.
+// `report` is the report's id, as report_ids.stet describes it.
 pub data Deadline {
   report: Text,
   kind: Kind,
@@ -66,35 +66,6 @@ pub data Deadline {
   counted_from: Date,
   unrolled: Date,
   due: Date,
-}
-
-// Returns the last day of the budget period whose number is in a report's id, if it has one.
-pub fn Terms.period_end_of(self, report: Str) -> EnteredDate? {
-  number = try report.cut('.').1
-  @period_ends.get((number.to_int() else panic("a term's own id has no dot")) - 1)
-}
-
-// Returns whether a report of the `earlier` terms is still asked for, with the same last day to its
-// budget period if it has one.
-pub fn Terms.keeps_report(self, report: Str, earlier: Terms) -> Bool {
-  (term_id, number) = report.cut('.')
-  @reports.any(term => term.id == term_id and (term.after is :each_period) == (number is not none))
-    and @period_end_of(report) == earlier.period_end_of(report)
-}
-
-fn Terms.term_of(self, report: Str) -> read Term? {
-  @reports.first_where(term => term.id == report.cut('.').0)
-}
-
-pub fn Terms.kind_of(self, report: Str) -> Kind? { @term_of(report)?.kind }
-
-// Returns the day that a report's term counts from, whatever extensions or agreed date it has.
-pub fn Terms.anchor_date_of(self, report: Str) -> EnteredDate? {
-  match try @term_of(report)?.after {
-    :start => @start
-    :end => @end
-    :each_period => @period_end_of(report)
-  }
 }
 
 // Whether `later` is this long after `date`. A month that's too short gives its last day.
@@ -372,7 +343,8 @@ fn original_deadlines(terms: Terms, calendar: Calendar) -> List<Deadline> {
           asked_by(terms.reports[..done], terms) + term.asks_for(terms)[..index],
         )
 
-        found.push(term.deadline("{term.id}.{index + 1}", period_end, terms.roll, calendar))
+        report = term.report_id_for_period(index)
+        found.push(term.deadline(report, period_end, terms.roll, calendar))
       }
     }
   }
