@@ -3,7 +3,7 @@ import json { Json }
 import ./business_days { RollRule }
 import ./fields { EnteredDate, Id, Name, check_that }
 import ./lead_times { ChaseDay, LeadDays }
-import ./schedule { Anchor, Extension, Kind, Term, Terms, Wait }
+import ./schedule { Agreements, Anchor, Kind, Term, Terms, Wait }
 import ./state { Award, Escalation, Person }
 
 const max_deadlines = 200
@@ -29,11 +29,13 @@ pub data AwardBody is Json {
   reports: List<TermBody>,
 }
 
-// Returns the award with the extensions that it already has. Fails with 400, naming the field, if
-// its parts don't make sense together.
-pub fn AwardBody.award(self, take extensions: List<Extension>) -> Award {
+// Returns the award to save in place of `was`. It keeps that one's extensions, and the agreed date
+// of each report that's still asked for with the same budget period. Submitted marks have a table
+// of their own, so they stay too. Fails with 400, naming the field, if the parts don't make sense
+// together.
+pub fn AwardBody.award(self, was: Award?) -> Award {
   claim if succeeds {
-    @is_kept_in(result.terms) and result.extensions == old extensions
+    @is_kept_in(result.terms) and result.extensions == (was?.extensions else [])
   }
 
   claim if succeeds { result.sponsor == @sponsor and result.title == @title }
@@ -52,8 +54,15 @@ pub fn AwardBody.award(self, take extensions: List<Extension>) -> Award {
     check_addresses("escalate.to", escalation.to)
   }
 
+  extensions = was?.extensions else []
   if extensions.first() is some(first) {
     check_that("end", @end < first.new_end, "must be the end before any extension")
+  }
+
+  terms = @terms()
+  agreed: Agreements = match was {
+    some(earlier) => earlier.agreed.filter((report, _) => terms.keeps_report(report, earlier.terms))
+    none => Map()
   }
 
   Award {
@@ -61,10 +70,11 @@ pub fn AwardBody.award(self, take extensions: List<Extension>) -> Award {
     title: @title,
     investigators: @investigators,
     lead_days: @lead_days,
-    terms: @terms(),
+    terms,
     extensions,
     chase_days: @chase_days,
     escalate: @escalate,
+    agreed,
   }
 }
 

@@ -114,10 +114,9 @@ fn save(caller: SignedIn<Text>, request: Request, id: Str, body: AwardBody) -> R
   check_id(id)
   database.write(request, caller, (state, tx) => {
     check_that("sponsor", state.sponsors.has(body.sponsor), "isn't a known sponsor")
-    is_new = not state.awards.has(id)
-    extensions = state.awards.get(id)?.extensions else []
-    var award = body.award(extensions)
-    if state.awards.get(id) is some(was) { award.agreed = was.agreed_dates_kept_by(award.terms) }
+    was = state.awards.get(id)
+    is_new = was is none
+    award = body.award(was)
     state.put_edited(id, award, tx.now)
     http.json_of(if is_new { 201 } else { 200 }, view(state, id))
   })

@@ -108,11 +108,6 @@ pub fn Award.has_date_agreed_under(self, at: Int) -> Bool {
   @agreed.any((_, agreement) => agreement.extensions_before > at)
 }
 
-// Returns the agreed dates that the award keeps if it's saved with these terms.
-pub fn Award.agreed_dates_kept_by(self, terms: Terms) -> Agreements {
-  @agreed.filter((report, _) => terms.keeps_report(report, @terms))
-}
-
 // Who marked a report as submitted, and when.
 pub data Submission { marked_by: Text, marked_at: Moment }
 
