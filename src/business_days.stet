@@ -69,9 +69,11 @@ pub spec fn Calendar.rolls_to(self, date: Date, rule: RollRule, rolled: Date) ->
 }
 
 pub fn Calendar.roll(self, date: Date, rule: RollRule) -> Date {
+  claim @rolls_to(date, rule, result)
+
+  // That's the contract. These state two of SPEC.md's rules on their own.
   claim @is_business_day(result)
   claim if rule is :modified_following { same_month(result, date) }
-  claim @rolls_to(date, rule, result)
 
   match rule {
     :following => @following(date)

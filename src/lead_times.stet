@@ -20,18 +20,14 @@ pub spec fn is_current(lead: Int, leads: [Lead], days_left: Int) -> Bool {
 // Returns the lead time whose reminder is current, `days_left` days before the due date. If several
 // have passed, as after an outage, only the latest is, so that nobody gets a burst of them.
 pub fn current_lead(leads: [Lead], days_left: Int) -> Lead? {
+  // This is the contract.
   claim every lead: Int {
     (result is some(found) and found == lead) == is_current(lead, leads, days_left)
   }
 
+  // This states a rule on its own: once a lead time has come, there's a reminder to send.
   claim (result is not none)
     == any lead in leads { 0 <= days_left <= lead or days_left <= lead < 0 }
-
-  claim if result is some(current) {
-    leads.has(current)
-      and current >= days_left
-      and every lead in leads { lead < days_left or lead >= current }
-  }
 
   latest = try leads.filter(lead => lead >= days_left).min()
   if days_left < 0 and latest >= 0 { return none }

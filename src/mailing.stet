@@ -78,13 +78,16 @@ fn is_wanted(state: State, reminder: Reminder, today: Date) -> Bool {
 
 // Returns whether the mail may be completed. If so, it never may again, unless this is a trial.
 fn hand_over(edit state: State, reminder: Reminder, mode: Mode, today: Date, now: Moment) -> Bool {
-  claim result == is_ready(old state, reminder, today)
-  claim if result { (old state).status_of(reminder) == some(Status.queued) }
-  claim if result and mode is :real { state.status_of(reminder) == some(Status.unconfirmed) }
-  claim if result and mode is :trial { state.status_of(reminder) == some(Status.printing) }
-  claim if result { not state.submissions.has((reminder.award, reminder.report)) }
+  spec key = reminders.key_of(reminder)
 
-  // Nobody is told that a report is later than it is, by its due date as it now stands.
+  // These three are the contract.
+  claim result == is_ready(old state, reminder, today)
+  claim if result and mode is :real { state.deliveries.row(key)?.status is some(:unconfirmed) }
+  claim if result and mode is :trial { state.deliveries.row(key)?.status is some(:printing) }
+
+  // The rest each state a rule on its own, without `is_ready`. Nobody is reminded of a submitted
+  // report, or told that a report is later than it is, by its due date as it now stands.
+  claim if result { not state.submissions.has((reminder.award, reminder.report)) }
   claim if result and reminder.lead_days < 0 {
     (old state).awards.row(reminder.award) is some(award)
       and any deadline in (old state).deadlines(award) {

@@ -48,10 +48,14 @@ pub fn still_applies(state: State, reminder: Reminder) -> Bool {
 
 // Returns the award's reminders that are current today, whether or not they've been sent.
 pub fn current(state: State, id: Str, today: Date) -> List<Reminder> {
-  claim every reminder in result { not state.submissions.has((reminder.award, reminder.report)) }
+  // This is the contract. The other claims each state a rule on its own, without `is_owed`, so that
+  // a slip in that can't hide the harm.
   claim every reminder: Reminder {
     result.has(reminder) == (reminder.award == id and is_owed(state, reminder, today))
   }
+
+  // Nobody is reminded of a submitted report.
+  claim every reminder in result { not state.submissions.has((reminder.award, reminder.report)) }
 
   // From the first lead time through the due date, and from the first chase day on, no investigator
   // is left out for any open report.

@@ -226,8 +226,10 @@ pub fn deadlines(
   agreed: Agreements,
   calendar: Calendar,
 ) -> List<Deadline> {
-  claim every deadline in result { deadline.is_derived(terms.roll, calendar) }
   claim is_schedule(result, terms, extensions, agreed, calendar)
+
+  // That's the contract. The rest each state a rule on its own, without its recursion.
+  claim every deadline in result { deadline.is_derived(terms.roll, calendar) }
   claim result.size == terms.asks_for().size
   claim every at, report in terms.asks_for() {
     report.extensions_before == 0 and result[at].is_for(report.under(agreed.get(result[at].report)))
